@@ -4,20 +4,22 @@
 pub module
 
 import ./rules as declared
+import ./stretch { Stretch }
 
 pub type Rules<Op: Owned> = declared.Rules<Op>
 
-// Returns a log that does the same as the given one, provided that the rules are truthful.
-pub fn compact<Op: Owned>(take log: List<Op>, rules: Rules<Op>) -> List<Op> {
-  var shorter = List<Op>()
-  for op in take log {
-    shorter.push(op)
-    while shorter.size >= 2 {
-      merged = rules.merge(shorter[shorter.size - 2], shorter[shorter.size - 1]) else break
-      shorter.truncate(shorter.size - 2)
-      if take merged is :one(combined) { shorter.push(combined) }
-    }
-  }
+// How many places apart two operations may be, and still be tried as a pair. Neighbors are 1 apart.
+pub type Reach = stretch.Reach
 
-  shorter
+pub const any_distance: Reach = Int.max_value()
+
+// Returns a log that does the same as the given one, provided that the rules are truthful.
+pub fn compact<Op: Owned>(
+  take log: List<Op>,
+  rules: Rules<Op>,
+  reach: Reach = any_distance,
+) -> List<Op> {
+  var whole = Stretch.new(log)
+  while not whole.is_done() { whole.step(rules, reach) }
+  whole.into_ops()
 }

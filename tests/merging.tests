@@ -31,3 +31,39 @@ test "the shorter log gives the same state" (ops: List<SmallOp>) {
   expect shorter.size <= log.size
   expect replay(shorter) == replay(log)
 }
+
+test "an operation moves back past others to meet its partner" {
+  expect shortened([:add(:a, 1), :set(:b, 2), :negate(:c), :add(:a, 4)])
+    == [:add(:a, 5), :set(:b, 2), :negate(:c)]
+}
+
+test "an operation that reads the register keeps a pair apart" {
+  log: List<Op> = [:set(:a, 1), :load(:b, :a), :set(:a, 2)]
+  expect shortened(log) == log
+}
+
+test "a combined operation goes on to absorb others, past bystanders" {
+  log: List<Op> = [:negate(:a), :set(:b, 1), :add(:a, 1), :set(:c, 1), :set(:a, 9)]
+  expect shortened(log) == [:set(:a, 9), :set(:b, 1), :set(:c, 1)]
+}
+
+test "the earlier operation comes forward when the later one is blocked" {
+  log: List<Op> = [:set(:a, 1), :set(:b, 2), :load(:a, :b)]
+  expect shortened(log) == [:set(:b, 2), :load(:a, :b)]
+}
+
+test "a pair meets halfway when neither can go the whole way" {
+  log: List<Op> = [:load(:a, :c), :set(:b, 2), :set(:c, 3), :load(:a, :b)]
+  expect shortened(log) == [:set(:b, 2), :load(:a, :b), :set(:c, 3)]
+}
+
+test "a pair that was blocked merges once the blocker is absorbed" {
+  log: List<Op> = [:set(:a, 1), :load(:b, :a), :set(:a, 2), :set(:b, 3)]
+  expect shortened(log) == [:set(:a, 2), :set(:b, 3)]
+}
+
+test "a pair merges only if it's within reach" {
+  log: List<Op> = [:negate(:a), :set(:b, 1), :set(:c, 1), :negate(:a)]
+  expect compact(log, rules(), reach: 2) == log
+  expect compact(log, rules(), reach: 3) == [:set(:b, 1), :set(:c, 1)]
+}

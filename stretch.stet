@@ -1,0 +1,114 @@
+// Compacts one run of operations, a small step at a time.
+//
+// A pass gives each operation in turn a search for an earlier one to merge with. A merge may clear
+// the way between two that were already tried, so passes repeat until one finds nothing.
+import ./rules { Merged, Rules }
+
+// How many places apart two operations may be, and still be tried as a pair. Neighbors are 1 apart.
+pub type Reach = Int where it >= 1
+
+// The operations are those behind and then those ahead. Merges happen at the end of `behind`, so
+// that they don't shift the rest of a long log.
+pub type Stretch<Op: Owned> {
+  behind: List<Op>,
+  ahead: Deque<Op>,
+  // How many at the front of `ahead` have had their search in this pass, and were then overtaken.
+  overtaken: Size = 0,
+  search: Search? = none,
+  has_shrunk: Bool = false,
+}
+
+// The last operation of `behind`, called the later one, is being tried with the one at `earlier`.
+// The later one can move back to `point`, and the earlier one forward to just before `cleared`, so
+// they can meet when those two are equal. Nothing moves until then.
+data Search { earlier: Size, cleared: Size, point: Size }
+
+pub fn Stretch.new(take ops: List<Op>) -> Stretch<Op> {
+  Stretch { behind: [], ahead: Deque.of(ops) }
+}
+
+pub fn Stretch.is_done(self) -> Bool { @search is none and @ahead.is_empty() and not @has_shrunk }
+
+// Calls each rule at most once, and moves only operations that are within reach of each other.
+pub fn Stretch.step(edit self, rules: Rules<Op>, reach: Reach) {
+  if @search is some(search) {
+    @try_pair(search, rules, reach)
+  } else if @ahead.pop_front() is some(next) {
+    @behind.push(next)
+    if @overtaken > 0 { @overtaken -= 1 } else { @start_search() }
+  } else if @has_shrunk {
+    @ahead = Deque.of(replace(edit @behind, []))
+    @has_shrunk = false
+  }
+}
+
+pub fn Stretch.into_ops(take self) -> List<Op> {
+  var ops = take @behind
+  ops.append((take @ahead).into_list())
+  ops
+}
+
+fn Stretch.start_search(edit self) {
+  later = @behind.size - 1
+  @search = if later > 0 {
+    Search { earlier: later - 1, cleared: later, point: later }
+  } else {
+    none
+  }
+}
+
+fn Stretch.try_pair(edit self, search: Search, rules: Rules<Op>, reach: Reach) {
+  Search { earlier, cleared, point } = search
+
+  // Most pairs don't merge, so that's asked before any way is cleared. It's asked again when they
+  // meet, which saves keeping the answer between steps.
+  if cleared == earlier + 1 or cleared == point {
+    merged = rules.merge(@behind[earlier], @behind[@behind.size - 1])
+      else return @pass_over(search, rules, reach)
+
+    if cleared == point { return @meet(earlier, point, merged) }
+  }
+
+  if rules.commutes(@behind[earlier], @behind[cleared]) {
+    @search = Search { earlier, cleared: cleared + 1, point }
+  } else {
+    @pass_over(search, rules, reach)
+  }
+}
+
+// Gives up on this pair, and turns to the operation before it. The search goes on even when the
+// later one is blocked, since an earlier one may be able to come forward to it.
+fn Stretch.pass_over(edit self, search: Search, rules: Rules<Op>, reach: Reach) {
+  Search { earlier, point, .. } = search
+  later = @behind.size - 1
+  if earlier == 0 or later - earlier >= reach {
+    @search = none
+    return
+  }
+
+  can_pass = point == earlier + 1 and rules.commutes(@behind[earlier], @behind[later])
+  @search = Search {
+    earlier: earlier - 1,
+    cleared: earlier,
+    point: if can_pass { earlier } else { point },
+  }
+}
+
+// Replaces the pair by what they become, at the point where they meet. That then searches in turn.
+fn Stretch.meet(edit self, earlier: Size, point: Size, take merged: Merged<Op>) {
+  _ = @behind.remove(@behind.size - 1)
+  while @behind.size > point {
+    @ahead.push_front(@behind.remove(@behind.size - 1))
+    @overtaken += 1
+  }
+
+  _ = @behind.remove(earlier)
+  @has_shrunk = true
+  match take merged {
+    :nothing => @search = none
+    :one(op) => {
+      @behind.push(op)
+      @start_search()
+    }
+  }
+}
