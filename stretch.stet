@@ -7,11 +7,16 @@ import ./rules { Merged, Rules }
 // How many places apart two operations may be, and still be tried as a pair. Neighbors are 1 apart.
 pub type Reach = Int where it >= 1
 
-// The operations are those behind and then those ahead. Merges happen at the end of `behind`, so
+// An operation, with the indexes in the original log of those that it replaces, in no order.
+pub data Entry<Op: Owned> { op: Op, originals: List<Size> }
+
+// The entries are those behind and then those ahead. Merges happen at the end of `behind`, so
 // that they don't shift the rest of a long log.
 pub type Stretch<Op: Owned> {
-  behind: List<Op>,
-  ahead: Deque<Op>,
+  behind: List<Entry<Op>>,
+  ahead: Deque<Entry<Op>>,
+  // Each item lists originals that together came to nothing.
+  canceled: List<List<Size>> = [],
   // How many at the front of `ahead` have had their search in this pass, and were then overtaken.
   overtaken: Size = 0,
   search: Search? = none,
@@ -23,8 +28,8 @@ pub type Stretch<Op: Owned> {
 // they can meet when those two are equal. Nothing moves until then.
 data Search { earlier: Size, cleared: Size, point: Size }
 
-pub fn Stretch.new(take ops: List<Op>) -> Stretch<Op> {
-  Stretch { behind: [], ahead: Deque.of(ops) }
+pub fn Stretch.new(take entries: List<Entry<Op>>) -> Stretch<Op> {
+  Stretch { behind: [], ahead: Deque.of(entries) }
 }
 
 pub fn Stretch.is_done(self) -> Bool { @search is none and @ahead.is_empty() and not @has_shrunk }
@@ -42,10 +47,11 @@ pub fn Stretch.step(edit self, rules: Rules<Op>, reach: Reach) {
   }
 }
 
-pub fn Stretch.into_ops(take self) -> List<Op> {
-  var ops = take @behind
-  ops.append((take @ahead).into_list())
-  ops
+// Returns the entries as they stand, and the groups of originals that were canceled.
+pub fn Stretch.into_parts(take self) -> (List<Entry<Op>>, List<List<Size>>) {
+  var entries = take @behind
+  entries.append((take @ahead).into_list())
+  (entries, take @canceled)
 }
 
 fn Stretch.start_search(edit self) {
@@ -63,13 +69,13 @@ fn Stretch.try_pair(edit self, search: Search, rules: Rules<Op>, reach: Reach) {
   // Most pairs don't merge, so that's asked before any way is cleared. It's asked again when they
   // meet, which saves keeping the answer between steps.
   if cleared == earlier + 1 or cleared == point {
-    merged = rules.merge(@behind[earlier], @behind[@behind.size - 1])
+    merged = rules.merge(@behind[earlier].op, @behind[@behind.size - 1].op)
       else return @pass_over(search, rules, reach)
 
     if cleared == point { return @meet(earlier, point, merged) }
   }
 
-  if rules.commutes(@behind[earlier], @behind[cleared]) {
+  if rules.commutes(@behind[earlier].op, @behind[cleared].op) {
     @search = Search { earlier, cleared: cleared + 1, point }
   } else {
     @pass_over(search, rules, reach)
@@ -86,7 +92,7 @@ fn Stretch.pass_over(edit self, search: Search, rules: Rules<Op>, reach: Reach) 
     return
   }
 
-  can_pass = point == earlier + 1 and rules.commutes(@behind[earlier], @behind[later])
+  can_pass = point == earlier + 1 and rules.commutes(@behind[earlier].op, @behind[later].op)
   @search = Search {
     earlier: earlier - 1,
     cleared: earlier,
@@ -96,19 +102,30 @@ fn Stretch.pass_over(edit self, search: Search, rules: Rules<Op>, reach: Reach) 
 
 // Replaces the pair by what they become, at the point where they meet. That then searches in turn.
 fn Stretch.meet(edit self, earlier: Size, point: Size, take merged: Merged<Op>) {
-  _ = @behind.remove(@behind.size - 1)
+  later = @behind.remove(@behind.size - 1)
   while @behind.size > point {
     @ahead.push_front(@behind.remove(@behind.size - 1))
     @overtaken += 1
   }
 
-  _ = @behind.remove(earlier)
+  originals = joined(@behind.remove(earlier).originals, later.originals)
   @has_shrunk = true
   match take merged {
-    :nothing => @search = none
+    :nothing => {
+      @canceled.push(originals)
+      @search = none
+    }
     :one(op) => {
-      @behind.push(op)
+      @behind.push(Entry { op, originals })
       @start_search()
     }
   }
+}
+
+// Copies only the shorter list, or an operation that absorbs a long run would take quadratic time.
+fn joined(take first: List<Size>, take second: List<Size>) -> List<Size> {
+  var longer = first, shorter = second
+  if longer.size < shorter.size { swap(edit longer, edit shorter) }
+  longer.append(shorter)
+  longer
 }
