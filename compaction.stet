@@ -19,6 +19,8 @@ pub type Fate = kept(Size) | combined(Size) | canceled
 // The shorter log and its record. An original is named by its index in the log that was given.
 pub data Compacted<Op: Owned> {
   log: List<Op>,
+  // Where each protected position is in `log`, by where it was. The start and the end are here too.
+  positions: Map<Int, Size>,
   // For each entry of `log`, the originals that it replaces, in ascending order.
   replaces: List<List<Size>>,
   // Groups of originals that together came to nothing, each in ascending order.
@@ -27,26 +29,71 @@ pub data Compacted<Op: Owned> {
   fates: List<Fate>,
 }
 
-// Returns a log that does the same as the given one, provided that the rules are truthful.
+// A protected position has to be from 0 to the size of the log.
+pub data PositionOutOfRange { position: Int, log_size: Size }
+
+PositionOutOfRange is Shown {
+  fn text(self) -> Text {
+    "protected position {@position} is outside a log of size {@log_size}"
+  }
+}
+
+// Shortens a log. If the rules are truthful, replaying to any protected position, or to the end,
+// gives the same state as before. A position is the number of operations that a reader has
+// replayed. They can be in any order, and may repeat.
 pub fn compact<Op: Owned>(
   take log: List<Op>,
+  protected: [Int],
   rules: Rules<Op>,
   reach: Reach = any_distance,
-) -> Compacted<Op> {
+) -> Compacted<Op> fails PositionOutOfRange {
   count = log.size
-  var entries = List<Entry<Op>>()
-  for index, op in take log { entries.push(Entry { op, originals: [index] }) }
+  is_end = stretch_ends(protected, count)
+  var compacted = Compacted<Op> {
+    log: [],
+    positions: Map.of_pairs([(0, 0)]),
+    replaces: [],
+    canceled: [],
+    fates: [],
+  }
 
-  var whole = Stretch.new(entries)
-  while not whole.is_done() { whole.step(rules, reach) }
+  for part in take split(log, is_end) {
+    var current = part
+    while not current.is_done() { current.step(rules, reach) }
+    compacted.append(current)
+  }
 
-  var compacted = Compacted<Op> { log: [], replaces: [], canceled: [], fates: [] }
-  compacted.append(whole)
   compacted.fates = fates_of(compacted.replaces, count)
   compacted
 }
 
+// For each position from 0 to log_size, whether a stretch has to end there.
+fn stretch_ends(protected: [Int], log_size: Size) -> List<Bool> fails PositionOutOfRange {
+  var is_end = List.filled(log_size + 1, false)
+  is_end[log_size] = true
+  for position in protected {
+    if not (0 <= position <= log_size) { fail PositionOutOfRange { position, log_size } }
+    is_end[position] = true
+  }
+
+  is_end
+}
+
+// Each stretch is compacted by itself, which is why nothing can cross a protected position.
+fn split<Op: Owned>(take log: List<Op>, is_end: [Bool]) -> List<Stretch<Op>> {
+  var stretches = List<Stretch<Op>>(), entries = List<Entry<Op>>()
+  for index, op in take log {
+    entries.push(Entry { op, originals: [index] })
+    if is_end[index + 1] {
+      stretches.push(Stretch.new(replace(edit entries, []), index + 1))
+    }
+  }
+
+  stretches
+}
+
 fn Compacted.append(edit self, take part: Stretch<Op>) {
+  end = part.end
   (entries, canceled) = part.into_parts()
   for entry in take entries {
     @log.push(entry.op)
@@ -54,6 +101,7 @@ fn Compacted.append(edit self, take part: Stretch<Op>) {
   }
 
   for group in canceled { @canceled.push(group.sorted()) }
+  @positions[end] = @log.size
 }
 
 fn fates_of(replaces: [List<Size>], count: Size) -> List<Fate> {

@@ -1,4 +1,4 @@
-// Compacts one run of operations, a small step at a time.
+// Compacts the operations between two protected positions, a small step at a time.
 //
 // A pass gives each operation in turn a search for an earlier one to merge with. A merge may clear
 // the way between two that were already tried, so passes repeat until one finds nothing.
@@ -13,6 +13,8 @@ pub data Entry<Op: Owned> { op: Op, originals: List<Size> }
 // The entries are those behind and then those ahead. Merges happen at the end of `behind`, so
 // that they don't shift the rest of a long log.
 pub type Stretch<Op: Owned> {
+  // The position in the original log where this stretch ends.
+  pub readonly end: Size,
   behind: List<Entry<Op>>,
   ahead: Deque<Entry<Op>>,
   // Each item lists originals that together came to nothing.
@@ -28,8 +30,8 @@ pub type Stretch<Op: Owned> {
 // they can meet when those two are equal. Nothing moves until then.
 data Search { earlier: Size, cleared: Size, point: Size }
 
-pub fn Stretch.new(take entries: List<Entry<Op>>) -> Stretch<Op> {
-  Stretch { behind: [], ahead: Deque.of(entries) }
+pub fn Stretch.new(take entries: List<Entry<Op>>, end: Size) -> Stretch<Op> {
+  Stretch { end, behind: [], ahead: Deque.of(entries) }
 }
 
 pub fn Stretch.is_done(self) -> Bool { @search is none and @ahead.is_empty() and not @has_shrunk }

@@ -1,7 +1,7 @@
 import compaction { compact }
 import ./registers { Op, SmallOp, log_of, replay, rules }
 
-fn shortened(take log: List<Op>) -> List<Op> { compact(log, rules()).log }
+fn shortened(take log: List<Op>) -> List<Op> { compact(log, [], rules()).log }
 
 test "a log with nothing to merge is left alone" {
   expect shortened([]) == []
@@ -64,6 +64,6 @@ test "a pair that was blocked merges once the blocker is absorbed" {
 
 test "a pair merges only if it's within reach" {
   log: List<Op> = [:negate(:a), :set(:b, 1), :set(:c, 1), :negate(:a)]
-  expect compact(log, rules(), reach: 2).log == log
-  expect compact(log, rules(), reach: 3).log == [:set(:b, 1), :set(:c, 1)]
+  expect compact(log, [], rules(), reach: 2).log == log
+  expect compact(log, [], rules(), reach: 3).log == [:set(:b, 1), :set(:c, 1)]
 }

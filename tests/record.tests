@@ -3,7 +3,7 @@ import ./registers { Op, SmallOp, log_of, replay, rules }
 
 test "the record says what was kept, combined and canceled" {
   log: List<Op> = [:add(:a, 1), :add(:b, 2), :negate(:c), :add(:b, 3), :add(:a, 1), :add(:b, -5)]
-  compacted = compact(log, rules())
+  compacted = compact(log, [], rules())
   expect compacted.log == [:add(:a, 2), :negate(:c)]
   expect compacted.replaces == [[0, 4], [2]]
   expect compacted.canceled == [[1, 3, 5]]
@@ -11,7 +11,7 @@ test "the record says what was kept, combined and canceled" {
 }
 
 test "an operation that absorbs others is combined with them, though it looks the same" {
-  compacted = compact([Op.negate(:a), Op.add(:a, 1), Op.set(:a, 7)], rules())
+  compacted = compact([Op.negate(:a), Op.add(:a, 1), Op.set(:a, 7)], [], rules())
   expect compacted.log == [:set(:a, 7)]
   expect compacted.replaces == [[0, 1, 2]]
   expect compacted.fates == [:combined(0), :combined(0), :combined(0)]
@@ -21,7 +21,7 @@ test "each entry does what its originals did, and a canceled group did nothing" 
   ops: List<SmallOp>,
 ) {
   log = log_of(ops)
-  compacted = compact(log, rules())
+  compacted = compact(log, [], rules())
   for at, originals in compacted.replaces {
     expect replay(originals.map(index => log[index])) == replay([compacted.log[at]])
   }
