@@ -47,8 +47,47 @@ pub fn compact<Op: Owned>(
   rules: Rules<Op>,
   reach: Reach = any_distance,
 ) -> Compacted<Op> fails PositionOutOfRange {
-  count = log.size
-  is_end = stretch_ends(protected, count)
+  var compactor = Compactor.new(log, protected, rules, reach)
+  while not compactor.is_done() { compactor.step() }
+  compactor.into_result()
+}
+
+// Does the work of `compact` in as many installments as the caller likes.
+pub type Compactor<Op: Owned> {
+  rules: Rules<Op>,
+  reach: Reach,
+  log_size: Size,
+  stretches: List<Stretch<Op>>,
+  // The stretches before this one are done.
+  current: Size = 0,
+}
+
+// The arguments are those of `compact`. This calls none of the rules.
+pub fn Compactor.new(
+  take log: List<Op>,
+  protected: [Int],
+  take rules: Rules<Op>,
+  reach: Reach = any_distance,
+) -> Compactor<Op> fails PositionOutOfRange {
+  log_size = log.size
+  is_end = stretch_ends(protected, log_size)
+  Compactor { rules, reach, log_size, stretches: split(log, is_end) }
+}
+
+// Whether there's nothing left to merge.
+pub fn Compactor.is_done(self) -> Bool { @current == @stretches.size }
+
+// Takes that many steps, or fewer if it's done sooner. A step calls each rule at most once.
+pub fn Compactor.advance(edit self, steps: Size) {
+  for _ in 0..steps {
+    if @is_done() { return }
+    @step()
+  }
+}
+
+// Returns the log as it stands, and calls none of the rules. If the compactor isn't done, the
+// result is just as correct, but may be longer.
+pub fn Compactor.into_result(take self) -> Compacted<Op> {
   var compacted = Compacted<Op> {
     log: [],
     positions: Map.of_pairs([(0, 0)]),
@@ -57,14 +96,15 @@ pub fn compact<Op: Owned>(
     fates: [],
   }
 
-  for part in take split(log, is_end) {
-    var current = part
-    while not current.is_done() { current.step(rules, reach) }
-    compacted.append(current)
-  }
-
-  compacted.fates = fates_of(compacted.replaces, count)
+  for part in take @stretches { compacted.append(part) }
+  compacted.fates = fates_of(compacted.replaces, @log_size)
   compacted
+}
+
+fn Compactor.step(edit self) {
+  edit part = @stretches[@current]
+  part.step(@rules, @reach)
+  if part.is_done() { @current += 1 }
 }
 
 // For each position from 0 to log_size, whether a stretch has to end there.
