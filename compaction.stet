@@ -14,17 +14,17 @@ pub type Reach = stretch.Reach
 pub const any_distance: Reach = Int.max_value()
 
 // What became of an original. The number is the index of its entry in the shorter log.
-pub type Fate = kept(Size) | combined(Size) | canceled
+pub type Fate = kept(Int) | combined(Int) | canceled
 
 // The shorter log and its record. An original is named by its index in the log that was given.
 pub data Compacted<Op: Owned> {
   log: List<Op>,
   // Where each protected position is in `log`, by where it was. The start and the end are here too.
-  positions: Map<Int, Size>,
+  positions: Map<Int, Int>,
   // For each entry of `log`, the originals that it replaces, in ascending order.
-  replaces: List<List<Size>>,
+  replaces: List<List<Int>>,
   // Groups of originals that together came to nothing, each in ascending order.
-  canceled: List<List<Size>>,
+  canceled: List<List<Int>>,
   // For each original, what became of it.
   fates: List<Fate>,
 }
@@ -144,7 +144,7 @@ fn Compacted.append(edit self, take part: Stretch<Op>) {
   @positions[end] = @log.size
 }
 
-fn fates_of(replaces: [List<Size>], count: Size) -> List<Fate> {
+fn fates_of(replaces: [List<Int>], count: Size) -> List<Fate> {
   var fates = List.filled(count, Fate.canceled)
   for at, originals in replaces {
     for original in originals {

@@ -8,7 +8,7 @@ import ./rules { Merged, Rules }
 pub type Reach = Int where it >= 1
 
 // An operation, with the indexes in the original log of those that it replaces, in no order.
-pub data Entry<Op: Owned> { op: Op, originals: List<Size> }
+pub data Entry<Op: Owned> { op: Op, originals: List<Int> }
 
 // The entries are those behind and then those ahead. Merges happen at the end of `behind`, so
 // that they don't shift the rest of a long log.
@@ -18,7 +18,7 @@ pub type Stretch<Op: Owned> {
   behind: List<Entry<Op>>,
   ahead: Deque<Entry<Op>>,
   // Each item lists originals that together came to nothing.
-  canceled: List<List<Size>> = [],
+  canceled: List<List<Int>> = [],
   // How many at the front of `ahead` have had their search in this pass, and were then overtaken.
   overtaken: Size = 0,
   search: Search? = none,
@@ -50,7 +50,7 @@ pub fn Stretch.step(edit self, rules: Rules<Op>, reach: Reach) {
 }
 
 // Returns the entries as they stand, and the groups of originals that were canceled.
-pub fn Stretch.into_parts(take self) -> (List<Entry<Op>>, List<List<Size>>) {
+pub fn Stretch.into_parts(take self) -> (List<Entry<Op>>, List<List<Int>>) {
   var entries = take @behind
   entries.append((take @ahead).into_list())
   (entries, take @canceled)
@@ -125,7 +125,7 @@ fn Stretch.meet(edit self, earlier: Size, point: Size, take merged: Merged<Op>) 
 }
 
 // Copies only the shorter list, or an operation that absorbs a long run would take quadratic time.
-fn joined(take first: List<Size>, take second: List<Size>) -> List<Size> {
+fn joined(take first: List<Int>, take second: List<Int>) -> List<Int> {
   var longer = first, shorter = second
   if longer.size < shorter.size { swap(edit longer, edit shorter) }
   longer.append(shorter)

@@ -1,0 +1,138 @@
+// Compares the package with a slow model of the spec, under rules that are drawn at random. Those
+// needn't be symmetric, transitive or sensible in any other way.
+import compaction { Compactor, Rules, compact }
+import random
+
+// An operation lists the originals that it was made from, so the record can be checked against it.
+data Op { kind: Int, made_from: List<Int> }
+
+type Answer = cancels | combines(Int) | neither
+
+// Each table has an item for each pair of kinds.
+data World { merging: List<Answer>, commuting: List<Bool> }
+
+const kinds = 4
+
+fn pair(earlier: Op, later: Op) -> Int { earlier.kind * kinds + later.kind }
+
+fn cancels(world: World, earlier: Op, later: Op) -> Bool {
+  world.merging[pair(earlier, later)] == :cancels
+}
+
+fn combine(world: World, earlier: Op, later: Op) -> Op? {
+  :combines(kind) = world.merging[pair(earlier, later)] else return none
+  Op { kind, made_from: earlier.made_from + later.made_from }
+}
+
+fn commutes(world: World, earlier: Op, later: Op) -> Bool { world.commuting[pair(earlier, later)] }
+
+data Case { world: World, log: List<Op>, protected: List<Int>, reach: Int }
+
+fn random_case(seed: u64, max_size: Int) -> Case {
+  var rng = random.new(seed)
+  merging = List.filled_by(kinds * kinds, _ => match rng.below(10) {
+    0 => Answer.cancels
+    1 | 2 => Answer.combines(rng.below(kinds))
+    else => Answer.neither
+  })
+
+  commuting = List.filled_by(kinds * kinds, _ => rng.below(3) > 0)
+  log = List.filled_by(rng.below(max_size + 1), index => Op {
+    kind: rng.below(kinds),
+    made_from: [index],
+  })
+
+  protected = List.filled_by(rng.below(3), _ => rng.below(log.size + 1))
+  Case { world: World { merging, commuting }, log, protected, reach: 1 + rng.below(max_size) }
+}
+
+fn Case.rules(self) -> Rules<Op> {
+  Rules {
+    cancels: cancels(@world, _, _),
+    combine: combine(@world, _, _),
+    commutes: commutes(@world, _, _),
+  }
+}
+
+// Every log that can be made from this one by changing two neighbors at a time, as the rules allow.
+fn reachable(world: World, log: [Op]) -> Set<List<Op>> {
+  var seen = Set.of([log.list()]), waiting: List<List<Op>> = [log.list()]
+  while waiting.pop() is some(ops) {
+    for at in 1..ops.size {
+      (earlier, later) = (ops[at - 1], ops[at])
+      var replacements = List<List<Op>>()
+      if cancels(world, earlier, later) { replacements.push([]) }
+      if combine(world, earlier, later) is some(op) { replacements.push([op]) }
+      if commutes(world, earlier, later) { replacements.push([later, earlier]) }
+      for replacement in replacements {
+        next = ops[..at - 1].list() + replacement + ops[at + 1..].list()
+        if not seen.has(next) {
+          seen.add(next)
+          waiting.push(next)
+        }
+      }
+    }
+  }
+
+  seen
+}
+
+fn could_merge(world: World, log: [Op], earlier: Int, later: Int) -> Bool {
+  world.merging[pair(log[earlier], log[later])] != :neither and any point in earlier + 1..=later {
+    log[earlier + 1..point].all(op => commutes(world, log[earlier], op))
+      and log[point..later].all(op => commutes(world, op, log[later]))
+  }
+}
+
+// The start and the end of each run between protected positions.
+fn Case.runs(self) -> List<(Int, Int)> {
+  ends = (@protected + [0, @log.size]).sorted()
+  List.filled_by(ends.size - 1, at => (ends[at], ends[at + 1]))
+}
+
+test "the result can be reached by declared moves between protected positions" (seed: u64) {
+  case = random_case(seed, 6)
+  compacted = compact(case.log, case.protected, case.rules(), case.reach)
+  for (start, end) in case.runs() {
+    run = compacted.log[compacted.positions[start]..compacted.positions[end]]
+    expect reachable(case.world, case.log[start..end]).has(run)
+  }
+}
+
+test "no pair within reach is left that could meet and merge" (seed: u64) {
+  case = random_case(seed, 40)
+  compacted = compact(case.log, case.protected, case.rules(), case.reach)
+  for (start, end) in case.runs() {
+    run = compacted.log[compacted.positions[start]..compacted.positions[end]]
+    for later in 0..run.size {
+      for earlier in max(later - case.reach, 0)..later {
+        expect not could_merge(case.world, run, earlier, later)
+      }
+    }
+  }
+}
+
+test "the record matches what each entry was made from, wherever the work stops" (
+  seed: u64,
+  steps: u16,
+) {
+  case = random_case(seed, 40)
+  var compactor = Compactor.new(case.log, case.protected, case.rules(), case.reach)
+  compactor.advance(steps)
+  compacted = compactor.into_result()
+
+  expect compacted.replaces == compacted.log.map(op => op.made_from.sorted())
+  expect compacted.canceled.all(group => group.size >= 2 and group.is_sorted())
+  listed = (compacted.replaces + compacted.canceled).flat_map(group => group)
+  expect listed.sorted() == List.filled_by(case.log.size, index => index)
+
+  expect compacted.fates.size == case.log.size
+  for original, fate in compacted.fates {
+    expect match fate {
+      :kept(at) => compacted.log[at] == case.log[original]
+      :combined(at) =>
+        compacted.log[at].made_from.size > 1 and compacted.log[at].made_from.has(original)
+      :canceled => compacted.canceled.any(group => group.has(original))
+    }
+  }
+}
