@@ -1,7 +1,7 @@
 // Compacts the operations between two protected positions, a small step at a time.
 //
-// A pass gives each operation in turn a search for an earlier one to merge with. A merge may clear
-// the way between two that were already tried, so passes repeat until one finds nothing.
+// Each operation in turn searches for an earlier one to merge with. A merge may clear the way
+// between two that were already tried, so the operations after it search again a little later.
 import ./rules { Merged, Rules }
 
 // How many places apart two operations may be, and still be tried as a pair. Neighbors are 1 apart.
@@ -19,10 +19,11 @@ pub type Stretch<Op: Owned> {
   ahead: Deque<Entry<Op>>,
   // Each item lists originals that together came to nothing.
   canceled: List<List<Int>> = [],
-  // How many at the front of `ahead` have had their search in this pass, and were then overtaken.
+  // How many at the front of `ahead` were overtaken in a merge, and don't search until the recheck.
   overtaken: Size = 0,
   search: Search? = none,
-  has_shrunk: Bool = false,
+  // The first index that a merge has changed since the last recheck.
+  unsettled_from: Size? = none,
 }
 
 // The last operation of `behind`, called the later one, is being tried with the one at `earlier`.
@@ -34,18 +35,21 @@ pub fn Stretch.new(take entries: List<Entry<Op>>, end: Size) -> Stretch<Op> {
   Stretch { end, behind: [], ahead: Deque.of(entries) }
 }
 
-pub fn Stretch.is_done(self) -> Bool { @search is none and @ahead.is_empty() and not @has_shrunk }
+pub fn Stretch.is_done(self) -> Bool {
+  @search is none and @ahead.is_empty() and @unsettled_from is none
+}
 
-// Calls each rule at most once, and moves only operations that are within reach of each other.
+// Calls each rule at most once. The entries that it moves are a few times `reach` at most.
 pub fn Stretch.step(edit self, rules: Rules<Op>, reach: Reach) {
   if @search is some(search) {
     @try_pair(search, rules, reach)
+  } else if @unsettled_from is some(from) and @is_time_to_recheck(from, reach) {
+    @rewind_to(from)
+    @overtaken = 0
+    @unsettled_from = none
   } else if @ahead.pop_front() is some(next) {
     @behind.push(next)
     if @overtaken > 0 { @overtaken -= 1 } else { @start_search() }
-  } else if @has_shrunk {
-    @ahead = Deque.of(replace(edit @behind, []))
-    @has_shrunk = false
   }
 }
 
@@ -54,6 +58,16 @@ pub fn Stretch.into_parts(take self) -> (List<Entry<Op>>, List<List<Int>>) {
   var entries = take @behind
   entries.append((take @ahead).into_list())
   (entries, take @canceled)
+}
+
+// A recheck after every merge would be slow where most operations merge. One only at the end would
+// cost a pass over the whole stretch for each link in a chain of merges that clear the way.
+fn Stretch.is_time_to_recheck(self, from: Size, reach: Reach) -> Bool {
+  @ahead.is_empty() or (@behind.size - from) / 4 >= reach
+}
+
+fn Stretch.rewind_to(edit self, size: Size) {
+  while @behind.size > size { @ahead.push_front(@behind.remove(@behind.size - 1)) }
 }
 
 fn Stretch.start_search(edit self) {
@@ -105,13 +119,10 @@ fn Stretch.pass_over(edit self, search: Search, rules: Rules<Op>, reach: Reach) 
 // Replaces the pair by what they become, at the point where they meet. That then searches in turn.
 fn Stretch.meet(edit self, earlier: Size, point: Size, take merged: Merged<Op>) {
   later = @behind.remove(@behind.size - 1)
-  while @behind.size > point {
-    @ahead.push_front(@behind.remove(@behind.size - 1))
-    @overtaken += 1
-  }
-
+  @overtaken += @behind.size - point
+  @rewind_to(point)
   originals = joined(@behind.remove(earlier).originals, later.originals)
-  @has_shrunk = true
+  @unsettled_from = min(@unsettled_from else earlier, earlier)
   match take merged {
     :nothing => {
       @canceled.push(originals)

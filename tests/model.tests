@@ -43,7 +43,10 @@ fn random_case(seed: u64, max_size: Int) -> Case {
   })
 
   protected = List.filled_by(rng.below(3), _ => rng.below(log.size + 1))
-  Case { world: World { merging, commuting }, log, protected, reach: 1 + rng.below(max_size) }
+
+  // Short reaches are favored, since only they cause a recheck partway through a log.
+  reach = 1 + rng.below(1 + rng.below(max_size))
+  Case { world: World { merging, commuting }, log, protected, reach }
 }
 
 fn Case.rules(self) -> Rules<Op> {
@@ -100,7 +103,7 @@ test "the result can be reached by declared moves between protected positions" (
 }
 
 test "no pair within reach is left that could meet and merge" (seed: u64) {
-  case = random_case(seed, 40)
+  case = random_case(seed, each(12, 80))
   compacted = compact(case.log, case.protected, case.rules(), case.reach)
   for (start, end) in case.runs() {
     run = compacted.log[compacted.positions[start]..compacted.positions[end]]
