@@ -1,0 +1,126 @@
+// The words that the package's claims are written in. None of this is compiled.
+//
+// `compact` claims that the log `reduces` to the shorter one, whatever the rules say. The lemma
+// `keeps_state` shows that the two then give the same state, if the rules are truthful.
+
+pub module
+
+import ./rules as declared
+
+part proofs/meaning
+
+pub type Rules<Op: Owned> = declared.Rules<Op>
+
+// Two operations, by their indexes, come together just before the index `point` and merge there.
+pub spec data Meeting { earlier: Int, point: Int, later: Int }
+
+pub spec data History { meetings: List<Meeting> }
+
+// Whether the rules let the pair merge, and let each trade places with everything on its way.
+pub spec fn is_allowed<Op: Owned>(rules: Rules<Op>, log: [Op], meeting: Meeting) -> Bool {
+  Meeting { earlier, point, later } = meeting
+  0 <= earlier < point <= later < log.size
+    and can_merge(rules, log[earlier], log[later])
+    and (every i in earlier + 1..point { rules.commutes(log[earlier], log[i]) })
+    and (every i in point..later { rules.commutes(log[i], log[later]) })
+}
+
+pub spec fn can_merge<Op: Owned>(rules: Rules<Op>, earlier: Op, later: Op) -> Bool {
+  rules.cancels(earlier, later) or rules.combine(earlier, later) is not none
+}
+
+// What's left of a pair that can merge.
+pub spec fn remainder<Op: Owned>(rules: Rules<Op>, earlier: Op, later: Op) -> [Op] {
+  if not rules.cancels(earlier, later) and rules.combine(earlier, later) is some(op) {
+    [op]
+  } else {
+    []
+  }
+}
+
+pub spec fn after_meeting<Op: Owned>(rules: Rules<Op>, log: [Op], meeting: Meeting) -> [Op] {
+  require 0 <= meeting.earlier < meeting.point <= meeting.later < log.size
+
+  Meeting { earlier, point, later } = meeting
+  log[..earlier]
+    + log[earlier + 1..point]
+    + remainder(rules, log[earlier], log[later])
+    + log[point..later]
+    + log[later + 1..]
+}
+
+// Whether each meeting is allowed in its turn, and together they turn one log into the other.
+pub spec fn leads_to<Op: Owned>(
+  rules: Rules<Op>,
+  from: [Op],
+  meetings: [Meeting],
+  to: [Op],
+) -> Bool {
+  decreases meetings.size
+
+  if meetings.size == 0 { return identical(from, to) }
+  is_allowed(rules, from, meetings[0])
+    and leads_to(rules, after_meeting(rules, from, meetings[0]), meetings[1..], to)
+}
+
+// Whether one log can be made from the other by nothing but moves that the rules declare.
+pub spec fn reduces<Op: Owned>(rules: Rules<Op>, from: [Op], to: [Op]) -> Bool {
+  opaque
+
+  any history: History { leads_to(rules, from, history.meetings, to) }
+}
+
+pub spec fn replay<State: Owned, Op: Owned>(
+  apply: fn(State, Op) -> State,
+  start: State,
+  log: [Op],
+) -> State {
+  if log.size == 0 { return start }
+  apply(replay(apply, start, log[..log.size - 1]), log[log.size - 1])
+}
+
+// Whether all that the rules declare is so in every state, when operations are run by `apply`.
+pub spec fn are_truthful<State: Owned, Op: Owned>(
+  rules: Rules<Op>,
+  apply: fn(State, Op) -> State,
+) -> Bool {
+  every state: State {
+    every earlier: Op {
+      every later: Op { is_truthful(rules, apply, state, earlier, later) }
+    }
+  }
+}
+
+pub spec fn is_truthful<State: Owned, Op: Owned>(
+  rules: Rules<Op>,
+  apply: fn(State, Op) -> State,
+  state: State,
+  earlier: Op,
+  later: Op,
+) -> Bool {
+  both = apply(apply(state, earlier), later)
+  (if rules.cancels(earlier, later) { identical(both, state) })
+    and (if rules.combine(earlier, later) is some(op) { identical(both, apply(state, op)) })
+    and (if rules.commutes(earlier, later) { identical(both, apply(apply(state, later), earlier)) })
+}
+
+pub proof fn keeps_state<State: Owned, Op: Owned>(
+  rules: Rules<Op>,
+  apply: fn(State, Op) -> State,
+  start: State,
+  from: [Op],
+  to: [Op],
+) {
+  require are_truthful(rules, apply), reduces(rules, from, to)
+  claim identical(replay(apply, start, from), replay(apply, start, to))
+
+  prove every history: History {
+    if leads_to(rules, from, history.meetings, to) {
+      identical(replay(apply, start, from), replay(apply, start, to))
+    }
+  } by {
+    history_keeps_state(rules, apply, start, from, history.meetings, to)
+  }
+
+  unfold reduces(rules, from, to)
+}
