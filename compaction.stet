@@ -61,6 +61,7 @@ pub type Compactor<Op: Owned> {
   // The stretches before this one are done.
   current: Size = 0,
 }
+  claim every part in @stretches { part.is_sound(@rules) }
 
 // The arguments are those of `compact`. This calls none of the rules.
 pub fn Compactor.new(
@@ -121,6 +122,8 @@ fn stretch_ends(protected: [Int], log_size: Size) -> List<Bool> fails PositionOu
 
 // Each stretch is compacted by itself, which is why nothing can cross a protected position.
 fn split<Op: Owned>(take log: List<Op>, is_end: [Bool]) -> List<Stretch<Op>> {
+  claim every part in result { part.is_fresh() }
+
   var stretches = List<Stretch<Op>>(), entries = List<Entry<Op>>()
   for index, op in take log {
     entries.push(Entry { op, originals: [index] })

@@ -11,6 +11,31 @@ part proofs/meaning
 
 pub type Rules<Op: Owned> = declared.Rules<Op>
 
+// What the rules declare. A call that would panic or never end declares nothing, so that the proofs
+// hold for any functions.
+
+pub spec fn can_cancel<Op: Owned>(rules: Rules<Op>, earlier: Op, later: Op) -> Bool {
+  rules.ask_cancels(earlier, later) returns _ and rules.ask_cancels(earlier, later)
+}
+
+pub spec fn combination<Op: Owned>(rules: Rules<Op>, earlier: Op, later: Op) -> Op? {
+  if rules.ask_combine(earlier, later) returns _ { rules.ask_combine(earlier, later) } else { none }
+}
+
+pub spec fn can_trade<Op: Owned>(rules: Rules<Op>, earlier: Op, later: Op) -> Bool {
+  rules.ask_commutes(earlier, later) returns _ and rules.ask_commutes(earlier, later)
+}
+
+pub spec fn can_merge<Op: Owned>(rules: Rules<Op>, earlier: Op, later: Op) -> Bool {
+  can_cancel(rules, earlier, later) or combination(rules, earlier, later) is not none
+}
+
+// What's left of a pair that can merge.
+pub spec fn remainder<Op: Owned>(rules: Rules<Op>, earlier: Op, later: Op) -> [Op] {
+  if can_cancel(rules, earlier, later) { return [] }
+  if combination(rules, earlier, later) is some(op) { [op] } else { [] }
+}
+
 // Two operations, by their indexes, come together just before the index `point` and merge there.
 pub spec data Meeting { earlier: Int, point: Int, later: Int }
 
@@ -21,21 +46,8 @@ pub spec fn is_allowed<Op: Owned>(rules: Rules<Op>, log: [Op], meeting: Meeting)
   Meeting { earlier, point, later } = meeting
   0 <= earlier < point <= later < log.size
     and can_merge(rules, log[earlier], log[later])
-    and (every i in earlier + 1..point { rules.commutes(log[earlier], log[i]) })
-    and (every i in point..later { rules.commutes(log[i], log[later]) })
-}
-
-pub spec fn can_merge<Op: Owned>(rules: Rules<Op>, earlier: Op, later: Op) -> Bool {
-  rules.cancels(earlier, later) or rules.combine(earlier, later) is not none
-}
-
-// What's left of a pair that can merge.
-pub spec fn remainder<Op: Owned>(rules: Rules<Op>, earlier: Op, later: Op) -> [Op] {
-  if not rules.cancels(earlier, later) and rules.combine(earlier, later) is some(op) {
-    [op]
-  } else {
-    []
-  }
+    and (every i in earlier + 1..point { can_trade(rules, log[earlier], log[i]) })
+    and (every i in point..later { can_trade(rules, log[i], log[later]) })
 }
 
 pub spec fn after_meeting<Op: Owned>(rules: Rules<Op>, log: [Op], meeting: Meeting) -> [Op] {
@@ -99,9 +111,11 @@ pub spec fn is_truthful<State: Owned, Op: Owned>(
   later: Op,
 ) -> Bool {
   both = apply(apply(state, earlier), later)
-  (if rules.cancels(earlier, later) { identical(both, state) })
-    and (if rules.combine(earlier, later) is some(op) { identical(both, apply(state, op)) })
-    and (if rules.commutes(earlier, later) { identical(both, apply(apply(state, later), earlier)) })
+  (if can_cancel(rules, earlier, later) { identical(both, state) })
+    and (if combination(rules, earlier, later) is some(op) { identical(both, apply(state, op)) })
+    and (if can_trade(rules, earlier, later) {
+      identical(both, apply(apply(state, later), earlier))
+    })
 }
 
 pub proof fn keeps_state<State: Owned, Op: Owned>(

@@ -15,6 +15,15 @@ pub type Merged<Op: Owned> = nothing | one(Op)
 
 // What two neighbors become, or none if they don't merge. Canceling wins, since it saves more.
 internal fn Rules.merge(self, earlier: Op, later: Op) -> Merged<Op>? {
-  if @cancels(earlier, later) { return :nothing }
-  :one(try @combine(earlier, later))
+  if @ask_cancels(earlier, later) { return :nothing }
+  :one(try @ask_combine(earlier, later))
 }
+
+// The rules are only ever called through these, since a claim can't ask whether a stored function
+// returns, or count its calls.
+
+internal fn Rules.ask_cancels(self, earlier: Op, later: Op) -> Bool { @cancels(earlier, later) }
+
+internal fn Rules.ask_combine(self, earlier: Op, later: Op) -> Op? { @combine(earlier, later) }
+
+internal fn Rules.ask_commutes(self, earlier: Op, later: Op) -> Bool { @commutes(earlier, later) }

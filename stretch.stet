@@ -2,6 +2,8 @@
 //
 // Each operation in turn searches for an earlier one to merge with. A merge may clear the way
 // between two that were already tried, so the operations after it search again a little later.
+import ./meaning { Meeting, after_meeting, can_merge, can_trade, is_allowed, reduces, remainder }
+import ./proofs/reducing
 import ./rules { Merged, Rules }
 
 // How many places apart two operations may be, and still be tried as a pair. Neighbors are 1 apart.
@@ -32,6 +34,8 @@ pub type Stretch<Op: Owned> {
 data Search { earlier: Size, cleared: Size, point: Size }
 
 pub fn Stretch.new(take entries: List<Entry<Op>>, end: Size) -> Stretch<Op> {
+  claim identical(result.entries(), entries), result.end == end, result.is_fresh()
+
   Stretch { end, behind: [], ahead: Deque.of(entries) }
 }
 
@@ -41,20 +45,30 @@ pub fn Stretch.is_done(self) -> Bool {
 
 // Calls each rule at most once. The entries that it moves are a few times `reach` at most.
 pub fn Stretch.step(edit self, rules: Rules<Op>, reach: Reach) {
+  proved require @is_sound(rules)
+  claim @is_sound(rules), @end == old @end
+  claim reduces(rules, (old self).ops(), @ops())
+
+  proof reducing.by_nothing(rules, @ops())
+  spec before = @entries()
   if @search is some(search) {
     @try_pair(search, rules, reach)
   } else if @unsettled_from is some(from) and @is_time_to_recheck(from, reach) {
     @rewind_to(from)
     @overtaken = 0
     @unsettled_from = none
+    prove identical(@entries(), before)
   } else if @ahead.pop_front() is some(next) {
     @behind.push(next)
     if @overtaken > 0 { @overtaken -= 1 } else { @start_search() }
+    prove identical(@entries(), before)
   }
 }
 
 // Returns the entries as they stand, and the groups of originals that were canceled.
 pub fn Stretch.into_parts(take self) -> (List<Entry<Op>>, List<List<Int>>) {
+  claim identical(result.0, @entries()), result.1 == @canceled
+
   var entries = take @behind
   entries.append((take @ahead).into_list())
   (entries, take @canceled)
@@ -67,7 +81,18 @@ fn Stretch.is_time_to_recheck(self, from: Size, reach: Reach) -> Bool {
 }
 
 fn Stretch.rewind_to(edit self, size: Size) {
-  while @behind.size > size { @ahead.push_front(@behind.remove(@behind.size - 1)) }
+  proved require size <= @behind.size
+  claim identical(self, Stretch { ..old self, behind: @behind, ahead: @ahead })
+  claim identical(@behind, (old @behind)[..size])
+  claim identical(@ahead.items(), (old @behind)[size..] + old @ahead.items())
+
+  while @behind.size > size {
+    invariant size <= @behind.size <= old @behind.size
+    invariant identical(@behind, (old @behind)[..@behind.size])
+    invariant identical(@ahead.items(), (old @behind)[@behind.size..] + old @ahead.items())
+
+    @ahead.push_front(@behind.remove(@behind.size - 1))
+  }
 }
 
 fn Stretch.start_search(edit self) {
@@ -80,7 +105,12 @@ fn Stretch.start_search(edit self) {
 }
 
 fn Stretch.try_pair(edit self, search: Search, rules: Rules<Op>, reach: Reach) {
+  proved require @search == search, @is_sound(rules)
+  claim @is_sound(rules), @end == old @end
+  claim reduces(rules, (old self).ops(), @ops())
+
   Search { earlier, cleared, point } = search
+  proof reducing.by_nothing(rules, @ops())
 
   // Most pairs don't merge, so that's asked before any way is cleared. It's asked again when they
   // meet, which saves keeping the answer between steps.
@@ -88,10 +118,17 @@ fn Stretch.try_pair(edit self, search: Search, rules: Rules<Op>, reach: Reach) {
     merged = rules.merge(@behind[earlier].op, @behind[@behind.size - 1].op)
       else return @pass_over(search, rules, reach)
 
-    if cleared == point { return @meet(earlier, point, merged) }
+    if cleared == point {
+      spec before = @ops()
+      spec meeting = Meeting { earlier, point, later: @behind.size - 1 }
+      proof reducing.by_meeting(rules, before, meeting)
+      @meet(earlier, point, merged)
+      prove identical(@ops(), after_meeting(rules, before, meeting))
+      return
+    }
   }
 
-  if rules.commutes(@behind[earlier].op, @behind[cleared].op) {
+  if rules.ask_commutes(@behind[earlier].op, @behind[cleared].op) {
     @search = Search { earlier, cleared: cleared + 1, point }
   } else {
     @pass_over(search, rules, reach)
@@ -101,6 +138,9 @@ fn Stretch.try_pair(edit self, search: Search, rules: Rules<Op>, reach: Reach) {
 // Gives up on this pair, and turns to the operation before it. The search goes on even when the
 // later one is blocked, since an earlier one may be able to come forward to it.
 fn Stretch.pass_over(edit self, search: Search, rules: Rules<Op>, reach: Reach) {
+  proved require @search == search, @is_sound(rules)
+  claim @is_sound(rules), identical(self, Stretch { ..old self, search: @search })
+
   Search { earlier, point, .. } = search
   later = @behind.size - 1
   if earlier == 0 or later - earlier >= reach {
@@ -108,7 +148,7 @@ fn Stretch.pass_over(edit self, search: Search, rules: Rules<Op>, reach: Reach) 
     return
   }
 
-  can_pass = point == earlier + 1 and rules.commutes(@behind[earlier].op, @behind[later].op)
+  can_pass = point == earlier + 1 and rules.ask_commutes(@behind[earlier].op, @behind[later].op)
   @search = Search {
     earlier: earlier - 1,
     cleared: earlier,
@@ -118,6 +158,20 @@ fn Stretch.pass_over(edit self, search: Search, rules: Rules<Op>, reach: Reach) 
 
 // Replaces the pair by what they become, at the point where they meet. That then searches in turn.
 fn Stretch.meet(edit self, earlier: Size, point: Size, take merged: Merged<Op>) {
+  spec ops = (old self).ops()
+  spec last = old @behind.size - 1
+
+  proved require earlier < point < @behind.size
+  claim @end == old @end, @is_fresh()
+  claim identical(
+    @ops(),
+    ops[..earlier]
+      + ops[earlier + 1..point]
+      + (if merged is :one(op) { [op] } else { [] })
+      + ops[point..last]
+      + ops[last + 1..],
+  )
+
   later = @behind.remove(@behind.size - 1)
   @overtaken += @behind.size - point
   @rewind_to(point)
@@ -141,4 +195,29 @@ fn joined(take first: List<Int>, take second: List<Int>) -> List<Int> {
   if longer.size < shorter.size { swap(edit longer, edit shorter) }
   longer.append(shorter)
   longer
+}
+
+pub spec fn Stretch.entries(self) -> [Entry<Op>] { @behind + @ahead.items() }
+
+pub spec fn Stretch.ops(self) -> [Op] { @entries().map(entry => entry.op) }
+
+// Whether what the fields say about the entries is so.
+pub spec fn Stretch.is_sound(self, rules: Rules<Op>) -> Bool {
+  later = @behind.size - 1
+  (if @unsettled_from is some(from) { from <= @behind.size })
+    and if @search is some(Search { earlier, cleared, point }) {
+      earlier < cleared <= point <= later
+        and (every i in earlier + 1..cleared {
+          can_trade(rules, @behind[earlier].op, @behind[i].op)
+        })
+        and (every i in point..later { can_trade(rules, @behind[i].op, @behind[later].op) })
+    }
+}
+
+// Sound for any rules, since no search has found anything out yet.
+pub spec fn Stretch.is_fresh(self) -> Bool {
+  (if @unsettled_from is some(from) { from <= @behind.size })
+    and if @search is some(Search { earlier, cleared, point }) {
+      earlier + 1 == cleared and cleared == point and point == @behind.size - 1
+    }
 }

@@ -20,7 +20,7 @@ proof fn moves_forward<State: Owned, Op: Owned>(
   op: Op,
   others: [Op],
 ) {
-  require are_truthful(rules, apply), every other in others { rules.commutes(op, other) }
+  require are_truthful(rules, apply), every other in others { can_trade(rules, op, other) }
   claim identical(replay(apply, apply(start, op), others), apply(replay(apply, start, others), op))
 
   if others.size > 0 {
@@ -37,7 +37,7 @@ proof fn moves_back<State: Owned, Op: Owned>(
   others: [Op],
   op: Op,
 ) {
-  require are_truthful(rules, apply), every other in others { rules.commutes(other, op) }
+  require are_truthful(rules, apply), every other in others { can_trade(rules, other, op) }
   claim identical(replay(apply, apply(start, op), others), apply(replay(apply, start, others), op))
 
   if others.size > 0 {
