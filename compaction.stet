@@ -3,6 +3,8 @@
 
 pub module
 
+import ./meaning { reduces }
+import ./proofs/reducing
 import ./rules as declared
 import ./stretch { Entry, Stretch }
 
@@ -47,21 +49,43 @@ pub fn compact<Op: Owned>(
   rules: Rules<Op>,
   reach: Reach = any_distance,
 ) -> Compacted<Op> fails PositionOutOfRange {
+  claim fails == any position in protected { position < 0 or position > log.size }
+  claim if succeeds {
+    result.is_reduction_of(log, rules) and result.log.size <= log.size
+  }
+
+  claim if succeeds {
+    every position: Int {
+      result.positions.has(position) == is_protected(position, protected, log.size)
+    }
+  }
+
   var compactor = Compactor.new(log, protected, rules, reach)
-  while not compactor.is_done() { compactor.step() }
+  spec begun = compactor
+  while not compactor.is_done() {
+    invariant compactor.has_same_job(begun)
+
+    compactor.step()
+  }
+
   compactor.into_result()
 }
 
 // Does the work of `compact` in as many installments as the caller likes.
 pub type Compactor<Op: Owned> {
-  rules: Rules<Op>,
+  pub readonly original: ProofOnly<List<Op>>,
+  pub readonly rules: Rules<Op>,
   reach: Reach,
   log_size: Size,
   stretches: List<Stretch<Op>>,
   // The stretches before this one are done.
   current: Size = 0,
 }
-  claim every part in @stretches { part.is_sound(@rules) }
+  claim @current <= @stretches.size, @log_size == @original.size
+  claim covered_by(@stretches, @stretches.size) == @log_size
+  claim every at, part in @stretches {
+    part.stands_for(@original, covered_by(@stretches, at), @rules)
+  }
 
 // The arguments are those of `compact`. This calls none of the rules.
 pub fn Compactor.new(
@@ -70,9 +94,28 @@ pub fn Compactor.new(
   take rules: Rules<Op>,
   reach: Reach = any_distance,
 ) -> Compactor<Op> fails PositionOutOfRange {
+  claim fails == any position in protected { position < 0 or position > log.size }
+  claim if succeeds {
+    identical(result.original, log) and identical(result.rules, rules)
+  }
+
+  claim if succeeds {
+    every position: Int {
+      result.protects(position) == is_protected(position, protected, log.size)
+    }
+  }
+
+  original: ProofOnly<List<Op>> = proof_only(log)
   log_size = log.size
   is_end = stretch_ends(protected, log_size)
-  Compactor { rules, reach, log_size, stretches: split(log, is_end) }
+  stretches = split(log, is_end)
+  prove every at, part in stretches {
+    part.stands_for(original, covered_by(stretches, at), rules)
+  } by {
+    reducing.by_nothing(rules, part.ops())
+  }
+
+  Compactor { original, rules, reach, log_size, stretches }
 }
 
 // Whether there's nothing left to merge.
@@ -80,7 +123,11 @@ pub fn Compactor.is_done(self) -> Bool { @current == @stretches.size }
 
 // Takes that many steps, or fewer if it's done sooner. A step calls each rule at most once.
 pub fn Compactor.advance(edit self, steps: Size) {
+  claim @has_same_job(old self)
+
   for _ in 0..steps {
+    invariant @has_same_job(old self)
+
     if @is_done() { return }
     @step()
   }
@@ -89,6 +136,12 @@ pub fn Compactor.advance(edit self, steps: Size) {
 // Returns the log as it stands, and calls none of the rules. If the compactor isn't done, the
 // result is just as correct, but may be longer.
 pub fn Compactor.into_result(take self) -> Compacted<Op> {
+  claim result.is_reduction_of(@original, @rules), result.log.size <= @original.size
+  claim every position: Int { result.positions.has(position) == @protects(position) }
+
+  spec stretches = @stretches
+  spec original = @original
+  spec rules = @rules
   var compacted = Compacted<Op> {
     log: [],
     positions: Map.of_pairs([(0, 0)]),
@@ -97,19 +150,51 @@ pub fn Compactor.into_result(take self) -> Compacted<Op> {
     fates: [],
   }
 
-  for part in take @stretches { compacted.append(part) }
+  proof reducing.by_nothing(rules, original[..0])
+  for at, part in take @stretches {
+    invariant compacted.is_reduction_of(original[..covered_by(stretches, at)], rules)
+    invariant every position: Int {
+      compacted.positions.has(position) == has_end(stretches[..at], position)
+    }
+
+    spec before = compacted
+    compacted.append(part)
+    proof reduction_grows(
+      before,
+      compacted,
+      original,
+      covered_by(stretches, at),
+      stretches[at],
+      rules,
+    )
+  }
+
   compacted.fates = fates_of(compacted.replaces, @log_size)
   compacted
 }
 
 fn Compactor.step(edit self) {
+  proved require not @is_done()
+  claim @has_same_job(old self)
+
+  spec start = covered_by(@stretches, @current)
   edit part = @stretches[@current]
+  spec before = part.ops()
   part.step(@rules, @reach)
+  proof reducing.in_turn(@rules, @original[start..part.end], before, part.ops())
   if part.is_done() { @current += 1 }
 }
 
 // For each position from 0 to log_size, whether a stretch has to end there.
 fn stretch_ends(protected: [Int], log_size: Size) -> List<Bool> fails PositionOutOfRange {
+  claim fails == any position in protected { position < 0 or position > log_size }
+  claim if succeeds { result.size == log_size + 1 }
+  claim if succeeds {
+    every position in 1..=log_size {
+      result[position] == is_protected(position, protected, log_size)
+    }
+  }
+
   var is_end = List.filled(log_size + 1, false)
   is_end[log_size] = true
   for position in protected {
@@ -122,10 +207,25 @@ fn stretch_ends(protected: [Int], log_size: Size) -> List<Bool> fails PositionOu
 
 // Each stretch is compacted by itself, which is why nothing can cross a protected position.
 fn split<Op: Owned>(take log: List<Op>, is_end: [Bool]) -> List<Stretch<Op>> {
-  claim every part in result { part.is_fresh() }
+  proved require is_end.size == log.size + 1, is_end[log.size]
+  claim covered_by(result, result.size) == log.size
+  claim every at, part in result { part.is_untouched(log, covered_by(result, at)) }
+  claim every position in 1..=log.size { has_end(result, position) == is_end[position] }
 
   var stretches = List<Stretch<Op>>(), entries = List<Entry<Op>>()
   for index, op in take log {
+    invariant covered_by(stretches, stretches.size) == index - entries.size
+    invariant if is_end[index] { entries.is_empty() }
+    invariant every at, entry in entries {
+      identical(entry.op, (old log)[index - entries.size + at])
+    }
+
+    invariant every at, part in stretches {
+      part.is_untouched(old log, covered_by(stretches, at)) and part.end <= index
+    }
+
+    invariant every position in 1..=index { has_end(stretches, position) == is_end[position] }
+
     entries.push(Entry { op, originals: [index] })
     if is_end[index + 1] {
       stretches.push(Stretch.new(replace(edit entries, []), index + 1))
@@ -136,9 +236,18 @@ fn split<Op: Owned>(take log: List<Op>, is_end: [Bool]) -> List<Stretch<Op>> {
 }
 
 fn Compacted.append(edit self, take part: Stretch<Op>) {
+  claim identical(@log, old @log + part.ops())
+  claim every position: Int {
+    @positions.get(position)
+      == if position == part.end { some(@log.size) } else { (old @positions).get(position) }
+  }
+
   end = part.end
   (entries, canceled) = part.into_parts()
-  for entry in take entries {
+  spec all = entries
+  for at, entry in take entries {
+    invariant identical(@log, old @log + all[..at].map(each => each.op))
+
     @log.push(entry.op)
     @replaces.push(entry.originals.sorted())
   }
@@ -156,4 +265,69 @@ fn fates_of(replaces: [List<Int>], count: Size) -> List<Fate> {
   }
 
   fates
+}
+
+// The claims above are written in terms of these definitions, which are never compiled.
+
+pub spec fn is_protected(position: Int, protected: [Int], log_size: Int) -> Bool {
+  position == 0 or position == log_size or protected.has(position)
+}
+
+// Whether the log up to each position was made from the original up to that position, by moves that
+// the rules declare. meaning.keeps_state shows that the two then give the same state.
+pub spec fn Compacted.is_reduction_of(self, original: [Op], rules: Rules<Op>) -> Bool {
+  @positions.get(original.size) == @log.size and every from, to in @positions {
+    0 <= to <= from <= original.size
+      and to <= @log.size
+      and reduces(rules, original[..from], @log[..to])
+  }
+}
+
+pub spec fn Compactor.protects(self, position: Int) -> Bool { has_end(@stretches, position) }
+
+// Whether the two were made from the same arguments.
+pub spec fn Compactor.has_same_job(self, other: Compactor<Op>) -> Bool {
+  identical(@original, other.original)
+    and identical(@rules, other.rules)
+    and @reach == other.reach
+    and @stretches.size == other.stretches.size
+    and every at, part in @stretches { part.end == other.stretches[at].end }
+}
+
+// How many originals the first `count` stretches stand for.
+spec fn covered_by<Op: Owned>(stretches: [Stretch<Op>], count: Int) -> Int {
+  if 0 < count <= stretches.size { stretches[count - 1].end } else { 0 }
+}
+
+spec fn has_end<Op: Owned>(stretches: [Stretch<Op>], position: Int) -> Bool {
+  position == 0 or any part in stretches { part.end == position }
+}
+
+proof fn reduction_grows<Op: Owned>(
+  before: Compacted<Op>,
+  after: Compacted<Op>,
+  original: [Op],
+  start: Int,
+  part: Stretch<Op>,
+  rules: Rules<Op>,
+) {
+  require part.stands_for(original, start, rules), before.is_reduction_of(original[..start], rules)
+  require identical(after.log, before.log + part.ops())
+  require every position: Int {
+    after.positions.get(position)
+      == if position == part.end { some(after.log.size) } else { before.positions.get(position) }
+  }
+
+  claim after.is_reduction_of(original[..part.end], rules)
+
+  prove identical(original[..start][..start], original[..start]),
+    identical(before.log[..before.log.size], before.log)
+
+  reducing.side_by_side(rules, original[..start], before.log, original[start..part.end], part.ops())
+  reducing.never_grows(rules, original[start..part.end], part.ops())
+  prove identical(original[..part.end][..part.end], original[..start] + original[start..part.end])
+  prove every from, to in before.positions {
+    identical(original[..part.end][..from], original[..start][..from])
+      and identical(after.log[..to], before.log[..to])
+  }
 }

@@ -221,3 +221,14 @@ pub spec fn Stretch.is_fresh(self) -> Bool {
       earlier + 1 == cleared and cleared == point and point == @behind.size - 1
     }
 }
+
+// Whether this is what the rules can make of the original log from `start` to the stretch's end.
+pub spec fn Stretch.stands_for(self, original: [Op], start: Int, rules: Rules<Op>) -> Bool {
+  0 <= start < @end <= original.size
+    and @is_sound(rules)
+    and reduces(rules, original[start..@end], @ops())
+}
+
+pub spec fn Stretch.is_untouched(self, original: [Op], start: Int) -> Bool {
+  0 <= start < @end <= original.size and @is_fresh() and identical(@ops(), original[start..@end])
+}

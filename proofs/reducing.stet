@@ -47,6 +47,33 @@ pub proof fn side_by_side<Op: Owned>(
   in_turn(rules, left + right, new_left + right, new_left + new_right)
 }
 
+pub proof fn never_grows<Op: Owned>(rules: Rules<Op>, from: [Op], to: [Op]) {
+  require reduces(rules, from, to)
+  claim to.size <= from.size
+
+  unfold reduces(rules, from, to)
+  prove every history: History {
+    if leads_to(rules, from, history.meetings, to) { to.size <= from.size }
+  } by {
+    history_never_grows(rules, from, history.meetings, to)
+  }
+}
+
+proof fn history_never_grows<Op: Owned>(
+  rules: Rules<Op>,
+  from: [Op],
+  meetings: [Meeting],
+  to: [Op],
+) {
+  require leads_to(rules, from, meetings, to)
+  decreases meetings.size
+  claim to.size <= from.size
+
+  if meetings.size > 0 {
+    history_never_grows(rules, after_meeting(rules, from, meetings[0]), meetings[1..], to)
+  }
+}
+
 proof fn by_history<Op: Owned>(rules: Rules<Op>, from: [Op], history: History, to: [Op]) {
   require leads_to(rules, from, history.meetings, to)
   claim reduces(rules, from, to)
