@@ -3,7 +3,7 @@
 
 pub module
 
-import ./meaning { reduces }
+import ./meaning { is_entry_for, reduces, times_listed }
 import ./proofs/reducing
 import ./rules as declared
 import ./stretch { Entry, Stretch }
@@ -54,6 +54,8 @@ pub fn compact<Op: Owned>(
     result.is_reduction_of(log, rules) and result.log.size <= log.size
   }
 
+  claim if succeeds { result.accounts_for(log) }
+
   claim if succeeds {
     every position: Int {
       result.positions.has(position) == is_protected(position, protected, log.size)
@@ -86,6 +88,7 @@ pub type Compactor<Op: Owned> {
   claim every at, part in @stretches {
     part.stands_for(@original, covered_by(@stretches, at), @rules)
   }
+  claim every at, part in @stretches { part.accounts_for(@original, covered_by(@stretches, at)) }
 
 // The arguments are those of `compact`. This calls none of the rules.
 pub fn Compactor.new(
@@ -137,6 +140,7 @@ pub fn Compactor.advance(edit self, steps: Size) {
 // result is just as correct, but may be longer.
 pub fn Compactor.into_result(take self) -> Compacted<Op> {
   claim result.is_reduction_of(@original, @rules), result.log.size <= @original.size
+  claim result.accounts_for(@original)
   claim every position: Int { result.positions.has(position) == @protects(position) }
 
   spec stretches = @stretches
@@ -152,6 +156,7 @@ pub fn Compactor.into_result(take self) -> Compacted<Op> {
 
   proof reducing.by_nothing(rules, original[..0])
   for at, part in take @stretches {
+    invariant compacted.lists_each_once(covered_by(stretches, at)), compacted.matches(original)
     invariant compacted.is_reduction_of(original[..covered_by(stretches, at)], rules)
     invariant every position: Int {
       compacted.positions.has(position) == has_end(stretches[..at], position)
@@ -159,6 +164,7 @@ pub fn Compactor.into_result(take self) -> Compacted<Op> {
 
     spec before = compacted
     compacted.append(part)
+    proof matches_grow(before, compacted, original, stretches[at])
     proof reduction_grows(
       before,
       compacted,
@@ -215,6 +221,12 @@ fn split<Op: Owned>(take log: List<Op>, is_end: [Bool]) -> List<Stretch<Op>> {
   var stretches = List<Stretch<Op>>(), entries = List<Entry<Op>>()
   for index, op in take log {
     invariant covered_by(stretches, stretches.size) == index - entries.size
+    invariant every at, entry in entries { entry.originals == [index - entries.size + at] }
+    invariant every other: Int {
+      entries.sum(entry => entry.originals.count_of(other))
+        == if index - entries.size <= other < index { 1 } else { 0 }
+    }
+
     invariant if is_end[index] { entries.is_empty() }
     invariant every at, entry in entries {
       identical(entry.op, (old log)[index - entries.size + at])
@@ -237,6 +249,12 @@ fn split<Op: Owned>(take log: List<Op>, is_end: [Bool]) -> List<Stretch<Op>> {
 
 fn Compacted.append(edit self, take part: Stretch<Op>) {
   claim identical(@log, old @log + part.ops())
+  claim every index: Int {
+    @listings(index) == (old self).listings(index) + part.listings(index)
+  }
+
+  claim @replaces == old @replaces + part.entries().map(entry => entry.originals.sorted())
+
   claim every position: Int {
     @positions.get(position)
       == if position == part.end { some(@log.size) } else { (old @positions).get(position) }
@@ -247,19 +265,48 @@ fn Compacted.append(edit self, take part: Stretch<Op>) {
   spec all = entries
   for at, entry in take entries {
     invariant identical(@log, old @log + all[..at].map(each => each.op))
+    invariant @replaces == old @replaces + all[..at].map(each => each.originals.sorted())
+    invariant every index: Int {
+      times_listed(@replaces, index)
+        == times_listed(old @replaces, index)
+          + all[..at].sum(each => each.originals.count_of(index))
+    }
 
     @log.push(entry.op)
     @replaces.push(entry.originals.sorted())
   }
 
-  for group in canceled { @canceled.push(group.sorted()) }
+  for at, group in canceled {
+    invariant every index: Int {
+      times_listed(@canceled, index)
+        == times_listed(old @canceled, index) + times_listed(canceled[..at], index)
+    }
+
+    @canceled.push(group.sorted())
+  }
+
   @positions[end] = @log.size
 }
 
 fn fates_of(replaces: [List<Int>], count: Size) -> List<Fate> {
+  claim result.size == count
+  claim every index, fate in result { is_fate(fate, index, replaces) }
+
   var fates = List.filled(count, Fate.canceled)
   for at, originals in replaces {
-    for original in originals {
+    invariant fates.size == count
+    invariant every index, fate in fates { is_fate(fate, index, replaces[..at]) }
+
+    for done, original in originals {
+      invariant fates.size == count
+      invariant every index, fate in fates {
+        if originals[..done].has(index) {
+          fate is not :canceled and is_fate(fate, index, replaces[..at + 1])
+        } else {
+          is_fate(fate, index, replaces[..at])
+        }
+      }
+
       fates[original] = if originals.size == 1 { :kept(at) } else { :combined(at) }
     }
   }
@@ -280,6 +327,36 @@ pub spec fn Compacted.is_reduction_of(self, original: [Op], rules: Rules<Op>) ->
     0 <= to <= from <= original.size
       and to <= @log.size
       and reduces(rules, original[..from], @log[..to])
+  }
+}
+
+// Whether each original is listed exactly once, and its fate says where.
+pub spec fn Compacted.accounts_for(self, original: [Op]) -> Bool {
+  @lists_each_once(original.size)
+    and @matches(original)
+    and @fates.size == original.size
+    and every index, fate in @fates { is_fate(fate, index, @replaces) }
+}
+
+spec fn Compacted.listings(self, index: Int) -> Int {
+  times_listed(@replaces, index) + times_listed(@canceled, index)
+}
+
+spec fn Compacted.lists_each_once(self, count: Int) -> Bool {
+  every index: Int {
+    @listings(index) == if 0 <= index < count { 1 } else { 0 }
+  }
+}
+
+spec fn Compacted.matches(self, original: [Op]) -> Bool {
+  @replaces.size == @log.size and every at, op in @log { is_entry_for(op, @replaces[at], original) }
+}
+
+spec fn is_fate(fate: Fate, index: Int, replaces: [List<Int>]) -> Bool {
+  match fate {
+    :kept(at) => 0 <= at < replaces.size and replaces[at] == [index]
+    :combined(at) => 0 <= at < replaces.size and replaces[at].size >= 2 and replaces[at].has(index)
+    :canceled => every group in replaces { not group.has(index) }
   }
 }
 
@@ -330,4 +407,16 @@ proof fn reduction_grows<Op: Owned>(
     identical(original[..part.end][..from], original[..start][..from])
       and identical(after.log[..to], before.log[..to])
   }
+}
+
+proof fn matches_grow<Op: Owned>(
+  before: Compacted<Op>,
+  after: Compacted<Op>,
+  original: [Op],
+  part: Stretch<Op>,
+) {
+  require before.matches(original), part.matches(original)
+  require identical(after.log, before.log + part.ops())
+  require after.replaces == before.replaces + part.entries().map(entry => entry.originals.sorted())
+  claim after.matches(original)
 }

@@ -138,3 +138,15 @@ pub proof fn keeps_state<State: Owned, Op: Owned>(
 
   unfold reduces(rules, from, to)
 }
+
+pub spec fn times_listed(groups: [List<Int>], index: Int) -> Int {
+  groups.sum(group => group.count_of(index))
+}
+
+// Whether an entry replaces at least one original, and is that very operation if it's just one.
+pub spec fn is_entry_for<Op: Owned>(op: Op, indexes: [Int], original: [Op]) -> Bool {
+  indexes.size >= 2
+    or (indexes.size == 1
+      and 0 <= indexes[0] < original.size
+      and identical(op, original[indexes[0]]))
+}

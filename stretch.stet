@@ -2,7 +2,10 @@
 //
 // Each operation in turn searches for an earlier one to merge with. A merge may clear the way
 // between two that were already tried, so the operations after it search again a little later.
-import ./meaning { Meeting, after_meeting, can_merge, can_trade, is_allowed, reduces, remainder }
+import ./meaning {
+  Meeting, after_meeting, can_merge, can_trade, is_entry_for, is_allowed, reduces, remainder,
+  times_listed,
+}
 import ./proofs/reducing
 import ./rules { Merged, Rules }
 
@@ -20,7 +23,7 @@ pub type Stretch<Op: Owned> {
   behind: List<Entry<Op>>,
   ahead: Deque<Entry<Op>>,
   // Each item lists originals that together came to nothing.
-  canceled: List<List<Int>> = [],
+  pub readonly canceled: List<List<Int>> = [],
   // How many at the front of `ahead` were overtaken in a merge, and don't search until the recheck.
   overtaken: Size = 0,
   search: Search? = none,
@@ -35,6 +38,7 @@ data Search { earlier: Size, cleared: Size, point: Size }
 
 pub fn Stretch.new(take entries: List<Entry<Op>>, end: Size) -> Stretch<Op> {
   claim identical(result.entries(), entries), result.end == end, result.is_fresh()
+  claim result.canceled.is_empty()
 
   Stretch { end, behind: [], ahead: Deque.of(entries) }
 }
@@ -48,6 +52,7 @@ pub fn Stretch.step(edit self, rules: Rules<Op>, reach: Reach) {
   proved require @is_sound(rules)
   claim @is_sound(rules), @end == old @end
   claim reduces(rules, (old self).ops(), @ops())
+  claim @keeps_accounts(old self)
 
   proof reducing.by_nothing(rules, @ops())
   spec before = @entries()
@@ -108,6 +113,7 @@ fn Stretch.try_pair(edit self, search: Search, rules: Rules<Op>, reach: Reach) {
   proved require @search == search, @is_sound(rules)
   claim @is_sound(rules), @end == old @end
   claim reduces(rules, (old self).ops(), @ops())
+  claim @keeps_accounts(old self)
 
   Search { earlier, cleared, point } = search
   proof reducing.by_nothing(rules, @ops())
@@ -163,6 +169,7 @@ fn Stretch.meet(edit self, earlier: Size, point: Size, take merged: Merged<Op>) 
 
   proved require earlier < point < @behind.size
   claim @end == old @end, @is_fresh()
+  claim @keeps_accounts(old self)
   claim identical(
     @ops(),
     ops[..earlier]
@@ -187,10 +194,35 @@ fn Stretch.meet(edit self, earlier: Size, point: Size, take merged: Merged<Op>) 
       @start_search()
     }
   }
+
+  spec before = (old self).entries()
+  spec middle = @behind[point - 1..]
+  prove identical(
+    @entries(),
+    before[..earlier]
+      + before[earlier + 1..point]
+      + middle
+      + before[point..last]
+      + before[last + 1..],
+  )
+  prove identical(
+    before,
+    before[..earlier]
+      + [before[earlier]]
+      + before[earlier + 1..point]
+      + before[point..last]
+      + [before[last]]
+      + before[last + 1..],
+  )
 }
 
 // Copies only the shorter list, or an operation that absorbs a long run would take quadratic time.
 fn joined(take first: List<Int>, take second: List<Int>) -> List<Int> {
+  claim result.size == first.size + second.size
+  claim every index: Int {
+    result.count_of(index) == first.count_of(index) + second.count_of(index)
+  }
+
   var longer = first, shorter = second
   if longer.size < shorter.size { swap(edit longer, edit shorter) }
   longer.append(shorter)
@@ -230,5 +262,30 @@ pub spec fn Stretch.stands_for(self, original: [Op], start: Int, rules: Rules<Op
 }
 
 pub spec fn Stretch.is_untouched(self, original: [Op], start: Int) -> Bool {
-  0 <= start < @end <= original.size and @is_fresh() and identical(@ops(), original[start..@end])
+  @accounts_for(original, start)
+    and 0 <= start < @end <= original.size
+    and @is_fresh()
+    and identical(@ops(), original[start..@end])
+}
+
+// How many times an original is listed, by an entry or as canceled.
+pub spec fn Stretch.listings(self, index: Int) -> Int {
+  @entries().sum(entry => entry.originals.count_of(index)) + times_listed(@canceled, index)
+}
+
+// Whether each entry replaces something, and one that replaces a single original is that original.
+pub spec fn Stretch.matches(self, original: [Op]) -> Bool {
+  every entry in @entries() { is_entry_for(entry.op, entry.originals, original) }
+}
+
+pub spec fn Stretch.accounts_for(self, original: [Op], start: Int) -> Bool {
+  @matches(original) and every index: Int {
+    @listings(index) == if start <= index < @end { 1 } else { 0 }
+  }
+}
+
+pub spec fn Stretch.keeps_accounts(self, before: Stretch<Op>) -> Bool {
+  (every index: Int { @listings(index) == before.listings(index) }) and every original: List<Op> {
+    if before.matches(original) { @matches(original) }
+  }
 }
