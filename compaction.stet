@@ -3,7 +3,7 @@
 
 pub module
 
-import ./meaning { is_entry_for, reduces, times_listed }
+import ./meaning { Meeting, is_allowed, is_entry_for, is_settled, reduces, times_listed }
 import ./proofs/reducing
 import ./rules as declared
 import ./stretch { Entry, Stretch }
@@ -55,6 +55,7 @@ pub fn compact<Op: Owned>(
   }
 
   claim if succeeds { result.accounts_for(log) }
+  claim if succeeds { result.is_fully_merged(rules, reach) }
 
   claim if succeeds {
     every position: Int {
@@ -77,13 +78,16 @@ pub fn compact<Op: Owned>(
 pub type Compactor<Op: Owned> {
   pub readonly original: ProofOnly<List<Op>>,
   pub readonly rules: Rules<Op>,
-  reach: Reach,
+  pub readonly reach: Reach,
   log_size: Size,
   stretches: List<Stretch<Op>>,
   // The stretches before this one are done.
   current: Size = 0,
 }
   claim @current <= @stretches.size, @log_size == @original.size
+  claim every at, part in @stretches {
+    part.is_thorough(@rules, @reach) and (at >= @current or part.is_done())
+  }
   claim covered_by(@stretches, @stretches.size) == @log_size
   claim every at, part in @stretches {
     part.stands_for(@original, covered_by(@stretches, at), @rules)
@@ -99,7 +103,7 @@ pub fn Compactor.new(
 ) -> Compactor<Op> fails PositionOutOfRange {
   claim fails == any position in protected { position < 0 or position > log.size }
   claim if succeeds {
-    identical(result.original, log) and identical(result.rules, rules)
+    identical(result.original, log) and identical(result.rules, rules) and result.reach == reach
   }
 
   claim if succeeds {
@@ -141,11 +145,14 @@ pub fn Compactor.advance(edit self, steps: Size) {
 pub fn Compactor.into_result(take self) -> Compacted<Op> {
   claim result.is_reduction_of(@original, @rules), result.log.size <= @original.size
   claim result.accounts_for(@original)
+  claim if @is_done() { result.is_fully_merged(@rules, @reach) }
   claim every position: Int { result.positions.has(position) == @protects(position) }
 
   spec stretches = @stretches
   spec original = @original
   spec rules = @rules
+  spec reach = @reach
+  spec is_done = @is_done()
   var compacted = Compacted<Op> {
     log: [],
     positions: Map.of_pairs([(0, 0)]),
@@ -157,6 +164,7 @@ pub fn Compactor.into_result(take self) -> Compacted<Op> {
   proof reducing.by_nothing(rules, original[..0])
   for at, part in take @stretches {
     invariant compacted.lists_each_once(covered_by(stretches, at)), compacted.matches(original)
+    invariant if is_done { compacted.is_fully_merged(rules, reach) }
     invariant compacted.is_reduction_of(original[..covered_by(stretches, at)], rules)
     invariant every position: Int {
       compacted.positions.has(position) == has_end(stretches[..at], position)
@@ -165,6 +173,10 @@ pub fn Compactor.into_result(take self) -> Compacted<Op> {
     spec before = compacted
     compacted.append(part)
     proof matches_grow(before, compacted, original, stretches[at])
+    proof if is_done {
+      merged_part_grows(before, compacted, covered_by(stretches, at), stretches[at], rules, reach)
+    }
+
     proof reduction_grows(
       before,
       compacted,
@@ -360,6 +372,15 @@ spec fn is_fate(fate: Fate, index: Int, replaces: [List<Int>]) -> Bool {
   }
 }
 
+// Whether any pair within reach that could still meet and merge has a protected position between.
+pub spec fn Compacted.is_fully_merged(self, rules: Rules<Op>, reach: Int) -> Bool {
+  every meeting: Meeting {
+    if meeting.later - meeting.earlier <= reach and is_allowed(rules, @log, meeting) {
+      any _, position in @positions { meeting.earlier < position <= meeting.later }
+    }
+  }
+}
+
 pub spec fn Compactor.protects(self, position: Int) -> Bool { has_end(@stretches, position) }
 
 // Whether the two were made from the same arguments.
@@ -419,4 +440,40 @@ proof fn matches_grow<Op: Owned>(
   require identical(after.log, before.log + part.ops())
   require after.replaces == before.replaces + part.entries().map(entry => entry.originals.sorted())
   claim after.matches(original)
+}
+
+proof fn merged_part_grows<Op: Owned>(
+  before: Compacted<Op>,
+  after: Compacted<Op>,
+  start: Int,
+  part: Stretch<Op>,
+  rules: Rules<Op>,
+  reach: Int,
+) {
+  require before.is_fully_merged(rules, reach),
+    is_settled(rules, part.ops(), reach, part.ops().size)
+  require identical(after.log, before.log + part.ops()),
+    before.positions.get(start) == before.log.size
+  require every from, to in before.positions { after.positions.get(from) == to }
+  claim after.is_fully_merged(rules, reach)
+
+  size = before.log.size
+  prove every meeting: Meeting {
+    if meeting.later - meeting.earlier <= reach and is_allowed(rules, after.log, meeting) {
+      any _, position in after.positions { meeting.earlier < position <= meeting.later }
+    }
+  } by {
+    if meeting.later < size {
+      prove is_allowed(rules, before.log, meeting)
+    } else if meeting.earlier >= size {
+      prove every i, op in part.ops() { identical(op, after.log[size + i]) }
+      prove is_allowed(rules, part.ops(), Meeting {
+        earlier: meeting.earlier - size,
+        point: meeting.point - size,
+        later: meeting.later - size,
+      })
+    } else {
+      prove after.positions.get(start) == size
+    }
+  }
 }

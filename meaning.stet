@@ -50,6 +50,15 @@ pub spec fn is_allowed<Op: Owned>(rules: Rules<Op>, log: [Op], meeting: Meeting)
     and (every i in point..later { can_trade(rules, log[i], log[later]) })
 }
 
+// Whether no pair that's within reach could meet and merge, among the first `count` operations.
+pub spec fn is_settled<Op: Owned>(rules: Rules<Op>, log: [Op], reach: Int, count: Int) -> Bool {
+  every meeting: Meeting {
+    if meeting.later < count and meeting.later - meeting.earlier <= reach {
+      not is_allowed(rules, log, meeting)
+    }
+  }
+}
+
 pub spec fn after_meeting<Op: Owned>(rules: Rules<Op>, log: [Op], meeting: Meeting) -> [Op] {
   require 0 <= meeting.earlier < meeting.point <= meeting.later < log.size
 

@@ -3,8 +3,8 @@
 // Each operation in turn searches for an earlier one to merge with. A merge may clear the way
 // between two that were already tried, so the operations after it search again a little later.
 import ./meaning {
-  Meeting, after_meeting, can_merge, can_trade, is_entry_for, is_allowed, reduces, remainder,
-  times_listed,
+  is_settled, Meeting, after_meeting, can_merge, can_trade, is_entry_for, is_allowed, reduces,
+  remainder, times_listed,
 }
 import ./proofs/reducing
 import ./rules { Merged, Rules }
@@ -38,7 +38,7 @@ data Search { earlier: Size, cleared: Size, point: Size }
 
 pub fn Stretch.new(take entries: List<Entry<Op>>, end: Size) -> Stretch<Op> {
   claim identical(result.entries(), entries), result.end == end, result.is_fresh()
-  claim result.canceled.is_empty()
+  claim result.canceled.is_empty(), result.is_unstarted()
 
   Stretch { end, behind: [], ahead: Deque.of(entries) }
 }
@@ -52,6 +52,7 @@ pub fn Stretch.step(edit self, rules: Rules<Op>, reach: Reach) {
   proved require @is_sound(rules)
   claim @is_sound(rules), @end == old @end
   claim reduces(rules, (old self).ops(), @ops())
+  claim if (old self).is_thorough(rules, reach) { @is_thorough(rules, reach) }
   claim @keeps_accounts(old self)
 
   proof reducing.by_nothing(rules, @ops())
@@ -113,6 +114,7 @@ fn Stretch.try_pair(edit self, search: Search, rules: Rules<Op>, reach: Reach) {
   proved require @search == search, @is_sound(rules)
   claim @is_sound(rules), @end == old @end
   claim reduces(rules, (old self).ops(), @ops())
+  claim if (old self).is_thorough(rules, reach) { @is_thorough(rules, reach) }
   claim @keeps_accounts(old self)
 
   Search { earlier, cleared, point } = search
@@ -130,6 +132,7 @@ fn Stretch.try_pair(edit self, search: Search, rules: Rules<Op>, reach: Reach) {
       proof reducing.by_meeting(rules, before, meeting)
       @meet(earlier, point, merged)
       prove identical(@ops(), after_meeting(rules, before, meeting))
+      prove identical(@ops()[..earlier], before[..earlier])
       return
     }
   }
@@ -145,7 +148,9 @@ fn Stretch.try_pair(edit self, search: Search, rules: Rules<Op>, reach: Reach) {
 // later one is blocked, since an earlier one may be able to come forward to it.
 fn Stretch.pass_over(edit self, search: Search, rules: Rules<Op>, reach: Reach) {
   proved require @search == search, @is_sound(rules)
+  proved require is_hopeless(rules, @behind, search)
   claim @is_sound(rules), identical(self, Stretch { ..old self, search: @search })
+  claim if (old self).is_thorough(rules, reach) { @is_thorough(rules, reach) }
 
   Search { earlier, point, .. } = search
   later = @behind.size - 1
@@ -169,6 +174,7 @@ fn Stretch.meet(edit self, earlier: Size, point: Size, take merged: Merged<Op>) 
 
   proved require earlier < point < @behind.size
   claim @end == old @end, @is_fresh()
+  claim @unsettled_from == min(old @unsettled_from else earlier, earlier)
   claim @keeps_accounts(old self)
   claim identical(
     @ops(),
@@ -264,7 +270,7 @@ pub spec fn Stretch.stands_for(self, original: [Op], start: Int, rules: Rules<Op
 pub spec fn Stretch.is_untouched(self, original: [Op], start: Int) -> Bool {
   @accounts_for(original, start)
     and 0 <= start < @end <= original.size
-    and @is_fresh()
+    and @is_unstarted()
     and identical(@ops(), original[start..@end])
 }
 
@@ -288,4 +294,32 @@ pub spec fn Stretch.keeps_accounts(self, before: Stretch<Op>) -> Bool {
   (every index: Int { @listings(index) == before.listings(index) }) and every original: List<Op> {
     if before.matches(original) { @matches(original) }
   }
+}
+
+pub spec fn Stretch.is_unstarted(self) -> Bool {
+  @behind.is_empty() and @overtaken == 0 and @search is none and @unsettled_from is none
+}
+
+// Whether no pair that the searches have left behind for good could still merge.
+pub spec fn Stretch.is_thorough(self, rules: Rules<Op>, reach: Int) -> Bool {
+  if @unsettled_from is some(from) { return is_settled(rules, @ops(), reach, from) }
+  if @overtaken > 0 { return false }
+  Search { earlier, point, .. } = @search else return is_settled(rules, @ops(), reach, @behind.size)
+  later = @behind.size - 1
+  earlier < point <= later
+    and is_settled(rules, @ops(), reach, later)
+    and (point == earlier + 1 or not can_trade(rules, @behind[point - 1].op, @behind[later].op))
+    and every meeting: Meeting {
+      if meeting.later == later and meeting.earlier > earlier {
+        not is_allowed(rules, @ops(), meeting)
+      }
+    }
+}
+
+// Whether the pair doesn't merge, or the earlier one is blocked before it gets to the point.
+spec fn is_hopeless<Op: Owned>(rules: Rules<Op>, behind: [Entry<Op>], search: Search) -> Bool {
+  Search { earlier, cleared, point } = search
+  earlier < cleared < behind.size
+    and (not can_merge(rules, behind[earlier].op, behind[behind.size - 1].op)
+      or (cleared < point and not can_trade(rules, behind[earlier].op, behind[cleared].op)))
 }
