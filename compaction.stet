@@ -6,7 +6,7 @@ pub module
 import ./meaning { Meeting, is_allowed, is_entry_for, is_settled, reduces, times_listed }
 import ./proofs/reducing
 import ./rules as declared
-import ./stretch { Entry, Stretch }
+import ./stretch { Entry, Stretch, Work }
 
 pub type Rules<Op: Owned> = declared.Rules<Op>
 
@@ -63,9 +63,21 @@ pub fn compact<Op: Owned>(
     }
   }
 
+  claim terminates
+
   var compactor = Compactor.new(log, protected, rules, reach)
   spec begun = compactor
   while not compactor.is_done() {
+    spec work = compactor.work_left()
+
+    decreases (
+      compactor.stretches.size - compactor.current,
+      work.entries,
+      work.rechecks,
+      work.searches,
+      work.pairs,
+      work.trades,
+    )
     invariant compactor.has_same_job(begun)
 
     compactor.step()
@@ -131,9 +143,17 @@ pub fn Compactor.is_done(self) -> Bool { @current == @stretches.size }
 // Takes that many steps, or fewer if it's done sooner. A step calls each rule at most once.
 pub fn Compactor.advance(edit self, steps: Size) {
   claim @has_same_job(old self)
+  claim if steps > 0 and not (old self).is_done() { @is_further_than(old self) }
+  claim Rules.ask_cancels.calls.size <= steps,
+    Rules.ask_combine.calls.size <= steps,
+    Rules.ask_commutes.calls.size <= steps
 
-  for _ in 0..steps {
+  for taken in 0..steps {
     invariant @has_same_job(old self)
+    invariant if taken == 0 { identical(self, old self) } else { @is_further_than(old self) }
+    invariant Rules.ask_cancels.calls.size <= taken,
+      Rules.ask_combine.calls.size <= taken,
+      Rules.ask_commutes.calls.size <= taken
 
     if @is_done() { return }
     @step()
@@ -193,13 +213,16 @@ pub fn Compactor.into_result(take self) -> Compacted<Op> {
 
 fn Compactor.step(edit self) {
   proved require not @is_done()
-  claim @has_same_job(old self)
+  claim @has_same_job(old self), @is_further_than(old self)
+  claim Rules.ask_cancels.calls.size <= 1,
+    Rules.ask_combine.calls.size <= 1,
+    Rules.ask_commutes.calls.size <= 1
 
   spec start = covered_by(@stretches, @current)
   edit part = @stretches[@current]
-  spec before = part.ops()
+  spec before = part
   part.step(@rules, @reach)
-  proof reducing.in_turn(@rules, @original[start..part.end], before, part.ops())
+  proof reducing.in_turn(@rules, @original[start..part.end], before.ops(), part.ops())
   if part.is_done() { @current += 1 }
 }
 
@@ -390,6 +413,17 @@ pub spec fn Compactor.has_same_job(self, other: Compactor<Op>) -> Bool {
     and @reach == other.reach
     and @stretches.size == other.stretches.size
     and every at, part in @stretches { part.end == other.stretches[at].end }
+}
+
+// No compactor can go further and further forever, which is why `compact` ends.
+pub spec fn Compactor.is_further_than(self, other: Compactor<Op>) -> Bool {
+  @current > other.current
+    or (@current == other.current and @work_left().is_less_than(other.work_left()))
+}
+
+spec fn Compactor.work_left(self) -> Work {
+  if @current < @stretches.size { return @stretches[@current].work_left() }
+  Work { entries: 0, rechecks: 0, searches: 0, pairs: 0, trades: 0 }
 }
 
 // How many originals the first `count` stretches stand for.

@@ -13,7 +13,7 @@ import ./rules { Merged, Rules }
 pub type Reach = Int where it >= 1
 
 // An operation, with the indexes in the original log of those that it replaces, in no order.
-pub data Entry<Op: Owned> { op: Op, originals: List<Int> }
+pub data Entry<Op: Owned> { op: Op, originals: List<Int> } where originals.size >= 1
 
 // The entries are those behind and then those ahead. Merges happen at the end of `behind`, so
 // that they don't shift the rest of a long log.
@@ -54,6 +54,12 @@ pub fn Stretch.step(edit self, rules: Rules<Op>, reach: Reach) {
   claim reduces(rules, (old self).ops(), @ops())
   claim if (old self).is_thorough(rules, reach) { @is_thorough(rules, reach) }
   claim @keeps_accounts(old self)
+
+  claim if (old self).is_done() {
+    @is_done()
+  } else {
+    @work_left().is_less_than((old self).work_left())
+  }
 
   proof reducing.by_nothing(rules, @ops())
   spec before = @entries()
@@ -116,6 +122,7 @@ fn Stretch.try_pair(edit self, search: Search, rules: Rules<Op>, reach: Reach) {
   claim reduces(rules, (old self).ops(), @ops())
   claim if (old self).is_thorough(rules, reach) { @is_thorough(rules, reach) }
   claim @keeps_accounts(old self)
+  claim @work_left().is_less_than((old self).work_left())
 
   Search { earlier, cleared, point } = search
   proof reducing.by_nothing(rules, @ops())
@@ -151,6 +158,7 @@ fn Stretch.pass_over(edit self, search: Search, rules: Rules<Op>, reach: Reach) 
   proved require is_hopeless(rules, @behind, search)
   claim @is_sound(rules), identical(self, Stretch { ..old self, search: @search })
   claim if (old self).is_thorough(rules, reach) { @is_thorough(rules, reach) }
+  claim if @search is some(next) { next.earlier < search.earlier }
 
   Search { earlier, point, .. } = search
   later = @behind.size - 1
@@ -290,9 +298,10 @@ pub spec fn Stretch.accounts_for(self, original: [Op], start: Int) -> Bool {
   }
 }
 
+// Whether the same originals are listed, and only combining has made new entries.
 pub spec fn Stretch.keeps_accounts(self, before: Stretch<Op>) -> Bool {
-  (every index: Int { @listings(index) == before.listings(index) }) and every original: List<Op> {
-    if before.matches(original) { @matches(original) }
+  (every index: Int { @listings(index) == before.listings(index) }) and every entry in @entries() {
+    entry.originals.size >= 2 or any other in before.entries() { identical(other, entry) }
   }
 }
 
@@ -322,4 +331,25 @@ spec fn is_hopeless<Op: Owned>(rules: Rules<Op>, behind: [Entry<Op>], search: Se
   earlier < cleared < behind.size
     and (not can_merge(rules, behind[earlier].op, behind[behind.size - 1].op)
       or (cleared < point and not can_trade(rules, behind[earlier].op, behind[cleared].op)))
+}
+
+// Each step lowers one of these and leaves those before it alone, so the steps come to an end.
+pub spec data Work { entries: Int, rechecks: Int, searches: Int, pairs: Int, trades: Int }
+
+pub spec fn Stretch.work_left(self) -> Work {
+  Work {
+    entries: @behind.size + @ahead.size,
+    rechecks: if @unsettled_from is none { 0 } else { 1 },
+    searches: @ahead.size,
+    pairs: if @search is some(search) { search.earlier + 1 } else { 0 },
+    trades: if @search is some(search) { max(search.point - search.cleared, 0) } else { 0 },
+  }
+}
+
+pub spec fn Work.is_less_than(self, other: Work) -> Bool {
+  if @entries != other.entries { return @entries < other.entries }
+  if @rechecks != other.rechecks { return @rechecks < other.rechecks }
+  if @searches != other.searches { return @searches < other.searches }
+  if @pairs != other.pairs { return @pairs < other.pairs }
+  @trades < other.trades
 }
