@@ -1,7 +1,7 @@
 // The lemmas behind `keeps_state`.
 part of meaning
 
-proof fn replay_in_two<State: Owned, Op: Owned>(
+pub proof fn replay_in_two<State: Owned, Op: Owned>(
   apply: fn(State, Op) -> State,
   start: State,
   first: [Op],

@@ -1,0 +1,110 @@
+// The package's promises from end to end, for any rules and any way of applying an operation. This
+// file is only here for its proofs.
+import ./compaction { Compacted, Compactor, PositionOutOfRange, Reach, Rules, compact }
+import ./meaning { are_truthful, keeps_state, replay }
+
+// These can stand for any types, since the package does nothing with an operation but move it and
+// show it to the rules.
+pub data Op { id: Int }
+pub data State { id: Int }
+
+pub fn compact_at_once(
+  log: List<Op>,
+  protected: [Int],
+  rules: Rules<Op>,
+  reach: Reach,
+  apply: fn(State, Op) -> State,
+  start: State,
+) -> Compacted<Op> fails PositionOutOfRange {
+  claim if succeeds and are_truthful(rules, apply) {
+    no_reader_can_tell(log, protected, result, apply, start)
+  }
+
+  claim if succeeds { result.log.size <= log.size and result.accounts_for(log) }
+  claim if succeeds { result.is_fully_merged(rules, reach) }
+  claim terminates
+
+  compacted = compact(log, protected, rules, reach)
+  proof if are_truthful(rules, apply) {
+    readers_are_safe(log, protected, compacted, rules, apply, start)
+  }
+
+  compacted
+}
+
+// The same holds however the work is divided, and wherever it stops.
+pub fn compact_in_part(
+  log: List<Op>,
+  protected: [Int],
+  rules: Rules<Op>,
+  reach: Reach,
+  installments: [Size],
+  apply: fn(State, Op) -> State,
+  start: State,
+) -> Compacted<Op> fails PositionOutOfRange {
+  claim if succeeds and are_truthful(rules, apply) {
+    no_reader_can_tell(log, protected, result, apply, start)
+  }
+
+  claim if succeeds { result.log.size <= log.size and result.accounts_for(log) }
+
+  var compactor = Compactor.new(log, protected, rules, reach)
+  spec begun = compactor
+  for steps in installments {
+    invariant compactor.has_same_job(begun)
+
+    compactor.advance(steps)
+  }
+
+  compacted = compactor.into_result()
+  proof if are_truthful(rules, apply) {
+    readers_are_safe(log, protected, compacted, rules, apply, start)
+  }
+
+  compacted
+}
+
+// A new reader ends in the same state. So does one that paused, and goes on in the shorter log from
+// its new position. And replaying the shorter log to there gives the state that it paused in.
+spec fn no_reader_can_tell(
+  log: [Op],
+  protected: [Int],
+  compacted: Compacted<Op>,
+  apply: fn(State, Op) -> State,
+  start: State,
+) -> Bool {
+  at_end = replay(apply, start, log)
+  replay(apply, start, compacted.log) == at_end and every paused in protected {
+    0 <= paused <= log.size
+      and compacted.positions.get(paused) is some(moved)
+      and 0 <= moved <= compacted.log.size
+      and replay(apply, start, compacted.log[..moved]) == replay(apply, start, log[..paused])
+      and replay(apply, replay(apply, start, log[..paused]), compacted.log[moved..]) == at_end
+  }
+}
+
+proof fn readers_are_safe(
+  log: [Op],
+  protected: [Int],
+  compacted: Compacted<Op>,
+  rules: Rules<Op>,
+  apply: fn(State, Op) -> State,
+  start: State,
+) {
+  require are_truthful(rules, apply), compacted.is_reduction_of(log, rules)
+  require every paused in protected { compacted.positions.has(paused) }
+  claim no_reader_can_tell(log, protected, compacted, apply, start)
+
+  prove log[..log.size] == log, compacted.log[..compacted.log.size] == compacted.log
+
+  keeps_state(rules, apply, start, log, compacted.log)
+  prove every paused, moved in compacted.positions {
+    replay(apply, start, compacted.log[..moved]) == replay(apply, start, log[..paused])
+      and replay(apply, replay(apply, start, log[..paused]), compacted.log[moved..])
+        == replay(apply, start, log)
+  } by {
+    keeps_state(rules, apply, start, log[..paused], compacted.log[..moved])
+    prove compacted.log[..moved] + compacted.log[moved..] == compacted.log
+    meaning.replay_in_two(apply, start, compacted.log[..moved], compacted.log[moved..])
+  }
+}
