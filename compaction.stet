@@ -3,6 +3,8 @@
 
 pub module
 
+must only panic explicitly
+
 import ./meaning { Meeting, is_allowed, is_entry_for, is_settled, reduces, times_listed }
 import ./proofs/reducing
 import ./rules as declared
@@ -207,6 +209,7 @@ pub fn Compactor.into_result(take self) -> Compacted<Op> {
     )
   }
 
+  proof listed_are_in_range(compacted, original.size)
   compacted.fates = fates_of(compacted.replaces, @log_size)
   compacted
 }
@@ -324,6 +327,10 @@ fn Compacted.append(edit self, take part: Stretch<Op>) {
 }
 
 fn fates_of(replaces: [List<Int>], count: Size) -> List<Fate> {
+  proved require every group in replaces {
+    every index in group { 0 <= index < count }
+  }
+
   claim result.size == count
   claim every index, fate in result { is_fate(fate, index, replaces) }
 
@@ -509,5 +516,16 @@ proof fn merged_part_grows<Op: Owned>(
     } else {
       prove after.positions.get(start) == size
     }
+  }
+}
+
+proof fn listed_are_in_range<Op: Owned>(compacted: Compacted<Op>, count: Int) {
+  require compacted.lists_each_once(count)
+  claim every group in compacted.replaces {
+    every index in group { 0 <= index < count }
+  } by {
+    prove group.count_of(index) >= 1
+    prove times_listed(compacted.replaces, index) >= 1
+    prove compacted.listings(index) >= 1
   }
 }

@@ -180,7 +180,7 @@ fn Stretch.meet(edit self, earlier: Size, point: Size, take merged: Merged<Op>) 
   spec ops = (old self).ops()
   spec last = old @behind.size - 1
 
-  proved require earlier < point < @behind.size
+  proved require earlier < point < @behind.size, @overtaken <= @ahead.size
   claim @end == old @end, @is_fresh()
   claim @unsettled_from == min(old @unsettled_from else earlier, earlier)
   claim @keeps_accounts(old self)
@@ -194,8 +194,9 @@ fn Stretch.meet(edit self, earlier: Size, point: Size, take merged: Merged<Op>) 
   )
 
   later = @behind.remove(@behind.size - 1)
-  @overtaken += @behind.size - point
+  passed = @behind.size - point
   @rewind_to(point)
+  @overtaken += passed
   originals = joined(@behind.remove(earlier).originals, later.originals)
   @unsettled_from = min(@unsettled_from else earlier, earlier)
   match take merged {
@@ -250,7 +251,8 @@ pub spec fn Stretch.ops(self) -> [Op] { @entries().map(entry => entry.op) }
 // Whether what the fields say about the entries is so.
 pub spec fn Stretch.is_sound(self, rules: Rules<Op>) -> Bool {
   later = @behind.size - 1
-  (if @unsettled_from is some(from) { from <= @behind.size })
+  @overtaken <= @ahead.size
+    and (if @unsettled_from is some(from) { from <= @behind.size })
     and if @search is some(Search { earlier, cleared, point }) {
       earlier < cleared <= point <= later
         and (every i in earlier + 1..cleared {
@@ -262,7 +264,8 @@ pub spec fn Stretch.is_sound(self, rules: Rules<Op>) -> Bool {
 
 // Sound for any rules, since no search has found anything out yet.
 pub spec fn Stretch.is_fresh(self) -> Bool {
-  (if @unsettled_from is some(from) { from <= @behind.size })
+  @overtaken <= @ahead.size
+    and (if @unsettled_from is some(from) { from <= @behind.size })
     and if @search is some(Search { earlier, cleared, point }) {
       earlier + 1 == cleared and cleared == point and point == @behind.size - 1
     }
