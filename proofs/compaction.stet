@@ -1,0 +1,90 @@
+// The lemmas for putting the stretches together into a result.
+part of compaction
+
+proof fn reduction_grows<Op: Owned>(
+  before: Compacted<Op>,
+  after: Compacted<Op>,
+  original: [Op],
+  start: Int,
+  part: Stretch<Op>,
+  rules: Rules<Op>,
+) {
+  require part.stands_for(original, start, rules), before.is_reduction_of(original[..start], rules)
+  require identical(after.log, before.log + part.ops())
+  require every position: Int {
+    after.positions.get(position)
+      == if position == part.end { some(after.log.size) } else { before.positions.get(position) }
+  }
+
+  claim after.is_reduction_of(original[..part.end], rules)
+
+  prove identical(original[..start][..start], original[..start]),
+    identical(before.log[..before.log.size], before.log)
+
+  reducing.side_by_side(rules, original[..start], before.log, original[start..part.end], part.ops())
+  reducing.never_grows(rules, original[start..part.end], part.ops())
+  prove identical(original[..part.end][..part.end], original[..start] + original[start..part.end])
+  prove every from, to in before.positions {
+    identical(original[..part.end][..from], original[..start][..from])
+      and identical(after.log[..to], before.log[..to])
+  }
+}
+
+proof fn matches_grow<Op: Owned>(
+  before: Compacted<Op>,
+  after: Compacted<Op>,
+  original: [Op],
+  part: Stretch<Op>,
+) {
+  require before.matches(original), part.matches(original)
+  require identical(after.log, before.log + part.ops())
+  require after.replaces == before.replaces + part.entries().map(entry => entry.originals.sorted())
+  claim after.matches(original)
+}
+
+proof fn merged_part_grows<Op: Owned>(
+  before: Compacted<Op>,
+  after: Compacted<Op>,
+  start: Int,
+  part: Stretch<Op>,
+  rules: Rules<Op>,
+  reach: Int,
+) {
+  require before.is_fully_merged(rules, reach),
+    is_settled(rules, part.ops(), reach, part.ops().size)
+  require identical(after.log, before.log + part.ops()),
+    before.positions.get(start) == before.log.size
+  require every from, to in before.positions { after.positions.get(from) == to }
+  claim after.is_fully_merged(rules, reach)
+
+  size = before.log.size
+  prove every meeting: Meeting {
+    if meeting.later - meeting.earlier <= reach and is_allowed(rules, after.log, meeting) {
+      any _, position in after.positions { meeting.earlier < position <= meeting.later }
+    }
+  } by {
+    if meeting.later < size {
+      prove is_allowed(rules, before.log, meeting)
+    } else if meeting.earlier >= size {
+      prove every i, op in part.ops() { identical(op, after.log[size + i]) }
+      prove is_allowed(rules, part.ops(), Meeting {
+        earlier: meeting.earlier - size,
+        point: meeting.point - size,
+        later: meeting.later - size,
+      })
+    } else {
+      prove after.positions.get(start) == size
+    }
+  }
+}
+
+proof fn listed_are_in_range<Op: Owned>(compacted: Compacted<Op>, count: Int) {
+  require compacted.lists_each_once(count)
+  claim every group in compacted.replaces {
+    every index in group { 0 <= index < count }
+  } by {
+    prove group.count_of(index) >= 1
+    prove times_listed(compacted.replaces, index) >= 1
+    prove compacted.listings(index) >= 1
+  }
+}
