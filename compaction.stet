@@ -70,7 +70,6 @@ pub fn compact<Op: Owned>(
   claim terminates
 
   var compactor = Compactor.new(log, protected, rules, reach)
-  spec begun = compactor
   while not compactor.is_done() {
     spec work = compactor.work_left()
 
@@ -82,7 +81,6 @@ pub fn compact<Op: Owned>(
       work.pairs,
       work.trades,
     )
-    invariant compactor.has_same_job(begun)
 
     compactor.step()
   }
@@ -188,7 +186,6 @@ pub fn Compactor.into_result(take self) -> Compacted<Op> {
   proof reducing.by_nothing(rules, original[..0])
   for at, part in take @stretches {
     invariant compacted.lists_each_once(covered_by(stretches, at)), compacted.matches(original)
-    invariant if is_done { compacted.is_fully_merged(rules, reach) }
     invariant compacted.is_reduction_of(original[..covered_by(stretches, at)], rules)
     invariant every position: Int {
       compacted.positions.has(position) == has_end(stretches[..at], position)
@@ -276,8 +273,6 @@ fn split<Op: Owned>(take log: List<Op>, is_end: [Bool]) -> List<Stretch<Op>> {
       part.is_untouched(old log, covered_by(stretches, at)) and part.end <= index
     }
 
-    invariant every position in 1..=index { has_end(stretches, position) == is_end[position] }
-
     entries.push(Entry { op, originals: [index] })
     if is_end[index + 1] {
       stretches.push(Stretch.new(replace(edit entries, []), index + 1))
@@ -338,11 +333,7 @@ fn fates_of(replaces: [List<Int>], count: Size) -> List<Fate> {
 
   var fates = List.filled(count, Fate.canceled)
   for at, originals in replaces {
-    invariant fates.size == count
-    invariant every index, fate in fates { is_fate(fate, index, replaces[..at]) }
-
     for done, original in originals {
-      invariant fates.size == count
       invariant every index, fate in fates {
         if originals[..done].has(index) {
           fate is not :canceled and is_fate(fate, index, replaces[..at + 1])

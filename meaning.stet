@@ -144,8 +144,6 @@ pub proof fn keeps_state<State: Owned, Op: Owned>(
   } by {
     history_keeps_state(rules, apply, start, from, history.meetings, to)
   }
-
-  unfold reduces(rules, from, to)
 }
 
 pub spec fn times_listed(groups: [List<Int>], index: Int) -> Int {

@@ -95,16 +95,14 @@ proof fn readers_are_safe(
   require every paused in protected { compacted.positions.has(paused) }
   claim no_reader_can_tell(log, protected, compacted, apply, start)
 
-  prove log[..log.size] == log, compacted.log[..compacted.log.size] == compacted.log
-
   keeps_state(rules, apply, start, log, compacted.log)
   prove every paused, moved in compacted.positions {
     replay(apply, start, compacted.log[..moved]) == replay(apply, start, log[..paused])
       and replay(apply, replay(apply, start, log[..paused]), compacted.log[moved..])
         == replay(apply, start, log)
   } by {
+    // The prefixes give the same state, and so the rest of the shorter log ends the same way.
     keeps_state(rules, apply, start, log[..paused], compacted.log[..moved])
-    prove compacted.log[..moved] + compacted.log[moved..] == compacted.log
     meaning.replay_in_two(apply, start, compacted.log[..moved], compacted.log[moved..])
   }
 }

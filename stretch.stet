@@ -3,7 +3,7 @@
 // Each operation in turn searches for an earlier one to merge with. A merge may clear the way
 // between two that were already tried, so the operations after it search again a little later.
 import ./meaning {
-  is_settled, Meeting, after_meeting, can_merge, can_trade, is_entry_for, is_allowed, reduces,
+  Meeting, after_meeting, can_merge, can_trade, is_allowed, is_entry_for, is_settled, reduces,
   remainder, times_listed,
 }
 import ./proofs/reducing
@@ -98,13 +98,7 @@ fn Stretch.rewind_to(edit self, size: Size) {
   claim identical(@behind, (old @behind)[..size])
   claim identical(@ahead.items(), (old @behind)[size..] + old @ahead.items())
 
-  while @behind.size > size {
-    invariant size <= @behind.size <= old @behind.size
-    invariant identical(@behind, (old @behind)[..@behind.size])
-    invariant identical(@ahead.items(), (old @behind)[@behind.size..] + old @ahead.items())
-
-    @ahead.push_front(@behind.remove(@behind.size - 1))
-  }
+  while @behind.size > size { @ahead.push_front(@behind.remove(@behind.size - 1)) }
 }
 
 fn Stretch.start_search(edit self) {
@@ -243,6 +237,8 @@ fn joined(take first: List<Int>, take second: List<Int>) -> List<Int> {
   longer.append(shorter)
   longer
 }
+
+// The claims above are written in terms of these definitions, which are never compiled.
 
 pub spec fn Stretch.entries(self) -> [Entry<Op>] { @behind + @ahead.items() }
 

@@ -18,16 +18,8 @@ proof fn reduction_grows<Op: Owned>(
 
   claim after.is_reduction_of(original[..part.end], rules)
 
-  prove identical(original[..start][..start], original[..start]),
-    identical(before.log[..before.log.size], before.log)
-
   reducing.side_by_side(rules, original[..start], before.log, original[start..part.end], part.ops())
   reducing.never_grows(rules, original[start..part.end], part.ops())
-  prove identical(original[..part.end][..part.end], original[..start] + original[start..part.end])
-  prove every from, to in before.positions {
-    identical(original[..part.end][..from], original[..start][..from])
-      and identical(after.log[..to], before.log[..to])
-  }
 }
 
 proof fn matches_grow<Op: Owned>(
@@ -63,17 +55,12 @@ proof fn merged_part_grows<Op: Owned>(
       any _, position in after.positions { meeting.earlier < position <= meeting.later }
     }
   } by {
-    if meeting.later < size {
-      prove is_allowed(rules, before.log, meeting)
-    } else if meeting.earlier >= size {
-      prove every i, op in part.ops() { identical(op, after.log[size + i]) }
+    if meeting.earlier >= size {
       prove is_allowed(rules, part.ops(), Meeting {
         earlier: meeting.earlier - size,
         point: meeting.point - size,
         later: meeting.later - size,
       })
-    } else {
-      prove after.positions.get(start) == size
     }
   }
 }
@@ -83,8 +70,6 @@ proof fn listed_are_in_range<Op: Owned>(compacted: Compacted<Op>, count: Int) {
   claim every group in compacted.replaces {
     every index in group { 0 <= index < count }
   } by {
-    prove group.count_of(index) >= 1
     prove times_listed(compacted.replaces, index) >= 1
-    prove compacted.listings(index) >= 1
   }
 }

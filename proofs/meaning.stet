@@ -26,7 +26,6 @@ proof fn moves_forward<State: Owned, Op: Owned>(
   if others.size > 0 {
     rest = others[..others.size - 1]
     moves_forward(rules, apply, start, op, rest)
-    prove is_truthful(rules, apply, replay(apply, start, rest), op, others[others.size - 1])
   }
 }
 
@@ -43,7 +42,6 @@ proof fn moves_back<State: Owned, Op: Owned>(
   if others.size > 0 {
     rest = others[..others.size - 1]
     moves_back(rules, apply, start, rest, op)
-    prove is_truthful(rules, apply, replay(apply, start, rest), others[others.size - 1], op)
   }
 }
 
@@ -71,10 +69,8 @@ proof fn meeting_keeps_state<State: Owned, Op: Owned>(
 
   // The old log, piece by piece.
   prove identical(replay(apply, start, log[..earlier + 1]), apply(at_earlier, log[earlier]))
-  prove identical(log[..point], log[..earlier + 1] + left)
   replay_in_two(apply, start, log[..earlier + 1], left)
   moves_forward(rules, apply, at_earlier, log[earlier], left)
-  prove identical(log[..later], log[..point] + right)
   replay_in_two(apply, start, log[..point], right)
   moves_back(rules, apply, apply(at_point, log[earlier]), right, log[later])
   prove identical(
@@ -91,7 +87,6 @@ proof fn meeting_keeps_state<State: Owned, Op: Owned>(
   // The new log, piece by piece.
   replay_in_two(apply, start, head, left)
   replay_in_two(apply, start, head + left, merged)
-  replay_in_two(apply, start, head + left + merged, right)
   replay_in_two(apply, start, head + left + merged + right, tail)
 }
 

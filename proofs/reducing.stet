@@ -1,11 +1,7 @@
 // How reductions fit together. The proofs about the code use these, and never name a history.
 import ../meaning { History, Meeting, Rules, after_meeting, is_allowed, leads_to, reduces }
 
-pub proof fn by_nothing<Op: Owned>(rules: Rules<Op>, log: [Op]) {
-  claim reduces(rules, log, log)
-
-  by_history(rules, log, History { meetings: [] }, log)
-}
+pub proof fn by_nothing<Op: Owned>(rules: Rules<Op>, log: [Op]) { claim reduces(rules, log, log) }
 
 pub proof fn by_meeting<Op: Owned>(rules: Rules<Op>, log: [Op], meeting: Meeting) {
   require is_allowed(rules, log, meeting)
@@ -18,8 +14,6 @@ pub proof fn in_turn<Op: Owned>(rules: Rules<Op>, from: [Op], via: [Op], to: [Op
   require reduces(rules, from, via), reduces(rules, via, to)
   claim reduces(rules, from, to)
 
-  unfold reduces(rules, from, via)
-  unfold reduces(rules, via, to)
   prove every first: History {
     every second: History {
       if leads_to(rules, from, first.meetings, via) and leads_to(rules, via, second.meetings, to) {
@@ -28,7 +22,6 @@ pub proof fn in_turn<Op: Owned>(rules: Rules<Op>, from: [Op], via: [Op], to: [Op
     }
   } by {
     histories_join(rules, from, first.meetings, via, second.meetings, to)
-    by_history(rules, from, History { meetings: first.meetings + second.meetings }, to)
   }
 }
 
@@ -50,35 +43,11 @@ pub proof fn side_by_side<Op: Owned>(
 pub proof fn never_grows<Op: Owned>(rules: Rules<Op>, from: [Op], to: [Op]) {
   require reduces(rules, from, to)
   claim to.size <= from.size
-
-  unfold reduces(rules, from, to)
-  prove every history: History {
-    if leads_to(rules, from, history.meetings, to) { to.size <= from.size }
-  } by {
-    history_never_grows(rules, from, history.meetings, to)
-  }
-}
-
-proof fn history_never_grows<Op: Owned>(
-  rules: Rules<Op>,
-  from: [Op],
-  meetings: [Meeting],
-  to: [Op],
-) {
-  require leads_to(rules, from, meetings, to)
-  decreases meetings.size
-  claim to.size <= from.size
-
-  if meetings.size > 0 {
-    history_never_grows(rules, after_meeting(rules, from, meetings[0]), meetings[1..], to)
-  }
 }
 
 proof fn by_history<Op: Owned>(rules: Rules<Op>, from: [Op], history: History, to: [Op]) {
   require leads_to(rules, from, history.meetings, to)
   claim reduces(rules, from, to)
-
-  unfold reduces(rules, from, to)
 }
 
 proof fn histories_join<Op: Owned>(
@@ -95,7 +64,6 @@ proof fn histories_join<Op: Owned>(
 
   if first.size > 0 {
     histories_join(rules, after_meeting(rules, from, first[0]), first[1..], via, second, to)
-    prove identical((first + second)[1..], first[1..] + second)
   }
 }
 
@@ -104,7 +72,6 @@ proof fn within<Op: Owned>(rules: Rules<Op>, head: [Op], from: [Op], to: [Op], t
   require reduces(rules, from, to)
   claim reduces(rules, head + from + tail, head + to + tail)
 
-  unfold reduces(rules, from, to)
   prove every history: History {
     if leads_to(rules, from, history.meetings, to) {
       reduces(rules, head + from + tail, head + to + tail)
@@ -126,9 +93,7 @@ proof fn history_within<Op: Owned>(
   decreases meetings.size
   claim reduces(rules, head + from + tail, head + to + tail)
 
-  if meetings.size == 0 {
-    by_nothing(rules, head + from + tail)
-  } else {
+  if meetings.size > 0 {
     next = after_meeting(rules, from, meetings[0])
     meeting_within(rules, head, from, meetings[0], tail)
     history_within(rules, head, next, meetings[1..], to, tail)
@@ -153,10 +118,5 @@ proof fn meeting_within<Op: Owned>(
     later: head.size + meeting.later,
   }
 
-  prove every i in head.size..head.size + log.size { identical(whole[i], log[i - head.size]) }
   by_meeting(rules, whole, shifted)
-  prove identical(
-    after_meeting(rules, whole, shifted),
-    head + after_meeting(rules, log, meeting) + tail,
-  )
 }
