@@ -67,3 +67,20 @@ test "a pair merges only if it's within reach" {
   expect compact(log, [], rules(), reach: 2).log == log
   expect compact(log, [], rules(), reach: 3).log == [:set(:b, 1), :set(:c, 1)]
 }
+
+unique type Ticket { number: Int }
+
+fn is_same_ticket(earlier: Ticket, later: Ticket) -> Bool { earlier.number == later.number }
+fn never_combine(_earlier: Ticket, _later: Ticket) -> Ticket? { none }
+fn always_commute(_earlier: Ticket, _later: Ticket) -> Bool { true }
+
+test "operations needn't be copyable" {
+  log = [1, 2, 1].map(number => Ticket { number })
+  ticket_rules = compaction.Rules {
+    cancels: is_same_ticket,
+    combine: never_combine,
+    commutes: always_commute,
+  }
+
+  expect compact(log, [], ticket_rules).log.map(ticket => ticket.number) == [2]
+}

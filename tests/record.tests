@@ -28,3 +28,8 @@ test "each entry does what its originals did, and a canceled group did nothing" 
 
   for group in compacted.canceled { expect replay(group.map(index => log[index])) == replay([]) }
 }
+
+test "the operations that are kept stay in their order" (ops: List<SmallOp>) {
+  kept = compact(log_of(ops), [], rules()).replaces.filter(originals => originals.size == 1)
+  expect kept.is_sorted()
+}
