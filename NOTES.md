@@ -16,3 +16,13 @@
 5. Each of my operations is accounted for exactly once, as kept, combined or canceled.
 6. Compaction always ends, does no more steps than I ask for, and can be stopped after any of them.
 7. When it has run to its end, no two operations are left that could meet and merge.
+
+## Other rules that a user would notice
+- If a pair could both cancel and combine, it cancels.
+- Operations move only in order to merge, so those that are kept stay in their order.
+- The later of a pair moves back as far as it can, and the earlier comes forward the rest of the way.
+  The combined operation stands where they meet.
+- An operation that absorbs others counts as combined, and so do they.
+- If everything between two protected positions cancels, they end up at the same place.
+- A rule may be asked about the same pair more than once, and about a pair that then can't meet.
+- If a rule panics, so does the call that asked it.
