@@ -106,7 +106,9 @@ states them from end to end, in the words that meaning.stet defines.
   index or sum that can panic.
 
 The proofs are checked for operations that are plain numbers, and for the demo's and the benchmark's.
-The code can do nothing with an operation but move it and show it to the rules.
+The code can do nothing with an operation but move it and show it to the rules. If a claim of your own
+relies on these, they're proved again for your types, and that may not go through if a rule recurses
+or has a loop that isn't known to end.
 
 Only tested: that the originals listed for a combined entry or a canceled group are the ones that went
 into it, that those lists are in ascending order, that the size of the installments doesn't change the

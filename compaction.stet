@@ -209,12 +209,14 @@ pub fn Compactor.into_result(take self) -> Compacted<Op> {
   }
 
   proof listed_are_in_range(compacted, original.size)
+
+  // allow(slow-guard): it's one pass over the record, and Stretch.is_in_range says why it's plain.
   compacted.fates = fates_of(compacted.replaces, @log_size)
   compacted
 }
 
 fn Compactor.step(edit self) {
-  proved require not @is_done()
+  require not @is_done()
   claim @has_same_job(old self), @is_further_than(old self)
   claim Rules.ask_cancels.calls.size <= 1,
     Rules.ask_combine.calls.size <= 1,
@@ -250,7 +252,7 @@ fn stretch_ends(protected: [Int], log_size: Size) -> List<Bool> fails PositionOu
 
 // Each stretch is compacted by itself, which is why nothing can cross a protected position.
 fn split<Op: Owned>(take log: List<Op>, is_end: [Bool]) -> List<Stretch<Op>> {
-  proved require is_end.size == log.size + 1, is_end[log.size]
+  require is_end.size == log.size + 1, is_end[log.size]
   claim covered_by(result, result.size) == log.size
   claim every at, part in result { part.is_untouched(log, covered_by(result, at)) }
   claim every position in 1..=log.size { has_end(result, position) == is_end[position] }
@@ -324,7 +326,7 @@ fn Compacted.append(edit self, take part: Stretch<Op>) {
 }
 
 fn fates_of(replaces: [List<Int>], count: Size) -> List<Fate> {
-  proved require every group in replaces {
+  require every group in replaces {
     every index in group { 0 <= index < count }
   }
 

@@ -49,9 +49,12 @@ pub fn Stretch.is_done(self) -> Bool {
 
 // Calls each rule at most once. The entries that it moves are a few times `reach` at most.
 pub fn Stretch.step(edit self, rules: Rules<Op>, reach: Reach) {
-  proved require @is_sound(rules)
-  claim @is_sound(rules), @end == old @end
-  claim reduces(rules, (old self).ops(), @ops())
+  require @is_in_range()
+  claim @end == old @end
+  claim if (old self).is_sound(rules) {
+    @is_sound(rules) and reduces(rules, (old self).ops(), @ops())
+  }
+
   claim if (old self).is_thorough(rules, reach) { @is_thorough(rules, reach) }
   claim @keeps_accounts(old self)
 
@@ -86,6 +89,15 @@ pub fn Stretch.into_parts(take self) -> (List<Entry<Op>>, List<List<Int>>) {
   (entries, take @canceled)
 }
 
+// This is asked for by a plain `require`. A `proved require` would have every program that imports
+// the package repeat all of its proofs, for that program's own operations and rules.
+fn Stretch.is_in_range(self) -> Bool {
+  if @overtaken > @ahead.size { return false }
+  if @unsettled_from is some(from) and from > @behind.size { return false }
+  Search { earlier, cleared, point } = @search else return true
+  earlier < cleared <= point < @behind.size
+}
+
 // A recheck after every merge would be slow where most operations merge. One only at the end would
 // cost a pass over the whole stretch for each link in a chain of merges that clear the way.
 fn Stretch.is_time_to_recheck(self, from: Size, reach: Reach) -> Bool {
@@ -93,7 +105,7 @@ fn Stretch.is_time_to_recheck(self, from: Size, reach: Reach) -> Bool {
 }
 
 fn Stretch.rewind_to(edit self, size: Size) {
-  proved require size <= @behind.size
+  require size <= @behind.size
   claim identical(self, Stretch { ..old self, behind: @behind, ahead: @ahead })
   claim identical(@behind, (old @behind)[..size])
   claim identical(@ahead.items(), (old @behind)[size..] + old @ahead.items())
@@ -111,9 +123,12 @@ fn Stretch.start_search(edit self) {
 }
 
 fn Stretch.try_pair(edit self, search: Search, rules: Rules<Op>, reach: Reach) {
-  proved require @search == search, @is_sound(rules)
-  claim @is_sound(rules), @end == old @end
-  claim reduces(rules, (old self).ops(), @ops())
+  require @search == search, @is_in_range()
+  claim @end == old @end
+  claim if (old self).is_sound(rules) {
+    @is_sound(rules) and reduces(rules, (old self).ops(), @ops())
+  }
+
   claim if (old self).is_thorough(rules, reach) { @is_thorough(rules, reach) }
   claim @keeps_accounts(old self)
   claim @work_left().is_less_than((old self).work_left())
@@ -130,7 +145,7 @@ fn Stretch.try_pair(edit self, search: Search, rules: Rules<Op>, reach: Reach) {
     if cleared == point {
       spec before = @ops()
       spec meeting = Meeting { earlier, point, later: @behind.size - 1 }
-      proof reducing.by_meeting(rules, before, meeting)
+      proof if @is_sound(rules) { reducing.by_meeting(rules, before, meeting) }
       @meet(earlier, point, merged)
       prove identical(@ops(), after_meeting(rules, before, meeting))
       prove identical(@ops()[..earlier], before[..earlier])
@@ -148,10 +163,13 @@ fn Stretch.try_pair(edit self, search: Search, rules: Rules<Op>, reach: Reach) {
 // Gives up on this pair, and turns to the operation before it. The search goes on even when the
 // later one is blocked, since an earlier one may be able to come forward to it.
 fn Stretch.pass_over(edit self, search: Search, rules: Rules<Op>, reach: Reach) {
-  proved require @search == search, @is_sound(rules)
-  proved require is_hopeless(rules, @behind, search)
-  claim @is_sound(rules), identical(self, Stretch { ..old self, search: @search })
-  claim if (old self).is_thorough(rules, reach) { @is_thorough(rules, reach) }
+  require @search == search, @is_in_range()
+  claim identical(self, Stretch { ..old self, search: @search })
+  claim if (old self).is_sound(rules) { @is_sound(rules) }
+  claim if (old self).is_thorough(rules, reach) and is_hopeless(rules, @behind, search) {
+    @is_thorough(rules, reach)
+  }
+
   claim if @search is some(next) { next.earlier < search.earlier }
 
   Search { earlier, point, .. } = search
@@ -174,7 +192,7 @@ fn Stretch.meet(edit self, earlier: Size, point: Size, take merged: Merged<Op>) 
   spec ops = (old self).ops()
   spec last = old @behind.size - 1
 
-  proved require earlier < point < @behind.size, @overtaken <= @ahead.size
+  require earlier < point < @behind.size, @overtaken <= @ahead.size
   claim @end == old @end, @is_fresh()
   claim @unsettled_from == min(old @unsettled_from else earlier, earlier)
   claim @keeps_accounts(old self)

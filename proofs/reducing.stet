@@ -43,6 +43,28 @@ pub proof fn side_by_side<Op: Owned>(
 pub proof fn never_grows<Op: Owned>(rules: Rules<Op>, from: [Op], to: [Op]) {
   require reduces(rules, from, to)
   claim to.size <= from.size
+
+  // An importer proves this again for its own operations, and complex ones need the step.
+  prove every history: History {
+    if leads_to(rules, from, history.meetings, to) { to.size <= from.size }
+  } by {
+    history_never_grows(rules, from, history.meetings, to)
+  }
+}
+
+proof fn history_never_grows<Op: Owned>(
+  rules: Rules<Op>,
+  from: [Op],
+  meetings: [Meeting],
+  to: [Op],
+) {
+  require leads_to(rules, from, meetings, to)
+  decreases meetings.size
+  claim to.size <= from.size
+
+  if meetings.size > 0 {
+    history_never_grows(rules, after_meeting(rules, from, meetings[0]), meetings[1..], to)
+  }
 }
 
 proof fn by_history<Op: Owned>(rules: Rules<Op>, from: [Op], history: History, to: [Op]) {
