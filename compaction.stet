@@ -266,7 +266,6 @@ fn split<Op: Owned>(take log: List<Op>, is_end: [Bool]) -> List<Stretch<Op>> {
         == if index - entries.size <= other < index { 1 } else { 0 }
     }
 
-    invariant if is_end[index] { entries.is_empty() }
     invariant every at, entry in entries {
       identical(entry.op, (old log)[index - entries.size + at])
     }

@@ -73,10 +73,6 @@ proof fn meeting_keeps_state<State: Owned, Op: Owned>(
   moves_forward(rules, apply, at_earlier, log[earlier], left)
   replay_in_two(apply, start, log[..point], right)
   moves_back(rules, apply, apply(at_point, log[earlier]), right, log[later])
-  prove identical(
-    replay(apply, start, log[..later + 1]),
-    apply(replay(apply, start, log[..later]), log[later]),
-  )
   prove identical(log, log[..later + 1] + tail)
   replay_in_two(apply, start, log[..later + 1], tail)
 
