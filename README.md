@@ -85,9 +85,9 @@ These times are from bench/main.stet, whose rules are cheap. A million operation
 | Log | Reach | Time |
 |-|-|-|
 | 1,000,000 operations on 100 keys | any | 2 s |
-| 1,000,000 that never merge | 100 | 0.7 s |
-| 30,000 that never merge | any | 2.5 s |
-| 100,000 in which each merge clears the way for one more | 100 | 12 s |
+| 1,000,000 that never merge | 100 | 0.8 s |
+| 30,000 that never merge | any | 3 s |
+| 100,000 in which each merge clears the way for one more | 100 | 15 s |
 
 ## What's proved
 These hold for any rules, for `compact` and for a `Compactor` that's stopped anywhere. proved.stet
