@@ -20,7 +20,7 @@ internal fn Rules.merge(self, earlier: Op, later: Op) -> Merged<Op>? {
 }
 
 // The rules are only ever called through these, since a claim can't ask whether a stored function
-// returns, or count its calls.
+// returns, or count its calls. proofs/counting.stet counts the calls that really reach them.
 
 internal fn Rules.ask_cancels(self, earlier: Op, later: Op) -> Bool { @cancels(earlier, later) }
 

@@ -1,0 +1,25 @@
+// Counts the calls that reach the user's own functions, by whatever route. The claims in
+// compaction.stet only count those made through the `ask_` methods, since a claim can't name a
+// stored function. Here the rules are functions that it can name. This file is only for its proofs.
+import ../compaction { Compactor, Rules }
+
+// An operation carries the rules' answers about it, by the other's id, so they can be anything.
+pub data Op { id: Int, canceling: Set<Int>, combining: Map<Int, Int>, commuting: Set<Int> }
+
+fn cancels(earlier: Op, later: Op) -> Bool { earlier.canceling.has(later.id) }
+
+fn combine(earlier: Op, later: Op) -> Op? {
+  Op { ..later, id: try earlier.combining.get(later.id) }
+}
+
+fn commutes(earlier: Op, later: Op) -> Bool { earlier.commuting.has(later.id) }
+
+pub fn counted_rules() -> Rules<Op> { Rules { cancels, combine, commutes } }
+
+// `advance(steps)` calls each rule at most that many times, however far the work has got.
+pub fn advance(edit compactor: Compactor<Op>, steps: Size) {
+  require compactor.rules == counted_rules()
+  claim cancels.calls.size <= steps, combine.calls.size <= steps, commutes.calls.size <= steps
+
+  compactor.advance(steps)
+}
