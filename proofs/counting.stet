@@ -1,7 +1,7 @@
 // Counts the calls that reach the user's own functions, by whatever route. The claims in
 // compaction.stet only count those made through the `ask_` methods, since a claim can't name a
 // stored function. Here the rules are functions that it can name. This file is only for its proofs.
-import ../compaction { Compactor, Rules }
+import ../compaction { Compacted, Compactor, PositionOutOfRange, Reach, Rules }
 
 // An operation carries the rules' answers about it, by the other's id, so they can be anything.
 pub data Op { id: Int, canceling: Set<Int>, combining: Map<Int, Int>, commuting: Set<Int> }
@@ -22,4 +22,23 @@ pub fn advance(edit compactor: Compactor<Op>, steps: Size) {
   claim cancels.calls.size <= steps, combine.calls.size <= steps, commutes.calls.size <= steps
 
   compactor.advance(steps)
+}
+
+// `new` calls no rules.
+pub fn begin(log: List<Op>, protected: [Int], rules: Rules<Op>, reach: Reach) -> Compactor<Op>
+    fails PositionOutOfRange {
+  claim never uses cancels
+  claim never uses combine
+  claim never uses commutes
+
+  Compactor.new(log, protected, rules, reach)
+}
+
+// Nor does `is_done` or `into_result`, however far the work has got.
+pub fn finish(take compactor: Compactor<Op>) -> (Bool, Compacted<Op>) {
+  claim never uses cancels
+  claim never uses combine
+  claim never uses commutes
+
+  (compactor.is_done(), compactor.into_result())
 }

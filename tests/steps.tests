@@ -1,4 +1,6 @@
-import compaction { Compactor, compact }
+import compaction { Compactor, Rules, compact }
+import sim
+import tasks
 import ./registers { Op, SmallOp, log_of, replay, rules }
 
 test "with no steps, every operation is kept" {
@@ -47,4 +49,27 @@ test "the size of the installments makes no difference" (ops: List<SmallOp>, pic
   steps = each(1, 7, 1000)
   while not compactor.is_done() { compactor.advance(steps) }
   expect compactor.into_result() == compact(log, protected, rules())
+}
+
+fn forbidden_test(_earlier: Op, _later: Op) -> Bool { panic("a rule was asked") }
+fn forbidden_combine(_earlier: Op, _later: Op) -> Op? { panic("a rule was asked") }
+
+fn forbidden_rules() -> Rules<Op> {
+  Rules { cancels: forbidden_test, combine: forbidden_combine, commutes: forbidden_test }
+}
+
+test "no rule is asked until a step is taken" (ops: List<SmallOp>, pick: u8) {
+  log = log_of(ops)
+  var compactor = Compactor.new(log, [Int(pick) % (log.size + 1)], forbidden_rules())
+  compactor.advance(0)
+  expect compactor.into_result().log == log
+}
+
+test "a rule that panics ends the call that asked it" {
+  sim.allow_panics(1)
+  log: List<Op> = [:negate(:a), :negate(:a)]
+  expect tasks.isolated(() => compact(log, [], forbidden_rules())) fails tasks.StopReport {
+    reason: :panic,
+    ..,
+  }
 }
