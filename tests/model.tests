@@ -1,6 +1,6 @@
 // Compares the package with a slow model of the spec, under rules that are drawn at random. Those
 // needn't be symmetric, transitive or sensible in any other way.
-import compaction { Compactor, Rules, compact }
+import compaction { Compacted, Compactor, Rules, compact }
 import random
 
 // An operation lists the originals that it was made from, so the record can be checked against it.
@@ -137,5 +137,65 @@ test "the record matches what each entry was made from, wherever the work stops"
         compacted.log[at].made_from.size > 1 and compacted.log[at].made_from.has(original)
       :canceled => compacted.canceled.any(group => group.has(original))
     }
+  }
+}
+
+// All of a result but its fates. Nothing is promised about the order of the canceled groups.
+data Outcome {
+  log: List<Op>,
+  positions: Map<Int, Int>,
+  replaces: List<List<Int>>,
+  canceled: Set<List<Int>>,
+}
+
+fn outcome_of(take compacted: Compacted<Op>) -> Outcome {
+  Compacted { log, positions, replaces, canceled, .. } = take compacted
+  Outcome { log, positions, replaces, canceled: Set.of(canceled) }
+}
+
+// What merging this pair leads to, or none if it mustn't be merged.
+fn Case.after_merge(self, before: Outcome, earlier: Int, later: Int) -> Outcome? {
+  if later - earlier > @reach or not could_merge(@world, before.log, earlier, later) { return none }
+  if before.positions.any((_, position) => earlier < position <= later) { return none }
+
+  var point = later
+  while point > earlier + 1 and commutes(@world, before.log[point - 1], before.log[later]) {
+    point -= 1
+  }
+
+  var after = before
+  second = after.log.remove(later)
+  first = after.log.remove(earlier)
+  if not cancels(@world, first, second) {
+    after.log.insert(point - 1, try combine(@world, first, second))
+  } else {
+    after.canceled.add((first.made_from + second.made_from).sorted())
+  }
+
+  after.replaces = after.log.map(op => op.made_from.sorted())
+  for from, to in before.positions {
+    if to > later {
+      after.positions[from] = to - (before.log.size - after.log.size)
+    }
+  }
+
+  after
+}
+
+// A canceled pair leaves nothing in the log to say what it was made from, so this watches it go.
+test "each step merges at most one pair within reach, and records just that" (seed: u64) {
+  case = random_case(seed, each(12, 60))
+  var compactor = Compactor.new(case.log, case.protected, case.rules(), case.reach)
+  var before = outcome_of((copy compactor).into_result())
+  expect before.log == case.log and before.canceled.is_empty()
+
+  while not compactor.is_done() {
+    compactor.advance(1)
+    after = outcome_of((copy compactor).into_result())
+    expect after == before or any later in 0..before.log.size {
+      any earlier in 0..later { case.after_merge(before, earlier, later) == after }
+    }
+
+    before = after
   }
 }

@@ -17,6 +17,11 @@ test "an operation that absorbs others is combined with them, though it looks th
   expect compacted.fates == [:combined(0), :combined(0), :combined(0)]
 }
 
+test "each canceled pair is a group of its own, however many there are" {
+  compacted = compact(List.filled(2000, Op.negate(:a)), [], rules())
+  expect compacted.canceled == List.filled_by(1000, pair => [2 * pair, 2 * pair + 1].list())
+}
+
 test "each entry does what its originals did, and a canceled group did nothing" (
   ops: List<SmallOp>,
 ) {
