@@ -91,6 +91,74 @@ pub spec fn reduces<Op: Owned>(rules: Rules<Op>, from: [Op], to: [Op]) -> Bool {
   any history: History { leads_to(rules, from, history.meetings, to) }
 }
 
+// A log with its record, as in `Compacted`.
+pub spec data Ledger<Op: Owned> {
+  log: List<Op>,
+  replaces: List<List<Int>>,
+  canceled: List<List<Int>>,
+}
+
+// The originals from `start` to `end`, before any move. Each replaces just itself.
+pub spec fn untouched<Op: Owned>(original: [Op], start: Int, end: Int) -> Ledger<Op> {
+  require 0 <= start <= end <= original.size
+
+  Ledger {
+    log: original[start..end],
+    replaces: range_list(start, end).map(index => [index]),
+    canceled: [],
+  }
+}
+
+// A meeting pools the pair's originals. They go to the combined entry, or are one canceled group.
+pub spec fn Ledger.after(self, rules: Rules<Op>, meeting: Meeting) -> Ledger<Op> {
+  require 0 <= meeting.earlier < meeting.point <= meeting.later < @log.size
+  require @replaces.size == @log.size
+
+  Meeting { earlier, point, later } = meeting
+  pooled = ascending(@replaces[earlier] + @replaces[later])
+  is_canceled = can_cancel(rules, @log[earlier], @log[later])
+  Ledger {
+    log: after_meeting(rules, @log, meeting),
+    replaces: @replaces[..earlier]
+      + @replaces[earlier + 1..point]
+      + (if is_canceled { [] } else { [pooled] })
+      + @replaces[point..later]
+      + @replaces[later + 1..],
+    canceled: if is_canceled { @canceled + [pooled] } else { @canceled },
+  }
+}
+
+pub spec fn Ledger.leads_to(self, rules: Rules<Op>, meetings: [Meeting], to: Ledger<Op>) -> Bool {
+  decreases meetings.size
+
+  if @replaces.size != @log.size { return false }
+  if meetings.size == 0 { return identical(self, to) }
+  is_allowed(rules, @log, meetings[0])
+    and @after(rules, meetings[0]).leads_to(rules, meetings[1..], to)
+}
+
+// Whether one series of declared moves makes both the other's log and its record.
+pub spec fn Ledger.becomes(self, rules: Rules<Op>, to: Ledger<Op>) -> Bool {
+  opaque
+
+  any history: History { @leads_to(rules, history.meetings, to) }
+}
+
+// Sorts a list of any size, which std's `sorted` can't do in a proof.
+pub spec fn ascending(indexes: [Int]) -> [Int] {
+  opaque
+
+  claim is_permutation(result, indexes)
+  claim every j in 0..result.size {
+    every i in 0..j { result[i] <= result[j] }
+  }
+
+  last = indexes.last() else return []
+  rest = ascending(indexes[..indexes.size - 1])
+  at = rest.find_where(index => index > last) else rest.size
+  rest[..at] + [last] + rest[at..]
+}
+
 pub spec fn replay<State: Owned, Op: Owned>(
   apply: fn(State, Op) -> State,
   start: State,

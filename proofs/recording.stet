@@ -1,0 +1,207 @@
+// How the changes to a ledger fit together. The proofs about the code use these, and never name a
+// history.
+import ../meaning { History, Ledger, Meeting, Rules, is_allowed, leads_to, reduces }
+
+pub proof fn by_nothing<Op: Owned>(rules: Rules<Op>, ledger: Ledger<Op>) {
+  require ledger.replaces.size == ledger.log.size
+  claim ledger.becomes(rules, ledger)
+
+  by_history(rules, ledger, History { meetings: [] }, ledger)
+}
+
+pub proof fn by_meeting<Op: Owned>(rules: Rules<Op>, ledger: Ledger<Op>, meeting: Meeting) {
+  require ledger.replaces.size == ledger.log.size, is_allowed(rules, ledger.log, meeting)
+  claim ledger.becomes(rules, ledger.after(rules, meeting))
+
+  by_history(rules, ledger, History { meetings: [meeting] }, ledger.after(rules, meeting))
+}
+
+pub proof fn in_turn<Op: Owned>(
+  rules: Rules<Op>,
+  from: Ledger<Op>,
+  via: Ledger<Op>,
+  to: Ledger<Op>,
+) {
+  require from.becomes(rules, via), via.becomes(rules, to)
+  claim from.becomes(rules, to)
+
+  prove every first: History {
+    every second: History {
+      if from.leads_to(rules, first.meetings, via) and via.leads_to(rules, second.meetings, to) {
+        from.becomes(rules, to)
+      }
+    }
+  } by {
+    histories_join(rules, from, first.meetings, via, second.meetings, to)
+    by_history(rules, from, History { meetings: first.meetings + second.meetings }, to)
+  }
+}
+
+pub spec fn joined<Op: Owned>(left: Ledger<Op>, right: Ledger<Op>) -> Ledger<Op> {
+  Ledger {
+    log: left.log + right.log,
+    replaces: left.replaces + right.replaces,
+    canceled: left.canceled + right.canceled,
+  }
+}
+
+pub proof fn side_by_side<Op: Owned>(
+  rules: Rules<Op>,
+  left: Ledger<Op>,
+  new_left: Ledger<Op>,
+  right: Ledger<Op>,
+  new_right: Ledger<Op>,
+) {
+  require left.becomes(rules, new_left), right.becomes(rules, new_right), right.canceled.size == 0
+  claim joined(left, right).becomes(rules, joined(new_left, new_right))
+
+  empty = Ledger<Op> { log: [], replaces: [], canceled: [] }
+  reduces_log(rules, left, new_left)
+  reduces_log(rules, right, new_right)
+  within(rules, empty, left, new_left, right)
+  within(rules, new_left, right, new_right, empty)
+  prove identical(between(empty, left, right), joined(left, right))
+  prove identical(between(empty, new_left, right), joined(new_left, right))
+  prove identical(between(new_left, right, empty), joined(new_left, right))
+  prove identical(between(new_left, new_right, empty), joined(new_left, new_right))
+  in_turn(rules, joined(left, right), joined(new_left, right), joined(new_left, new_right))
+}
+
+// The same moves reduce the log, if its record is ignored.
+pub proof fn reduces_log<Op: Owned>(rules: Rules<Op>, from: Ledger<Op>, to: Ledger<Op>) {
+  require from.becomes(rules, to)
+  claim reduces(rules, from.log, to.log), to.log.size <= from.log.size
+  claim from.replaces.size == from.log.size, to.replaces.size == to.log.size
+
+  // An importer proves this again for its own operations, and complex ones need the step.
+  prove every history: History {
+    if from.leads_to(rules, history.meetings, to) {
+      leads_to(rules, from.log, history.meetings, to.log)
+        and to.replaces.size == to.log.size <= from.log.size == from.replaces.size
+    }
+  } by {
+    history_reduces_log(rules, from, history.meetings, to)
+  }
+}
+
+proof fn history_reduces_log<Op: Owned>(
+  rules: Rules<Op>,
+  from: Ledger<Op>,
+  meetings: [Meeting],
+  to: Ledger<Op>,
+) {
+  require from.leads_to(rules, meetings, to)
+  decreases meetings.size
+  claim leads_to(rules, from.log, meetings, to.log)
+  claim to.replaces.size == to.log.size, to.log.size <= from.log.size
+
+  if meetings.size > 0 {
+    history_reduces_log(rules, from.after(rules, meetings[0]), meetings[1..], to)
+  }
+}
+
+proof fn by_history<Op: Owned>(
+  rules: Rules<Op>,
+  from: Ledger<Op>,
+  history: History,
+  to: Ledger<Op>,
+) {
+  require from.leads_to(rules, history.meetings, to)
+  claim from.becomes(rules, to)
+}
+
+proof fn histories_join<Op: Owned>(
+  rules: Rules<Op>,
+  from: Ledger<Op>,
+  first: [Meeting],
+  via: Ledger<Op>,
+  second: [Meeting],
+  to: Ledger<Op>,
+) {
+  require from.leads_to(rules, first, via), via.leads_to(rules, second, to)
+  decreases first.size
+  claim from.leads_to(rules, first + second, to)
+
+  if first.size > 0 {
+    histories_join(rules, from.after(rules, first[0]), first[1..], via, second, to)
+  }
+}
+
+// This leaves out the tail's canceled groups, since new ones are added at the end.
+spec fn between<Op: Owned>(head: Ledger<Op>, middle: Ledger<Op>, tail: Ledger<Op>) -> Ledger<Op> {
+  Ledger {
+    log: head.log + middle.log + tail.log,
+    replaces: head.replaces + middle.replaces + tail.replaces,
+    canceled: head.canceled + middle.canceled,
+  }
+}
+
+// What's around a part of a ledger has no bearing on what that part becomes.
+proof fn within<Op: Owned>(
+  rules: Rules<Op>,
+  head: Ledger<Op>,
+  from: Ledger<Op>,
+  to: Ledger<Op>,
+  tail: Ledger<Op>,
+) {
+  require head.replaces.size == head.log.size, tail.replaces.size == tail.log.size
+  require from.becomes(rules, to)
+  claim between(head, from, tail).becomes(rules, between(head, to, tail))
+
+  prove every history: History {
+    if from.leads_to(rules, history.meetings, to) {
+      between(head, from, tail).becomes(rules, between(head, to, tail))
+    }
+  } by {
+    history_within(rules, head, from, history.meetings, to, tail)
+  }
+}
+
+proof fn history_within<Op: Owned>(
+  rules: Rules<Op>,
+  head: Ledger<Op>,
+  from: Ledger<Op>,
+  meetings: [Meeting],
+  to: Ledger<Op>,
+  tail: Ledger<Op>,
+) {
+  require head.replaces.size == head.log.size, tail.replaces.size == tail.log.size
+  require from.leads_to(rules, meetings, to)
+  decreases meetings.size
+  claim between(head, from, tail).becomes(rules, between(head, to, tail))
+
+  if meetings.size > 0 {
+    next = from.after(rules, meetings[0])
+    meeting_within(rules, head, from, meetings[0], tail)
+    history_within(rules, head, next, meetings[1..], to, tail)
+    in_turn(rules, between(head, from, tail), between(head, next, tail), between(head, to, tail))
+  } else {
+    by_nothing(rules, between(head, from, tail))
+  }
+}
+
+proof fn meeting_within<Op: Owned>(
+  rules: Rules<Op>,
+  head: Ledger<Op>,
+  ledger: Ledger<Op>,
+  meeting: Meeting,
+  tail: Ledger<Op>,
+) {
+  require head.replaces.size == head.log.size, tail.replaces.size == tail.log.size
+  require ledger.replaces.size == ledger.log.size, is_allowed(rules, ledger.log, meeting)
+  claim between(head, ledger, tail)
+    .becomes(rules, between(head, ledger.after(rules, meeting), tail))
+
+  whole = between(head, ledger, tail)
+  shifted = Meeting {
+    earlier: head.log.size + meeting.earlier,
+    point: head.log.size + meeting.point,
+    later: head.log.size + meeting.later,
+  }
+
+  by_meeting(rules, whole, shifted)
+  next = between(head, ledger.after(rules, meeting), tail)
+  prove identical(whole.after(rules, shifted).log, next.log)
+  prove whole.after(rules, shifted).replaces == next.replaces
+  prove whole.after(rules, shifted).canceled == next.canceled
+}
