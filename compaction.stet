@@ -5,7 +5,8 @@ pub module
 
 must only panic explicitly
 
-import ./meaning { Meeting, is_allowed, is_entry_for, is_settled, reduces, times_listed }
+import ./meaning { Meeting, is_allowed, is_entry_for, is_settled, reduces, times_listed, untouched }
+import ./proofs/recording
 import ./proofs/reducing
 import ./rules as declared
 import ./stretch { Entry, Stretch, Work }
@@ -133,7 +134,7 @@ pub fn Compactor.new(
   prove every at, part in stretches {
     part.stands_for(original, covered_by(stretches, at), rules)
   } by {
-    reducing.by_nothing(rules, part.ops())
+    recording.by_nothing(rules, part.ledger())
   }
 
   Compactor { original, rules, reach, log_size, stretches }
@@ -226,7 +227,12 @@ fn Compactor.step(edit self) {
   edit part = @stretches[@current]
   spec before = part
   part.step(@rules, @reach)
-  proof reducing.in_turn(@rules, @original[start..part.end], before.ops(), part.ops())
+  proof recording.in_turn(
+    @rules,
+    untouched(@original, start, part.end),
+    before.ledger(),
+    part.ledger(),
+  )
   if part.is_done() { @current += 1 }
 }
 

@@ -3,11 +3,13 @@
 // Each operation in turn searches for an earlier one to merge with. A merge may clear the way
 // between two that were already tried, so the operations after it search again a little later.
 import ./meaning {
-  Meeting, after_meeting, can_merge, can_trade, is_allowed, is_entry_for, is_settled, reduces,
-  remainder, times_listed,
+  Ledger, Meeting, after_meeting, ascending, can_merge, can_trade, is_allowed, is_entry_for,
+  is_settled, remainder, times_listed, untouched,
 }
-import ./proofs/reducing
+import ./proofs/recording
 import ./rules { Merged, Rules }
+
+part proofs/stretch
 
 // How many places apart two operations may be, and still be tried as a pair. Neighbors are 1 apart.
 pub type Reach = Int where it >= 1
@@ -52,7 +54,7 @@ pub fn Stretch.step(edit self, rules: Rules<Op>, reach: Reach) {
   require @is_in_range()
   claim @end == old @end
   claim if (old self).is_sound(rules) {
-    @is_sound(rules) and reduces(rules, (old self).ops(), @ops())
+    @is_sound(rules) and (old self).ledger().becomes(rules, @ledger())
   }
 
   claim if (old self).is_thorough(rules, reach) { @is_thorough(rules, reach) }
@@ -64,7 +66,7 @@ pub fn Stretch.step(edit self, rules: Rules<Op>, reach: Reach) {
     @work_left().is_less_than((old self).work_left())
   }
 
-  proof reducing.by_nothing(rules, @ops())
+  proof recording.by_nothing(rules, @ledger())
   spec before = @entries()
   if @search is some(search) {
     @try_pair(search, rules, reach)
@@ -126,7 +128,7 @@ fn Stretch.try_pair(edit self, search: Search, rules: Rules<Op>, reach: Reach) {
   require @search == search, @is_in_range()
   claim @end == old @end
   claim if (old self).is_sound(rules) {
-    @is_sound(rules) and reduces(rules, (old self).ops(), @ops())
+    @is_sound(rules) and (old self).ledger().becomes(rules, @ledger())
   }
 
   claim if (old self).is_thorough(rules, reach) { @is_thorough(rules, reach) }
@@ -134,7 +136,7 @@ fn Stretch.try_pair(edit self, search: Search, rules: Rules<Op>, reach: Reach) {
   claim @work_left().is_less_than((old self).work_left())
 
   Search { earlier, cleared, point } = search
-  proof reducing.by_nothing(rules, @ops())
+  proof recording.by_nothing(rules, @ledger())
 
   // Most pairs don't merge, so that's asked before any way is cleared. It's asked again when they
   // meet, which saves keeping the answer between steps.
@@ -143,12 +145,13 @@ fn Stretch.try_pair(edit self, search: Search, rules: Rules<Op>, reach: Reach) {
       else return @pass_over(search, rules, reach)
 
     if cleared == point {
-      spec before = @ops()
+      spec before = @ledger()
       spec meeting = Meeting { earlier, point, later: @behind.size - 1 }
-      proof if @is_sound(rules) { reducing.by_meeting(rules, before, meeting) }
+      proof if @is_sound(rules) { recording.by_meeting(rules, before, meeting) }
       @meet(earlier, point, merged)
-      prove identical(@ops(), after_meeting(rules, before, meeting))
-      prove identical(@ops()[..earlier], before[..earlier])
+      prove identical(@ops(), after_meeting(rules, before.log, meeting))
+      prove identical(@ops()[..earlier], before.log[..earlier])
+      prove identical(@ledger(), before.after(rules, meeting))
       return
     }
   }
@@ -190,7 +193,9 @@ fn Stretch.pass_over(edit self, search: Search, rules: Rules<Op>, reach: Reach) 
 // Replaces the pair by what they become, at the point where they meet. That then searches in turn.
 fn Stretch.meet(edit self, earlier: Size, point: Size, take merged: Merged<Op>) {
   spec ops = (old self).ops()
+  spec groups = (old self).groups()
   spec last = old @behind.size - 1
+  spec pooled = ascending(groups[earlier] + groups[last])
 
   require earlier < point < @behind.size, @overtaken <= @ahead.size
   claim @end == old @end, @is_fresh()
@@ -205,11 +210,22 @@ fn Stretch.meet(edit self, earlier: Size, point: Size, take merged: Merged<Op>) 
       + ops[last + 1..],
   )
 
+  claim @groups()
+    == groups[..earlier]
+      + groups[earlier + 1..point]
+      + (if merged is :one(_) { [pooled] } else { [] })
+      + groups[point..last]
+      + groups[last + 1..]
+
+  claim @ledger().canceled
+    == (old self).ledger().canceled + if merged is :nothing { [pooled] } else { [] }
+
   later = @behind.remove(@behind.size - 1)
   passed = @behind.size - point
   @rewind_to(point)
   @overtaken += passed
   originals = joined(@behind.remove(earlier).originals, later.originals)
+  spec both = originals
   @unsettled_from = min(@unsettled_from else earlier, earlier)
   match take merged {
     :nothing => {
@@ -232,20 +248,14 @@ fn Stretch.meet(edit self, earlier: Size, point: Size, take merged: Merged<Op>) 
       + before[point..last]
       + before[last + 1..],
   )
-  prove identical(
-    before,
-    before[..earlier]
-      + [before[earlier]]
-      + before[earlier + 1..point]
-      + before[point..last]
-      + [before[last]]
-      + before[last + 1..],
-  )
+
+  proof merge_keeps_accounts(old self, self, Meeting { earlier, point, later: last }, middle, both)
 }
 
 // Copies only the shorter list, or an operation that absorbs a long run would take quadratic time.
 fn joined(take first: List<Int>, take second: List<Int>) -> List<Int> {
   claim result.size == first.size + second.size
+  claim ascending(result) == ascending(ascending(first) + ascending(second))
   claim every index: Int {
     result.count_of(index) == first.count_of(index) + second.count_of(index)
   }
@@ -253,6 +263,7 @@ fn joined(take first: List<Int>, take second: List<Int>) -> List<Int> {
   var longer = first, shorter = second
   if longer.size < shorter.size { swap(edit longer, edit shorter) }
   longer.append(shorter)
+  proof recording.pooling(old first, old second, longer)
   longer
 }
 
@@ -261,6 +272,15 @@ fn joined(take first: List<Int>, take second: List<Int>) -> List<Int> {
 pub spec fn Stretch.entries(self) -> [Entry<Op>] { @behind + @ahead.items() }
 
 pub spec fn Stretch.ops(self) -> [Op] { @entries().map(entry => entry.op) }
+
+pub spec fn Stretch.groups(self) -> [List<Int>] {
+  @entries().map(entry => ascending(entry.originals))
+}
+
+// The log and the record that this stretch would give if the work stopped here.
+pub spec fn Stretch.ledger(self) -> Ledger<Op> {
+  Ledger { log: @ops(), replaces: @groups(), canceled: @canceled.map(group => ascending(group)) }
+}
 
 // Whether what the fields say about the entries is so.
 pub spec fn Stretch.is_sound(self, rules: Rules<Op>) -> Bool {
@@ -289,14 +309,14 @@ pub spec fn Stretch.is_fresh(self) -> Bool {
 pub spec fn Stretch.stands_for(self, original: [Op], start: Int, rules: Rules<Op>) -> Bool {
   0 <= start < @end <= original.size
     and @is_sound(rules)
-    and reduces(rules, original[start..@end], @ops())
+    and untouched(original, start, @end).becomes(rules, @ledger())
 }
 
 pub spec fn Stretch.is_untouched(self, original: [Op], start: Int) -> Bool {
   @accounts_for(original, start)
     and 0 <= start < @end <= original.size
     and @is_unstarted()
-    and identical(@ops(), original[start..@end])
+    and identical(@ledger(), untouched(original, start, @end))
 }
 
 // How many times an original is listed, by an entry or as canceled.

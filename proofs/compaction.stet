@@ -18,8 +18,8 @@ proof fn reduction_grows<Op: Owned>(
 
   claim after.is_reduction_of(original[..part.end], rules)
 
+  recording.reduces_log(rules, untouched(original, start, part.end), part.ledger())
   reducing.side_by_side(rules, original[..start], before.log, original[start..part.end], part.ops())
-  reducing.never_grows(rules, original[start..part.end], part.ops())
 }
 
 proof fn matches_grow<Op: Owned>(

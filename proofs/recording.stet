@@ -1,6 +1,6 @@
 // How the changes to a ledger fit together. The proofs about the code use these, and never name a
 // history.
-import ../meaning { History, Ledger, Meeting, Rules, is_allowed, leads_to, reduces }
+import ../meaning { History, Ledger, Meeting, Rules, ascending, is_allowed, leads_to, reduces }
 
 pub proof fn by_nothing<Op: Owned>(rules: Rules<Op>, ledger: Ledger<Op>) {
   require ledger.replaces.size == ledger.log.size
@@ -82,6 +82,26 @@ pub proof fn reduces_log<Op: Owned>(rules: Rules<Op>, from: Ledger<Op>, to: Ledg
   } by {
     history_reduces_log(rules, from, history.meetings, to)
   }
+}
+
+// The code keeps a group in any order, and only sorts it at the end.
+pub proof fn pooling(first: [Int], second: [Int], both: [Int]) {
+  require is_permutation(both, first + second)
+  claim ascending(both) == ascending(ascending(first) + ascending(second))
+
+  sorted_halves = ascending(first) + ascending(second)
+  prove is_permutation(first + second, sorted_halves)
+  prove is_permutation(both, sorted_halves)
+  prove is_permutation(ascending(both), sorted_halves)
+  one_order(sorted_halves, ascending(both))
+}
+
+pub proof fn one_order(indexes: [Int], in_order: [Int]) {
+  require is_permutation(in_order, indexes)
+  require every i in 1..in_order.size { in_order[i - 1] <= in_order[i] }
+  claim in_order == ascending(indexes)
+
+  permutation_sorted(ascending(indexes), in_order, (a, b) => a < b)
 }
 
 proof fn history_reduces_log<Op: Owned>(
