@@ -5,9 +5,11 @@ pub module
 
 must only panic explicitly
 
-import ./meaning { Meeting, is_allowed, is_entry_for, is_settled, reduces, times_listed, untouched }
+import ./meaning {
+  Ledger, Meeting, ascending, is_allowed, is_entry_for, is_settled, reduces, times_listed,
+  untouched,
+}
 import ./proofs/recording
-import ./proofs/reducing
 import ./rules as declared
 import ./stretch { Entry, Stretch, Work }
 
@@ -60,6 +62,7 @@ pub fn compact<Op: Owned>(
   }
 
   claim if succeeds { result.accounts_for(log) }
+  claim if succeeds { result.records_moves_from(log, rules) }
   claim if succeeds { result.is_fully_merged(rules, reach) }
 
   claim if succeeds {
@@ -167,7 +170,7 @@ pub fn Compactor.advance(edit self, steps: Size) {
 // result is just as correct, but may be longer.
 pub fn Compactor.into_result(take self) -> Compacted<Op> {
   claim result.is_reduction_of(@original, @rules), result.log.size <= @original.size
-  claim result.accounts_for(@original)
+  claim result.accounts_for(@original), result.records_moves_from(@original, @rules)
   claim if @is_done() { result.is_fully_merged(@rules, @reach) }
   claim every position: Int { result.positions.has(position) == @protects(position) }
 
@@ -184,10 +187,12 @@ pub fn Compactor.into_result(take self) -> Compacted<Op> {
     fates: [],
   }
 
-  proof reducing.by_nothing(rules, original[..0])
+  proof recording.by_nothing(rules, compacted.ledger())
+  proof recording.reduces_log(rules, compacted.ledger(), compacted.ledger())
   for at, part in take @stretches {
     invariant compacted.lists_each_once(covered_by(stretches, at)), compacted.matches(original)
     invariant compacted.is_reduction_of(original[..covered_by(stretches, at)], rules)
+    invariant untouched(original, 0, covered_by(stretches, at)).becomes(rules, compacted.ledger())
     invariant every position: Int {
       compacted.positions.has(position) == has_end(stretches[..at], position)
     }
@@ -290,12 +295,10 @@ fn split<Op: Owned>(take log: List<Op>, is_end: [Bool]) -> List<Stretch<Op>> {
 }
 
 fn Compacted.append(edit self, take part: Stretch<Op>) {
-  claim identical(@log, old @log + part.ops())
+  claim identical(@ledger(), (old self).ledger().followed_by(part.ledger()))
   claim every index: Int {
     @listings(index) == (old self).listings(index) + part.listings(index)
   }
-
-  claim @replaces == old @replaces + part.entries().map(entry => entry.originals.sorted())
 
   claim every position: Int {
     @positions.get(position)
@@ -307,7 +310,7 @@ fn Compacted.append(edit self, take part: Stretch<Op>) {
   spec all = entries
   for at, entry in take entries {
     invariant identical(@log, old @log + all[..at].map(each => each.op))
-    invariant @replaces == old @replaces + all[..at].map(each => each.originals.sorted())
+    invariant @replaces == old @replaces + all[..at].map(each => ascending(each.originals))
     invariant every index: Int {
       times_listed(@replaces, index)
         == times_listed(old @replaces, index)
@@ -316,15 +319,18 @@ fn Compacted.append(edit self, take part: Stretch<Op>) {
 
     @log.push(entry.op)
     @replaces.push(entry.originals.sorted())
+    proof recording.one_order(all[at].originals, @replaces[@replaces.size - 1])
   }
 
   for at, group in canceled {
+    invariant @canceled == old @canceled + canceled[..at].map(each => ascending(each))
     invariant every index: Int {
       times_listed(@canceled, index)
         == times_listed(old @canceled, index) + times_listed(canceled[..at], index)
     }
 
     @canceled.push(group.sorted())
+    proof recording.one_order(group, @canceled[@canceled.size - 1])
   }
 
   @positions[end] = @log.size
@@ -370,6 +376,16 @@ pub spec fn Compacted.is_reduction_of(self, original: [Op], rules: Rules<Op>) ->
       and to <= @log.size
       and reduces(rules, original[..from], @log[..to])
   }
+}
+
+// Whether one series of declared moves makes both the log and the record. So each entry, and each
+// canceled group, lists in ascending order the very originals that went into it.
+pub spec fn Compacted.records_moves_from(self, original: [Op], rules: Rules<Op>) -> Bool {
+  untouched(original, 0, original.size).becomes(rules, @ledger())
+}
+
+pub spec fn Compacted.ledger(self) -> Ledger<Op> {
+  Ledger { log: @log, replaces: @replaces, canceled: @canceled }
 }
 
 // Whether each original is listed exactly once, and its fate says where.

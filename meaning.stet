@@ -109,6 +109,14 @@ pub spec fn untouched<Op: Owned>(original: [Op], start: Int, end: Int) -> Ledger
   }
 }
 
+pub spec fn Ledger.followed_by(self, next: Ledger<Op>) -> Ledger<Op> {
+  Ledger {
+    log: @log + next.log,
+    replaces: @replaces + next.replaces,
+    canceled: @canceled + next.canceled,
+  }
+}
+
 // A meeting pools the pair's originals. They go to the combined entry, or are one canceled group.
 pub spec fn Ledger.after(self, rules: Rules<Op>, meeting: Meeting) -> Ledger<Op> {
   require 0 <= meeting.earlier < meeting.point <= meeting.later < @log.size

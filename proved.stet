@@ -21,6 +21,7 @@ pub fn compact_at_once(
   }
 
   claim if succeeds { result.log.size <= log.size and result.accounts_for(log) }
+  claim if succeeds { result.records_moves_from(log, rules) }
   claim if succeeds { result.is_fully_merged(rules, reach) }
   claim terminates
 
@@ -47,6 +48,7 @@ pub fn compact_in_part(
   }
 
   claim if succeeds { result.log.size <= log.size and result.accounts_for(log) }
+  claim if succeeds { result.records_moves_from(log, rules) }
 
   var compactor = Compactor.new(log, protected, rules, reach)
   spec begun = compactor

@@ -10,16 +10,20 @@ proof fn reduction_grows<Op: Owned>(
   rules: Rules<Op>,
 ) {
   require part.stands_for(original, start, rules), before.is_reduction_of(original[..start], rules)
-  require identical(after.log, before.log + part.ops())
+  require untouched(original, 0, start).becomes(rules, before.ledger())
+  require identical(after.ledger(), before.ledger().followed_by(part.ledger()))
   require every position: Int {
     after.positions.get(position)
       == if position == part.end { some(after.log.size) } else { before.positions.get(position) }
   }
 
   claim after.is_reduction_of(original[..part.end], rules)
+  claim untouched(original, 0, part.end).becomes(rules, after.ledger())
 
-  recording.reduces_log(rules, untouched(original, start, part.end), part.ledger())
-  reducing.side_by_side(rules, original[..start], before.log, original[start..part.end], part.ops())
+  (left, right) = (untouched(original, 0, start), untouched(original, start, part.end))
+  recording.side_by_side(rules, left, before.ledger(), right, part.ledger())
+  prove identical(left.followed_by(right), untouched(original, 0, part.end))
+  recording.reduces_log(rules, untouched(original, 0, part.end), after.ledger())
 }
 
 proof fn matches_grow<Op: Owned>(
@@ -30,7 +34,7 @@ proof fn matches_grow<Op: Owned>(
 ) {
   require before.matches(original), part.matches(original)
   require identical(after.log, before.log + part.ops())
-  require after.replaces == before.replaces + part.entries().map(entry => entry.originals.sorted())
+  require after.replaces == before.replaces + part.groups()
   claim after.matches(original)
 }
 

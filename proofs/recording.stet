@@ -37,14 +37,6 @@ pub proof fn in_turn<Op: Owned>(
   }
 }
 
-pub spec fn joined<Op: Owned>(left: Ledger<Op>, right: Ledger<Op>) -> Ledger<Op> {
-  Ledger {
-    log: left.log + right.log,
-    replaces: left.replaces + right.replaces,
-    canceled: left.canceled + right.canceled,
-  }
-}
-
 pub proof fn side_by_side<Op: Owned>(
   rules: Rules<Op>,
   left: Ledger<Op>,
@@ -53,18 +45,23 @@ pub proof fn side_by_side<Op: Owned>(
   new_right: Ledger<Op>,
 ) {
   require left.becomes(rules, new_left), right.becomes(rules, new_right), right.canceled.size == 0
-  claim joined(left, right).becomes(rules, joined(new_left, new_right))
+  claim left.followed_by(right).becomes(rules, new_left.followed_by(new_right))
 
   empty = Ledger<Op> { log: [], replaces: [], canceled: [] }
   reduces_log(rules, left, new_left)
   reduces_log(rules, right, new_right)
   within(rules, empty, left, new_left, right)
   within(rules, new_left, right, new_right, empty)
-  prove identical(between(empty, left, right), joined(left, right))
-  prove identical(between(empty, new_left, right), joined(new_left, right))
-  prove identical(between(new_left, right, empty), joined(new_left, right))
-  prove identical(between(new_left, new_right, empty), joined(new_left, new_right))
-  in_turn(rules, joined(left, right), joined(new_left, right), joined(new_left, new_right))
+  prove identical(between(empty, left, right), left.followed_by(right))
+  prove identical(between(empty, new_left, right), new_left.followed_by(right))
+  prove identical(between(new_left, right, empty), new_left.followed_by(right))
+  prove identical(between(new_left, new_right, empty), new_left.followed_by(new_right))
+  in_turn(
+    rules,
+    left.followed_by(right),
+    new_left.followed_by(right),
+    new_left.followed_by(new_right),
+  )
 }
 
 // The same moves reduce the log, if its record is ignored.
