@@ -62,7 +62,10 @@ pub fn compact<Op: Owned>(
   }
 
   claim if succeeds { result.accounts_for(log) }
-  claim if succeeds { result.records_moves_from(log, rules) }
+  claim if succeeds {
+    result.records_moves_from(log, rules) and result.respects_positions()
+  }
+
   claim if succeeds { result.is_fully_merged(rules, reach) }
 
   claim if succeeds {
@@ -170,7 +173,8 @@ pub fn Compactor.advance(edit self, steps: Size) {
 // result is just as correct, but may be longer.
 pub fn Compactor.into_result(take self) -> Compacted<Op> {
   claim result.is_reduction_of(@original, @rules), result.log.size <= @original.size
-  claim result.accounts_for(@original), result.records_moves_from(@original, @rules)
+  claim result.accounts_for(@original)
+  claim result.records_moves_from(@original, @rules), result.respects_positions()
   claim if @is_done() { result.is_fully_merged(@rules, @reach) }
   claim every position: Int { result.positions.has(position) == @protects(position) }
 
@@ -193,6 +197,7 @@ pub fn Compactor.into_result(take self) -> Compacted<Op> {
     invariant compacted.lists_each_once(covered_by(stretches, at)), compacted.matches(original)
     invariant compacted.is_reduction_of(original[..covered_by(stretches, at)], rules)
     invariant untouched(original, 0, covered_by(stretches, at)).becomes(rules, compacted.ledger())
+    invariant compacted.respects_positions()
     invariant every position: Int {
       compacted.positions.has(position) == has_end(stretches[..at], position)
     }
@@ -200,6 +205,7 @@ pub fn Compactor.into_result(take self) -> Compacted<Op> {
     spec before = compacted
     compacted.append(part)
     proof matches_grow(before, compacted, original, stretches[at])
+    proof sides_grow(before, compacted, original, covered_by(stretches, at), stretches[at], rules)
     proof if is_done {
       merged_part_grows(before, compacted, covered_by(stretches, at), stretches[at], rules, reach)
     }
@@ -382,6 +388,19 @@ pub spec fn Compacted.is_reduction_of(self, original: [Op], rules: Rules<Op>) ->
 // canceled group, lists in ascending order the very originals that went into it.
 pub spec fn Compacted.records_moves_from(self, original: [Op], rules: Rules<Op>) -> Bool {
   untouched(original, 0, original.size).becomes(rules, @ledger())
+}
+
+// Whether no original has crossed a protected position. An entry is on the same side of each one as
+// all the originals that it replaces, and no canceled group has originals on both sides.
+pub spec fn Compacted.respects_positions(self) -> Bool {
+  every from, to in @positions {
+    (every at, group in @replaces {
+      every index in group { (index < from) == (at < to) }
+    })
+      and every group in @canceled {
+        every index in group { (index < from) == (group[0] < from) }
+      }
+  }
 }
 
 pub spec fn Compacted.ledger(self) -> Ledger<Op> {

@@ -21,7 +21,10 @@ pub fn compact_at_once(
   }
 
   claim if succeeds { result.log.size <= log.size and result.accounts_for(log) }
-  claim if succeeds { result.records_moves_from(log, rules) }
+  claim if succeeds {
+    result.records_moves_from(log, rules) and result.respects_positions()
+  }
+
   claim if succeeds { result.is_fully_merged(rules, reach) }
   claim terminates
 
@@ -48,7 +51,9 @@ pub fn compact_in_part(
   }
 
   claim if succeeds { result.log.size <= log.size and result.accounts_for(log) }
-  claim if succeeds { result.records_moves_from(log, rules) }
+  claim if succeeds {
+    result.records_moves_from(log, rules) and result.respects_positions()
+  }
 
   var compactor = Compactor.new(log, protected, rules, reach)
   spec begun = compactor

@@ -38,6 +38,29 @@ proof fn matches_grow<Op: Owned>(
   claim after.matches(original)
 }
 
+proof fn sides_grow<Op: Owned>(
+  before: Compacted<Op>,
+  after: Compacted<Op>,
+  original: [Op],
+  start: Int,
+  part: Stretch<Op>,
+  rules: Rules<Op>,
+) {
+  require part.stands_for(original, start, rules), before.is_reduction_of(original[..start], rules)
+  require untouched(original, 0, start).becomes(rules, before.ledger()), before.respects_positions()
+  require identical(after.ledger(), before.ledger().followed_by(part.ledger()))
+  require every position: Int {
+    after.positions.get(position)
+      == if position == part.end { some(after.log.size) } else { before.positions.get(position) }
+  }
+
+  claim after.respects_positions()
+
+  recording.reduces_log(rules, untouched(original, 0, start), before.ledger())
+  recording.stays_in_range(rules, original, 0, start, before.ledger())
+  recording.stays_in_range(rules, original, start, part.end, part.ledger())
+}
+
 proof fn merged_part_grows<Op: Owned>(
   before: Compacted<Op>,
   after: Compacted<Op>,

@@ -1,6 +1,8 @@
 // How the changes to a ledger fit together. The proofs about the code use these, and never name a
 // history.
-import ../meaning { History, Ledger, Meeting, Rules, ascending, is_allowed, leads_to, reduces }
+import ../meaning {
+  History, Ledger, Meeting, Rules, ascending, is_allowed, leads_to, reduces, untouched,
+}
 
 pub proof fn by_nothing<Op: Owned>(rules: Rules<Op>, ledger: Ledger<Op>) {
   require ledger.replaces.size == ledger.log.size
@@ -81,6 +83,34 @@ pub proof fn reduces_log<Op: Owned>(rules: Rules<Op>, from: Ledger<Op>, to: Ledg
   }
 }
 
+pub spec fn is_within<Op: Owned>(ledger: Ledger<Op>, start: Int, end: Int) -> Bool {
+  (every group in ledger.replaces {
+    every index in group { start <= index < end }
+  })
+    and every group in ledger.canceled {
+      every index in group { start <= index < end }
+    }
+}
+
+// Moves only pool the originals that they started with.
+pub proof fn stays_in_range<Op: Owned>(
+  rules: Rules<Op>,
+  original: [Op],
+  start: Int,
+  end: Int,
+  to: Ledger<Op>,
+) {
+  require 0 <= start <= end <= original.size, untouched(original, start, end).becomes(rules, to)
+  claim is_within(to, start, end)
+
+  from = untouched(original, start, end)
+  prove every history: History {
+    if from.leads_to(rules, history.meetings, to) { is_within(to, start, end) }
+  } by {
+    history_stays_in_range(rules, from, history.meetings, to, start, end)
+  }
+}
+
 // The code keeps a group in any order, and only sorts it at the end.
 pub proof fn pooling(first: [Int], second: [Int], both: [Int]) {
   require is_permutation(both, first + second)
@@ -114,6 +144,25 @@ proof fn history_reduces_log<Op: Owned>(
 
   if meetings.size > 0 {
     history_reduces_log(rules, from.after(rules, meetings[0]), meetings[1..], to)
+  }
+}
+
+proof fn history_stays_in_range<Op: Owned>(
+  rules: Rules<Op>,
+  from: Ledger<Op>,
+  meetings: [Meeting],
+  to: Ledger<Op>,
+  start: Int,
+  end: Int,
+) {
+  require from.leads_to(rules, meetings, to), is_within(from, start, end)
+  decreases meetings.size
+  claim is_within(to, start, end)
+
+  if meetings.size > 0 {
+    both = from.replaces[meetings[0].earlier] + from.replaces[meetings[0].later]
+    prove every index in ascending(both) { start <= index < end }
+    history_stays_in_range(rules, from.after(rules, meetings[0]), meetings[1..], to, start, end)
   }
 }
 
