@@ -153,6 +153,9 @@ pub fn Compactor.is_done(self) -> Bool { @current == @stretches.size }
 pub fn Compactor.advance(edit self, steps: Size) {
   claim @has_same_job(old self)
   claim if steps > 0 and not (old self).is_done() { @is_further_than(old self) }
+  claim Compactor.step.calls.size <= steps
+  claim if not @is_done() { Compactor.step.calls.size == steps }
+  claim terminates
   claim Rules.ask_cancels.calls.size <= steps,
     Rules.ask_combine.calls.size <= steps,
     Rules.ask_commutes.calls.size <= steps
@@ -160,6 +163,7 @@ pub fn Compactor.advance(edit self, steps: Size) {
   for taken in 0..steps {
     invariant @has_same_job(old self)
     invariant if taken == 0 { identical(self, old self) } else { @is_further_than(old self) }
+    invariant Compactor.step.calls.size == taken
     invariant Rules.ask_cancels.calls.size <= taken,
       Rules.ask_combine.calls.size <= taken,
       Rules.ask_commutes.calls.size <= taken

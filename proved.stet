@@ -71,6 +71,21 @@ pub fn compact_in_part(
   compacted
 }
 
+// With no reach given, no pair is too far apart.
+pub fn compact_by_default(log: List<Op>, protected: [Int], rules: Rules<Op>) -> Compacted<Op>
+    fails PositionOutOfRange {
+  claim if succeeds { result.is_fully_merged(rules, log.size) }
+
+  compact(log, protected, rules)
+}
+
+pub fn compactor_by_default(log: List<Op>, protected: [Int], rules: Rules<Op>) -> Compactor<Op>
+    fails PositionOutOfRange {
+  claim if succeeds { result.reach >= log.size }
+
+  Compactor.new(log, protected, rules)
+}
+
 // A new reader ends in the same state. So does one that paused, and goes on in the shorter log from
 // its new position. And replaying the shorter log to there gives the state that it paused in.
 spec fn no_reader_can_tell(

@@ -2,6 +2,7 @@
 // compaction.stet only count those made through the `ask_` methods, since a claim can't name a
 // stored function. Here the rules are functions that it can name. This file is only for its proofs.
 import ../compaction { Compacted, Compactor, PositionOutOfRange, Reach, Rules }
+import ../meaning { can_cancel, can_trade, combination }
 
 // An operation carries the rules' answers about it, by the other's id, so they can be anything.
 pub data Op { id: Int, canceling: Set<Int>, combining: Map<Int, Int>, commuting: Set<Int> }
@@ -15,6 +16,14 @@ fn combine(earlier: Op, later: Op) -> Op? {
 fn commutes(earlier: Op, later: Op) -> Bool { earlier.commuting.has(later.id) }
 
 pub fn counted_rules() -> Rules<Op> { Rules { cancels, combine, commutes } }
+
+// The code and the claims both hear the rules through the `ask_` methods, so a slip in one of those
+// would fool both. This says that each passes on just what its own rule answers.
+pub proof fn answers_are_passed_on(earlier: Op, later: Op) {
+  claim can_cancel(counted_rules(), earlier, later) == cancels(earlier, later)
+  claim identical(combination(counted_rules(), earlier, later), combine(earlier, later))
+  claim can_trade(counted_rules(), earlier, later) == commutes(earlier, later)
+}
 
 // `advance(steps)` calls each rule at most that many times, however far the work has got.
 pub fn advance(edit compactor: Compactor<Op>, steps: Size) {
