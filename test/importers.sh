@@ -1,0 +1,49 @@
+#!/bin/sh
+# Adds the package to a new project, and proves two programs that use it. An importer proves our
+# claims again for its own types, so a change to a proof here can break a program that we don't have.
+set -e
+package=$PWD
+project=$(mktemp -d)
+trap 'rm -rf "$project"' EXIT
+cd "$project"
+stet new . tool empty
+stet add "$package" you/compaction
+
+# A claim of its own can rely on ours, even if its operations are complex.
+cat > src/main.stet <<'END'
+import you/compaction { Compacted, PositionOutOfRange, Rules, compact }
+
+type Tree = leaf(F64) | node(List<Tree>)
+data Edit { key: Text, weight: F64, tags: Map<Text, Int>, tree: Tree }
+
+fn cancels(earlier: Edit, later: Edit) -> Bool { earlier.weight == -later.weight }
+fn combine(earlier: Edit, later: Edit) -> Edit? { if earlier.key == later.key { later } else { none } }
+fn commutes(earlier: Edit, later: Edit) -> Bool { not earlier.tags.has(later.key) }
+
+fn shorten(log: List<Edit>, rules: Rules<Edit>) -> Compacted<Edit> fails PositionOutOfRange {
+  claim if succeeds { result.is_reduction_of(log, rules) and result.accounts_for(log) }
+  claim if succeeds { result.records_moves_from(log, rules) and result.respects_positions() }
+
+  compact(log, [1], rules)
+}
+
+fn main() {
+  first = Edit { key: "a", weight: 1.0, tags: Map(), tree: :node([:leaf(1.0)]) }
+  Console.print("{shorten([first, first], Rules { cancels, combine, commutes }).replaces}")
+}
+END
+stet prove --thorough
+
+# With no such claim it owes no proofs, so its rules may recurse. A `proved require` would undo that.
+cat > src/main.stet <<'END'
+import you/compaction { Rules, compact }
+
+fn ends_at_one(n: Int) -> Bool { n == 1 or ends_at_one(if n % 2 == 0 { n / 2 } else { 3 * n + 1 }) }
+fn cancels(earlier: Int, later: Int) -> Bool { earlier == later and ends_at_one(later) }
+fn combine(_earlier: Int, _later: Int) -> Int? { none }
+fn commutes(_earlier: Int, later: Int) -> Bool { ends_at_one(later) }
+
+fn main() { Console.print("{compact([6, 7, 6], [], Rules { cancels, combine, commutes }).log}") }
+END
+stet prove --thorough
+test "$(stet run src/main.stet)" = "[7]"
