@@ -195,13 +195,15 @@ pub fn Compactor.into_result(take self) -> Compacted<Op> {
     fates: [],
   }
 
-  proof recording.by_nothing(rules, compacted.ledger())
   proof recording.reduces_log(rules, compacted.ledger(), compacted.ledger())
   for at, part in take @stretches {
     invariant compacted.lists_each_once(covered_by(stretches, at)), compacted.matches(original)
+
+    // What's been put together so far is a correct result for the originals that it covers.
     invariant compacted.is_reduction_of(original[..covered_by(stretches, at)], rules)
-    invariant untouched(original, 0, covered_by(stretches, at)).becomes(rules, compacted.ledger())
-    invariant compacted.respects_positions()
+      and untouched(original, 0, covered_by(stretches, at)).becomes(rules, compacted.ledger())
+      and compacted.respects_positions()
+
     invariant every position: Int {
       compacted.positions.has(position) == has_end(stretches[..at], position)
     }
@@ -340,7 +342,6 @@ fn Compacted.append(edit self, take part: Stretch<Op>) {
     }
 
     @canceled.push(group.sorted())
-    proof recording.one_order(group, @canceled[@canceled.size - 1])
   }
 
   @positions[end] = @log.size

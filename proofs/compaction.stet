@@ -22,7 +22,6 @@ proof fn reduction_grows<Op: Owned>(
 
   (left, right) = (untouched(original, 0, start), untouched(original, start, part.end))
   recording.side_by_side(rules, left, before.ledger(), right, part.ledger())
-  prove identical(left.followed_by(right), untouched(original, 0, part.end))
   recording.reduces_log(rules, untouched(original, 0, part.end), after.ledger())
 }
 

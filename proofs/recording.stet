@@ -7,8 +7,6 @@ import ../meaning {
 pub proof fn by_nothing<Op: Owned>(rules: Rules<Op>, ledger: Ledger<Op>) {
   require ledger.replaces.size == ledger.log.size
   claim ledger.becomes(rules, ledger)
-
-  by_history(rules, ledger, History { meetings: [] }, ledger)
 }
 
 pub proof fn by_meeting<Op: Owned>(rules: Rules<Op>, ledger: Ledger<Op>, meeting: Meeting) {
@@ -35,7 +33,6 @@ pub proof fn in_turn<Op: Owned>(
     }
   } by {
     histories_join(rules, from, first.meetings, via, second.meetings, to)
-    by_history(rules, from, History { meetings: first.meetings + second.meetings }, to)
   }
 }
 
@@ -51,13 +48,8 @@ pub proof fn side_by_side<Op: Owned>(
 
   empty = Ledger<Op> { log: [], replaces: [], canceled: [] }
   reduces_log(rules, left, new_left)
-  reduces_log(rules, right, new_right)
   within(rules, empty, left, new_left, right)
   within(rules, new_left, right, new_right, empty)
-  prove identical(between(empty, left, right), left.followed_by(right))
-  prove identical(between(empty, new_left, right), new_left.followed_by(right))
-  prove identical(between(new_left, right, empty), new_left.followed_by(right))
-  prove identical(between(new_left, new_right, empty), new_left.followed_by(new_right))
   in_turn(
     rules,
     left.followed_by(right),
@@ -118,8 +110,6 @@ pub proof fn pooling(first: [Int], second: [Int], both: [Int]) {
 
   sorted_halves = ascending(first) + ascending(second)
   prove is_permutation(first + second, sorted_halves)
-  prove is_permutation(both, sorted_halves)
-  prove is_permutation(ascending(both), sorted_halves)
   one_order(sorted_halves, ascending(both))
 }
 
@@ -160,8 +150,6 @@ proof fn history_stays_in_range<Op: Owned>(
   claim is_within(to, start, end)
 
   if meetings.size > 0 {
-    both = from.replaces[meetings[0].earlier] + from.replaces[meetings[0].later]
-    prove every index in ascending(both) { start <= index < end }
     history_stays_in_range(rules, from.after(rules, meetings[0]), meetings[1..], to, start, end)
   }
 }
@@ -241,8 +229,6 @@ proof fn history_within<Op: Owned>(
     meeting_within(rules, head, from, meetings[0], tail)
     history_within(rules, head, next, meetings[1..], to, tail)
     in_turn(rules, between(head, from, tail), between(head, next, tail), between(head, to, tail))
-  } else {
-    by_nothing(rules, between(head, from, tail))
   }
 }
 
@@ -266,8 +252,4 @@ proof fn meeting_within<Op: Owned>(
   }
 
   by_meeting(rules, whole, shifted)
-  next = between(head, ledger.after(rules, meeting), tail)
-  prove identical(whole.after(rules, shifted).log, next.log)
-  prove whole.after(rules, shifted).replaces == next.replaces
-  prove whole.after(rules, shifted).canceled == next.canceled
 }

@@ -68,13 +68,26 @@ proof fn listed_in_parts<Op: Owned>(
 
   (head, left) = (entries[..earlier], entries[earlier + 1..point])
   (right, tail) = (entries[point..later], entries[later + 1..])
-  listed_in_turn(entries, earlier, earlier + 1, index)
-  listed_in_turn(entries, earlier + 1, point, index)
-  listed_in_turn(entries, point, later, index)
-  listed_in_turn(entries, later, later + 1, index)
-  prove listed(entries, index) == listed(entries[..later + 1], index) + listed(tail, index)
+
+  // The old entries, piece by piece.
+  prove listed(entries, index)
+      == listed(head, index)
+        + listed(entries[earlier..earlier + 1], index)
+        + listed(left, index)
+        + listed(right, index)
+        + listed(entries[later..later + 1], index)
+        + listed(tail, index) by {
+    listed_in_turn(entries, earlier, earlier + 1, index)
+    listed_in_turn(entries, earlier + 1, point, index)
+    listed_in_turn(entries, point, later, index)
+    listed_in_turn(entries, later, later + 1, index)
+    prove listed(entries, index) == listed(entries[..later + 1], index) + listed(tail, index)
+  }
+
   prove listed(entries[earlier..earlier + 1], index) == entries[earlier].originals.count_of(index)
   prove listed(entries[later..later + 1], index) == entries[later].originals.count_of(index)
+
+  // The new entries.
   prove listed(head + left + middle + right + tail, index)
     == listed(head, index)
       + listed(left, index)
