@@ -13,7 +13,8 @@
 2. Nothing merges or moves across a protected position, and I'm told where each one is now.
 3. Operations only trade places, cancel or combine when my rules say that they can.
 4. My log never grows.
-5. Each of my operations is accounted for exactly once, as kept, combined or canceled.
+5. Each of my operations is accounted for exactly once, as kept, combined or canceled. An entry
+   or a canceled group lists the very originals that went into it.
 6. Compaction always ends, does no more steps than I ask for, and can be stopped after any of them.
 7. When it has run to its end, no two operations are left that could meet and merge.
 

@@ -90,26 +90,45 @@ These times are from bench/main.stet, whose rules are cheap. A million operation
 | 100,000 in which each merge clears the way for one more | 100 | 15 s |
 
 ## What's proved
-These hold for any rules, for `compact` and for a `Compactor` that's stopped anywhere. proved.stet
-states them from end to end, in the words that meaning.stet defines.
+These hold for any rules, for `compact` and for a `Compactor` that's stopped anywhere. The claims are
+in compaction.stet and proved.stet, in the words that meaning.stet defines.
 - If the rules are truthful, replaying to a protected position or to the end gives the same state as
   before, and a reader that resumes from its new position ends in the same state.
 - Up to each protected position, the new log is made from the old one only by trades, cancellations
   and combinations that the rules declare.
+- One series of such moves makes both the log and the record. So each entry and each canceled group
+  lists, in ascending order, the very originals that went into it.
+- No original crosses a protected position. An entry is on the same side of it as all the originals
+  that it replaces, and no canceled group has originals on both sides.
 - The log never grows.
 - Every original is listed exactly once, in `replaces` or in `canceled`, and its fate agrees. One
   that's kept is unchanged.
 - Once the work is done, no two operations within reach and between the same protected positions
-  could still merge by moving toward each other.
-- `compact` ends if your rules do, and `advance(n)` calls each rule at most n times.
+  could still merge by moving toward each other. With no `reach` given, every pair is within it.
+- `compact` and `advance` end if your rules do. `advance(n)` takes n steps, or fewer if it finishes.
 - A call fails exactly when a protected position is outside the log. The package's own code has no
   index or sum that can panic.
 
-The proofs are checked for operations that are plain numbers, and for the demo's and the benchmark's.
-The code can do nothing with an operation but move it and show it to the rules. If a claim of your own
+### Where the proofs stop
+They're about calls that return, and take it on trust that your rules are truthful. They show that
+some series of declared moves explains the record, but not which of the allowed moves are chosen.
+
+They're checked for operations that are plain numbers, and for the demo's and the benchmark's. The
+code can do nothing with an operation but move it and show it to the rules. If a claim of your own
 relies on these, they're proved again for your types, and that may not go through if a rule recurses
 or has a loop that isn't known to end.
 
-Only tested: that the originals listed for a combined entry or a canceled group are the ones that went
-into it, that those lists are in ascending order, that the size of the installments doesn't change the
-result, and that time is linear for a given reach.
+A claim can only count the calls of a function that it can name. So proofs/counting.stet shows these
+for one set of rules, which look their answers up in the operations:
+- `advance(n)` calls each rule at most n times, by any route.
+- `new`, `is_done` and `into_result` call no rules.
+- What the claims above take a rule to declare is just what it answers.
+
+### Only tested
+- A step merges at most one pair, which is within reach, and meets where NOTES.md says. Each step is
+  compared with a slow model, under random rules.
+- The operations that are kept stay in their order.
+- The size of the installments doesn't change the result.
+- A failure names the position that's out of range, and a rule's panic reaches the caller.
+- Time is linear for a given reach. The test is a time limit on a million operations, in seven shapes.
+- An importer can prove a claim about operations that hold floats, Maps and recursive types.

@@ -1,7 +1,9 @@
 // The words that the package's claims are written in. None of this is compiled.
 //
 // `compact` claims that the log `reduces` to the shorter one, whatever the rules say. The lemma
-// `keeps_state` shows that the two then give the same state, if the rules are truthful.
+// `keeps_state` shows that the two then give the same state, if the rules are truthful. It also
+// claims that the untouched log's `Ledger` `becomes` the result's, which ties the record to the
+// moves.
 
 pub module
 

@@ -4,7 +4,7 @@
 import ../compaction { Compacted, Compactor, PositionOutOfRange, Reach, Rules }
 import ../meaning { can_cancel, can_trade, combination }
 
-// An operation carries the rules' answers about it, by the other's id, so they can be anything.
+// An operation holds the rules' answers for each id that may follow it, so no answer is ruled out.
 pub data Op { id: Int, canceling: Set<Int>, combining: Map<Int, Int>, commuting: Set<Int> }
 
 fn cancels(earlier: Op, later: Op) -> Bool { earlier.canceling.has(later.id) }
