@@ -199,3 +199,30 @@ test "each step merges at most one pair within reach, and records just that" (se
     before = after
   }
 }
+
+// The log has a long run of each kind, within which all trade places and none merge. That makes for
+// long walks, which operations that are drawn one by one seldom need.
+fn random_case_in_runs(seed: u64) -> Case {
+  var world = random_case(seed, 1).world, rng = random.new(~seed), log = List<Op>()
+  for kind in 0..kinds {
+    for _ in 0..30 + rng.below(60) { log.push(Op { kind, made_from: [log.size] }) }
+    alike = pair(log[log.size - 1], log[log.size - 1])
+    world.merging[alike] = :neither
+    world.commuting[alike] = true
+  }
+
+  Case { world, log, protected: [], reach: 1 + rng.below(2 * log.size) }
+}
+
+test "a log with nothing left to merge takes at most three steps for each pair in reach" (
+  seed: u64,
+) {
+  case = random_case_in_runs(seed)
+  log = compact(case.log, [], case.rules(), case.reach).log
+  pairs = List.filled_by(log.size, later => min(later, case.reach)).sum()
+
+  var compactor = Compactor.new(log, [], case.rules(), case.reach)
+  compactor.advance(log.size + 3 * pairs)
+  expect compactor.is_done()
+  expect compactor.into_result().log == log
+}

@@ -2,9 +2,9 @@
 import compaction { Compactor, Rules }
 
 // These work on a set of numbers. A clear absorbs an insert, unless someone has read it.
-type Op = insert(Int) | read(Int) | read_all | clear
+type Op = insert(Int) | read(Int) | read_all | clear | lock | unlock
 
-fn cancels(_earlier: Op, _later: Op) -> Bool { false }
+fn cancels(earlier: Op, later: Op) -> Bool { earlier is :lock and later is :unlock }
 
 fn combine(earlier: Op, later: Op) -> Op? {
   if earlier is :insert(_) and later is :clear { later } else { none }
@@ -13,6 +13,7 @@ fn combine(earlier: Op, later: Op) -> Op? {
 fn commutes(earlier: Op, later: Op) -> Bool {
   match (earlier, later) {
     (:insert(first), :insert(second) | :read(second)) => first != second
+    (:insert(_), :lock) | (:read_all | :clear, :unlock) => true
     else => false
   }
 }
@@ -26,4 +27,16 @@ test "inserts that were read don't make each later clear slow" {
   compactor.advance(log.size * log.size)
   expect compactor.is_done()
   expect compactor.into_result().log == log
+}
+
+test "nor do they when merges keep bringing the read closer" {
+  inserts = List.filled_by(100, number => Op.insert(number))
+  reads: List<Op> = [:read_all]
+  clears = List.filled_by(200, at => if at % 2 == 0 { Op.clear } else { Op.unlock })
+  log = inserts + List.filled(100, Op.lock) + reads + clears
+
+  var compactor = Compactor.new(log, [], Rules { cancels, combine, commutes })
+  compactor.advance(log.size * log.size)
+  expect compactor.is_done()
+  expect compactor.into_result().log == inserts + reads + List.filled(100, Op.clear)
 }
