@@ -14,8 +14,14 @@ part proofs/stretch
 // How many places apart two operations may be, and still be tried as a pair. Neighbors are 1 apart.
 pub type Reach = Int where it >= 1
 
-// An operation, with the indexes in the original log of those that it replaces, in no order.
-pub data Entry<Op: Owned> { op: Op, originals: List<Int> } where originals.size >= 1
+pub data Entry<Op: Owned> {
+  op: Op,
+  // The indexes in the original log of those that it replaces, in no order.
+  originals: List<Int>,
+  // How many entries lay between this one and the last that it couldn't pass. That's only a hint
+  // of where to ask first, so a merge doesn't have to update it.
+  gap_to_blocker: Size = 0,
+} where originals.size >= 1
 
 // The entries are those behind and then those ahead. Merges happen at the end of `behind`, so
 // that they don't shift the rest of a long log.
@@ -34,9 +40,19 @@ pub type Stretch<Op: Owned> {
 }
 
 // The last operation of `behind`, called the later one, is being tried with the one at `earlier`.
-// The later one can move back to `point`, and the earlier one forward to just before `cleared`, so
-// they can meet when those two are equal. Nothing moves until then.
-data Search { earlier: Size, cleared: Size, point: Size }
+// The later one can move back to `point`, and the earlier one can pass those in `from..to`, so they
+// can meet when that range fills the way from `earlier` to `point`. Nothing moves until then.
+data Search { earlier: Size, from: Size, to: Size, point: Size }
+
+fn Search.is_way_clear(self) -> Bool { @from == @earlier + 1 and @to == @point }
+
+// The range grows at each end in turn, since a merge may have shifted the blocker either way.
+fn Search.next_to_pass(self) -> Size {
+  require @earlier < @from <= @to <= @point, not @is_way_clear()
+
+  is_forward = @from == @earlier + 1 or (@to < @point and (@to - @from) % 2 == 0)
+  if is_forward { @to } else { @from - 1 }
+}
 
 pub fn Stretch.new(take entries: List<Entry<Op>>, end: Size) -> Stretch<Op> {
   claim identical(result.entries(), entries), result.end == end, result.is_fresh()
@@ -96,8 +112,8 @@ pub fn Stretch.into_parts(take self) -> (List<Entry<Op>>, List<List<Int>>) {
 fn Stretch.is_in_range(self) -> Bool {
   if @overtaken > @ahead.size { return false }
   if @unsettled_from is some(from) and from > @behind.size { return false }
-  Search { earlier, cleared, point } = @search else return true
-  earlier < cleared <= point < @behind.size
+  Search { earlier, from, to, point } = @search else return true
+  earlier < from <= to <= point < @behind.size
 }
 
 // A recheck after every merge would be slow where most operations merge. One only at the end would
@@ -118,7 +134,7 @@ fn Stretch.rewind_to(edit self, size: Size) {
 fn Stretch.start_search(edit self) {
   later = @behind.size - 1
   @search = if later > 0 {
-    Search { earlier: later - 1, cleared: later, point: later }
+    Search { earlier: later - 1, from: later, to: later, point: later }
   } else {
     none
   }
@@ -135,16 +151,16 @@ fn Stretch.try_pair(edit self, search: Search, rules: Rules<Op>, reach: Reach) {
   claim @keeps_accounts(old self)
   claim @work_left().is_less_than((old self).work_left())
 
-  Search { earlier, cleared, point } = search
+  Search { earlier, from, to, point } = search
   proof recording.by_nothing(rules, @ledger())
 
   // Most pairs don't merge, so that's asked before any way is cleared. It's asked again when they
   // meet, which saves keeping the answer between steps.
-  if cleared == earlier + 1 or cleared == point {
+  if from == to or search.is_way_clear() {
     merged = rules.merge(@behind[earlier].op, @behind[@behind.size - 1].op)
       else return @pass_over(search, rules, reach)
 
-    if cleared == point {
+    if search.is_way_clear() {
       spec before = @ledger()
       spec meeting = Meeting { earlier, point, later: @behind.size - 1 }
       proof if @is_sound(rules) { recording.by_meeting(rules, before, meeting) }
@@ -156,9 +172,11 @@ fn Stretch.try_pair(edit self, search: Search, rules: Rules<Op>, reach: Reach) {
     }
   }
 
-  if rules.ask_commutes(@behind[earlier].op, @behind[cleared].op) {
-    @search = Search { earlier, cleared: cleared + 1, point }
+  next = search.next_to_pass()
+  if rules.ask_commutes(@behind[earlier].op, @behind[next].op) {
+    @search = Search { earlier, from: min(from, next), to: max(to, next + 1), point }
   } else {
+    @behind[earlier].gap_to_blocker = next - earlier - 1
     @pass_over(search, rules, reach)
   }
 }
@@ -183,11 +201,12 @@ fn Stretch.pass_over(edit self, search: Search, rules: Rules<Op>, reach: Reach) 
   }
 
   can_pass = point == earlier + 1 and rules.ask_commutes(@behind[earlier].op, @behind[later].op)
-  @search = Search {
-    earlier: earlier - 1,
-    cleared: earlier,
-    point: if can_pass { earlier } else { point },
-  }
+  next_point = if can_pass { earlier } else { point }
+
+  // What blocked an operation before is likely to again. If each search walked it all the way
+  // there, they'd take cubic time.
+  start = min(earlier + @behind[earlier - 1].gap_to_blocker, next_point)
+  @search = Search { earlier: earlier - 1, from: start, to: start, point: next_point }
 }
 
 // Replaces the pair by what they become, at the point where they meet. That then searches in turn.
@@ -287,11 +306,9 @@ pub spec fn Stretch.is_sound(self, rules: Rules<Op>) -> Bool {
   later = @behind.size - 1
   @overtaken <= @ahead.size
     and (if @unsettled_from is some(from) { from <= @behind.size })
-    and if @search is some(Search { earlier, cleared, point }) {
-      earlier < cleared <= point <= later
-        and (every i in earlier + 1..cleared {
-          can_trade(rules, @behind[earlier].op, @behind[i].op)
-        })
+    and if @search is some(Search { earlier, from, to, point }) {
+      earlier < from <= to <= point <= later
+        and (every i in from..to { can_trade(rules, @behind[earlier].op, @behind[i].op) })
         and (every i in point..later { can_trade(rules, @behind[i].op, @behind[later].op) })
     }
 }
@@ -300,8 +317,8 @@ pub spec fn Stretch.is_sound(self, rules: Rules<Op>) -> Bool {
 pub spec fn Stretch.is_fresh(self) -> Bool {
   @overtaken <= @ahead.size
     and (if @unsettled_from is some(from) { from <= @behind.size })
-    and if @search is some(Search { earlier, cleared, point }) {
-      earlier + 1 == cleared and cleared == point and point == @behind.size - 1
+    and if @search is some(Search { earlier, from, to, point }) {
+      earlier + 1 == from == to == point == @behind.size - 1
     }
 }
 
@@ -338,7 +355,9 @@ pub spec fn Stretch.accounts_for(self, original: [Op], start: Int) -> Bool {
 // Whether the same originals are listed, and only combining has made new entries.
 pub spec fn Stretch.keeps_accounts(self, before: Stretch<Op>) -> Bool {
   (every index: Int { @listings(index) == before.listings(index) }) and every entry in @entries() {
-    entry.originals.size >= 2 or any other in before.entries() { identical(other, entry) }
+    entry.originals.size >= 2 or any other in before.entries() {
+      identical(other.op, entry.op) and other.originals == entry.originals
+    }
   }
 }
 
@@ -364,10 +383,10 @@ pub spec fn Stretch.is_thorough(self, rules: Rules<Op>, reach: Int) -> Bool {
 
 // Whether the pair doesn't merge, or the earlier one is blocked before it gets to the point.
 spec fn is_hopeless<Op: Owned>(rules: Rules<Op>, behind: [Entry<Op>], search: Search) -> Bool {
-  Search { earlier, cleared, point } = search
-  earlier < cleared < behind.size
+  Search { earlier, point, .. } = search
+  earlier < point < behind.size
     and (not can_merge(rules, behind[earlier].op, behind[behind.size - 1].op)
-      or (cleared < point and not can_trade(rules, behind[earlier].op, behind[cleared].op)))
+      or any i in earlier + 1..point { not can_trade(rules, behind[earlier].op, behind[i].op) })
 }
 
 // Each step lowers one of these and leaves those before it alone, so the steps come to an end.
@@ -379,7 +398,11 @@ pub spec fn Stretch.work_left(self) -> Work {
     rechecks: if @unsettled_from is none { 0 } else { 1 },
     searches: @ahead.size,
     pairs: if @search is some(search) { search.earlier + 1 } else { 0 },
-    trades: if @search is some(search) { max(search.point - search.cleared, 0) } else { 0 },
+    trades: if @search is some(search) {
+      max(search.point - search.earlier - (search.to - search.from), 0)
+    } else {
+      0
+    },
   }
 }
 
