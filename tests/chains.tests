@@ -1,0 +1,45 @@
+// How many steps it takes when each merge clears the way for one that's earlier in the log.
+import compaction { Compactor, Reach, Rules, any_distance }
+
+// Overwrites a variable, with a constant or with the value of another.
+data Assign { target: Int, source: Int? = none }
+
+fn cancels(_earlier: Assign, _later: Assign) -> Bool { false }
+
+fn combine(earlier: Assign, later: Assign) -> Assign? {
+  if earlier.target == later.target and later.source != later.target { later } else { none }
+}
+
+fn commutes(earlier: Assign, later: Assign) -> Bool {
+  earlier.target != later.target
+    and earlier.source != later.target
+    and later.source != earlier.target
+}
+
+// A value is handed from each variable to the next, and each is then reset. No copy can be dropped
+// until the one that reads it has been.
+fn chain(links: Size) -> List<Assign> {
+  var log = List<Assign>()
+  for variable in 0..links {
+    log.push(Assign { target: variable + 1, source: variable })
+    log.push(Assign { target: variable })
+  }
+
+  log.push(Assign { target: links })
+  log
+}
+
+fn expect_copies_dropped_quickly(log: List<Assign>, reach: Reach) {
+  pairs = List.filled_by(log.size, later => min(later, reach)).sum()
+  var compactor = Compactor.new(log, [], Rules { cancels, combine, commutes }, reach)
+  compactor.advance(10 * pairs)
+  expect compactor.is_done()
+
+  compacted = compactor.into_result()
+  resets = log.filter(op => op.source is none)
+  expect compacted.log.sorted_by(op => op.target) == resets.sorted_by(op => op.target)
+}
+
+test "a chain of copies doesn't cost a pass over the log for each link" {
+  expect_copies_dropped_quickly(chain(200), each(any_distance, 50))
+}
