@@ -1,5 +1,6 @@
 // How many steps it takes when each merge clears the way for one that's earlier in the log.
 import compaction { Compactor, Reach, Rules, any_distance }
+import random
 
 // Overwrites a variable, with a constant or with the value of another.
 data Assign { target: Int, source: Int? = none }
@@ -42,4 +43,20 @@ fn expect_copies_dropped_quickly(log: List<Assign>, reach: Reach) {
 
 test "a chain of copies doesn't cost a pass over the log for each link" {
   expect_copies_dropped_quickly(chain(200), each(any_distance, 50))
+}
+
+test "nor does one that's broken in places, and has bystanders all around" (seed: u64) {
+  var rng = random.new(seed), log = List<Assign>()
+  max_gap = rng.below(4)
+  for op in chain(1 + rng.below(100)) {
+    // Each bystander has a variable of its own.
+    bystanders = rng.below(max_gap + 1)
+    for _ in 0..bystanders { log.push(Assign { target: -1 - log.size }) }
+    if op.source is none or rng.below(50) > 0 { log.push(op) }
+  }
+
+  for _ in 0..rng.below(100) { log.push(Assign { target: -1 - log.size }) }
+
+  // A copy and its reset have two of the chain's operations between them, and three gaps.
+  expect_copies_dropped_quickly(log, 3 + 3 * max_gap + rng.below(2 * log.size))
 }
