@@ -37,6 +37,8 @@ pub type Stretch<Op: Owned> {
   search: Search? = none,
   // The first index that a merge has changed since the last recheck.
   unsettled_from: Size? = none,
+  // How many more searches may be spent on rechecks that come straight after a merge.
+  allowance: Int = 0,
 }
 
 // The last operation of `behind`, called the later one, is being tried with the one at `earlier`.
@@ -87,9 +89,7 @@ pub fn Stretch.step(edit self, rules: Rules<Op>, reach: Reach) {
   if @search is some(search) {
     @try_pair(search, rules, reach)
   } else if @unsettled_from is some(from) and @is_time_to_recheck(from, reach) {
-    @rewind_to(from)
-    @overtaken = 0
-    @unsettled_from = none
+    @recheck(from)
     prove identical(@entries(), before)
   } else if @ahead.pop_front() is some(next) {
     @behind.push(next)
@@ -116,10 +116,25 @@ fn Stretch.is_in_range(self) -> Bool {
   earlier < from <= to <= point < @behind.size
 }
 
-// A recheck after every merge would be slow where most operations merge. One only at the end would
-// cost a pass over the whole stretch for each link in a chain of merges that clear the way.
+// A recheck after every merge would be slow where most operations merge. But waiting costs a whole
+// pass for each link in a chain of merges that clear the way. So each recheck that was waited for
+// allows as many searches again, for those that needn't wait.
 fn Stretch.is_time_to_recheck(self, from: Size, reach: Reach) -> Bool {
-  @ahead.is_empty() or (@behind.size - from) / 4 >= reach
+  @searches_to_recheck(from) <= @allowance
+    or @ahead.is_empty()
+    or (@behind.size - from) / 4 >= reach
+}
+
+fn Stretch.searches_to_recheck(self, from: Size) -> Int { @behind.size - from + @overtaken }
+
+fn Stretch.recheck(edit self, from: Size) {
+  require from <= @behind.size
+
+  searches = @searches_to_recheck(from)
+  @allowance = if searches <= @allowance { @allowance - searches } else { searches }
+  @rewind_to(from)
+  @overtaken = 0
+  @unsettled_from = none
 }
 
 fn Stretch.rewind_to(edit self, size: Size) {
