@@ -102,7 +102,7 @@ in compaction.stet and proved.stet, in the words that meaning.stet defines.
   that it replaces, and no canceled group has originals on both sides.
 - The log never grows.
 - Every original is listed exactly once, in `replaces` or in `canceled`, and its fate agrees. One
-  that's kept is unchanged.
+  that's kept is unchanged, and those that are kept stay in their order.
 - Once the work is done, no two operations within reach and between the same protected positions
   could still merge by moving toward each other. With no `reach` given, every pair is within it.
 - `compact` and `advance` end if your rules do. `advance(n)` takes n steps, or fewer if it finishes.
@@ -127,7 +127,6 @@ for one set of rules, which look their answers up in the operations:
 ### Only tested
 - A step merges at most one pair, which is within reach, and meets where NOTES.md says. Each step is
   compared with a slow model, under random rules.
-- The operations that are kept stay in their order.
 - The size of the installments doesn't change the result.
 - A failure names the position that's out of range, and a rule's panic reaches the caller.
 - Time is linear for a given reach. The test is a time limit on a million operations, in seven shapes.

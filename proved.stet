@@ -1,7 +1,8 @@
 // The package's promises from end to end, for any rules and any way of applying an operation. This
 // file is only here for its proofs.
-import ./compaction { Compacted, Compactor, PositionOutOfRange, Reach, Rules, compact }
+import ./compaction { Compacted, Compactor, Fate, PositionOutOfRange, Reach, Rules, compact }
 import ./meaning { are_truthful, keeps_state, replay }
+import ./proofs/recording
 
 // These can stand for any types, since the package does nothing with an operation but move it and
 // show it to the rules.
@@ -25,10 +26,12 @@ pub fn compact_at_once(
     result.records_moves_from(log, rules) and result.respects_positions()
   }
 
+  claim if succeeds { kept_are_in_order(result.fates) }
   claim if succeeds { result.is_fully_merged(rules, reach) }
   claim terminates
 
   compacted = compact(log, protected, rules, reach)
+  proof recording.stays_in_order(rules, log, compacted.ledger())
   proof if are_truthful(rules, apply) {
     readers_are_safe(log, protected, compacted, rules, apply, start)
   }
@@ -55,6 +58,8 @@ pub fn compact_in_part(
     result.records_moves_from(log, rules) and result.respects_positions()
   }
 
+  claim if succeeds { kept_are_in_order(result.fates) }
+
   var compactor = Compactor.new(log, protected, rules, reach)
   spec begun = compactor
   for steps in installments {
@@ -64,6 +69,7 @@ pub fn compact_in_part(
   }
 
   compacted = compactor.into_result()
+  proof recording.stays_in_order(rules, log, compacted.ledger())
   proof if are_truthful(rules, apply) {
     readers_are_safe(log, protected, compacted, rules, apply, start)
   }
@@ -102,6 +108,14 @@ spec fn no_reader_can_tell(
       and 0 <= moved <= compacted.log.size
       and replay(apply, start, compacted.log[..moved]) == replay(apply, start, log[..paused])
       and replay(apply, replay(apply, start, log[..paused]), compacted.log[moved..]) == at_end
+  }
+}
+
+spec fn kept_are_in_order(fates: [Fate]) -> Bool {
+  every later in 0..fates.size {
+    every earlier in 0..later {
+      if fates[earlier] is :kept(first) and fates[later] is :kept(second) { first < second }
+    }
   }
 }
 

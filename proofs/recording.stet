@@ -103,6 +103,28 @@ pub proof fn stays_in_range<Op: Owned>(
   }
 }
 
+// Whether no entry is empty, and those that replace just one original are in the originals' order.
+pub spec fn is_in_order(replaces: [List<Int>]) -> Bool {
+  every j, later in replaces {
+    later.size >= 1 and every i in 0..j {
+      if replaces[i].size == 1 and later.size == 1 { replaces[i][0] < later[0] }
+    }
+  }
+}
+
+// A meeting moves only its pair, whose originals are then no longer alone in an entry.
+pub proof fn stays_in_order<Op: Owned>(rules: Rules<Op>, original: [Op], to: Ledger<Op>) {
+  require untouched(original, 0, original.size).becomes(rules, to)
+  claim is_in_order(to.replaces)
+
+  from = untouched(original, 0, original.size)
+  prove every history: History {
+    if from.leads_to(rules, history.meetings, to) { is_in_order(to.replaces) }
+  } by {
+    history_stays_in_order(rules, from, history.meetings, to)
+  }
+}
+
 // The code keeps a group in any order, and only sorts it at the end.
 pub proof fn pooling(first: [Int], second: [Int], both: [Int]) {
   require is_permutation(both, first + second)
@@ -151,6 +173,21 @@ proof fn history_stays_in_range<Op: Owned>(
 
   if meetings.size > 0 {
     history_stays_in_range(rules, from.after(rules, meetings[0]), meetings[1..], to, start, end)
+  }
+}
+
+proof fn history_stays_in_order<Op: Owned>(
+  rules: Rules<Op>,
+  from: Ledger<Op>,
+  meetings: [Meeting],
+  to: Ledger<Op>,
+) {
+  require from.leads_to(rules, meetings, to), is_in_order(from.replaces)
+  decreases meetings.size
+  claim is_in_order(to.replaces)
+
+  if meetings.size > 0 {
+    history_stays_in_order(rules, from.after(rules, meetings[0]), meetings[1..], to)
   }
 }
 
