@@ -1,5 +1,5 @@
 #!/bin/sh
-# Adds the package to a new project, and proves two programs that use it. An importer proves our
+# Adds the package to a new project, and proves programs that use it. An importer proves our
 # claims again for its own types, so a change to a proof here can break a program that we don't have.
 set -e
 package=$PWD
@@ -33,6 +33,33 @@ fn main() {
 }
 END
 stet prove --thorough
+
+# Real rules can be proved truthful, so the promise about the state doesn't rest on a premise that
+# nobody can meet.
+cat > src/main.stet <<'END'
+import you/compaction { Rules, compact }
+import you/compaction/meaning { keeps_state, replay }
+
+type Op = add(u8) | set(u8)
+
+fn apply(state: u8, op: Op) -> u8 { match op { :add(n) => state +% n; :set(n) => n } }
+fn cancels(earlier: Op, later: Op) -> Bool { earlier is :add(m) and later is :add(n) and m +% n == 0 }
+fn combine(_earlier: Op, later: Op) -> Op? { if later is :set(_) { later } else { none } }
+fn commutes(earlier: Op, later: Op) -> Bool { earlier is :add(_) and later is :add(_) }
+
+fn shorten(log: List<Op>, start: u8) -> List<Op> {
+  claim succeeds and replay(apply, start, result) == replay(apply, start, log)
+
+  rules = Rules { cancels, combine, commutes }
+  compacted = compact(log, [], rules)
+  proof keeps_state(rules, apply, start, log, compacted.log)
+  compacted.log
+}
+
+fn main() { Console.print("{shorten([:add(1), :add(2), :add(255)], 0)}") }
+END
+stet prove --thorough
+test "$(stet run src/main.stet)" = "[add(2)]"
 
 # With no such claim it owes no proofs, so its rules may recurse. A `proved require` would undo that.
 cat > src/main.stet <<'END'
