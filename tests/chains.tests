@@ -60,3 +60,14 @@ test "nor does one that's broken in places, and has bystanders all around" (seed
   // A copy and its reset have two of the chain's operations between them, and three gaps.
   expect_copies_dropped_quickly(log, 3 + 3 * max_gap + rng.below(2 * log.size))
 }
+
+test "merges that clear no way don't each cost a recheck" {
+  var log = List<Assign>()
+  for batch in 0..20 {
+    variables = List.filled_by(60, at => batch * 60 + at)
+    log.append(variables.map(target => Assign { target, source: -1 }))
+    log.append(variables.map(target => Assign { target }))
+  }
+
+  expect_copies_dropped_quickly(log, 64)
+}
