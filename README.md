@@ -66,9 +66,10 @@ Originals are named by their index in the log that you gave.
 
 ## Bounding the work
 By default, an operation is tried with all those before it, back to the last protected position. That
-takes quadratic time if many survive, and worse if each merge clears the way for the next. So for a
-long log, pass a `reach`, which is how many places apart a pair may be. Time is then linear in the
-log's size, and pairs that stay further apart aren't merged.
+takes quadratic time if many survive for a while, even if none can trade places. It can take cubic
+time or more if each merge clears the way for the next, and the pairs are far apart. So for a long
+log, or one that you don't trust, pass a `reach`, which is how many places apart a pair may be. Time
+is then linear in the log's size, and pairs that stay further apart aren't merged.
 
 A `Compactor` takes the same arguments, and works in steps. A step calls each rule at most once. You
 can stop after any step, and get a log that's correct but may be longer.
@@ -78,16 +79,21 @@ deadline = Clock.monotonic() + 50ms
 while not compactor.is_done() and Clock.monotonic() < deadline { compactor.advance(10_000) }
 compacted = compactor.into_result()
 ```
-`new` and `into_result` call no rules, but do go over the whole log.
+`new` and `into_result` call no rules, but do go over the whole log. With no `reach`, an occasional
+step moves as many entries as lie between two protected positions.
 
-These times are from bench/main.stet, whose rules are cheap. A million operations take about 160 MB.
+These times are from bench/main.stet, whose rules are cheap. A million operations take about 170 MB,
+or 390 MB if every position is protected.
 
 | Log | Reach | Time |
 |-|-|-|
-| 1,000,000 operations on 100 keys | any | 2 s |
-| 1,000,000 that never merge | 100 | 0.8 s |
-| 30,000 that never merge | any | 3 s |
-| 100,000 in which each merge clears the way for one more | 100 | 15 s |
+| 1,000,000 operations on 100 keys | any | 4 s |
+| 1,000,000 that never merge | 100 | 1 s |
+| 30,000 that never merge | any | 6 s |
+| 60,000 whose second half undoes the first | any | 7 s |
+| 100,000 in which each merge clears the way for one more | 100 | 0.6 s |
+| 10,000 of those | any | 3 s |
+| 2,000 of those, with half the log between each pair | any | 13 s |
 
 ## What's proved
 These hold for any rules, for `compact` and for a `Compactor` that's stopped anywhere. The claims are
@@ -104,7 +110,8 @@ in compaction.stet and proved.stet, in the words that meaning.stet defines.
 - Every original is listed exactly once, in `replaces` or in `canceled`, and its fate agrees. One
   that's kept is unchanged, and those that are kept stay in their order.
 - Once the work is done, no two operations within reach and between the same protected positions
-  could still merge by moving toward each other. With no `reach` given, every pair is within it.
+  could still merge, in their order in the log, by moving toward each other. With no `reach` given,
+  every pair is within it.
 - `compact` and `advance` end if your rules do. `advance(n)` takes n steps, or fewer if it finishes.
 - A call fails exactly when a protected position is outside the log. The package's own code has no
   index or sum that can panic.
@@ -129,5 +136,8 @@ for one set of rules, which look their answers up in the operations:
   compared with a slow model, under random rules.
 - The size of the installments doesn't change the result.
 - A failure names the position that's out of range, and a rule's panic reaches the caller.
-- Time is linear for a given reach. The test is a time limit on a million operations, in seven shapes.
-- An importer can prove a claim about operations that hold floats, Maps and recursive types.
+- Time is linear for a given reach. The test is a time limit on a million operations, in eight shapes.
+- A log with nothing to merge takes at most a step for each operation and three for each pair within
+  reach, under random rules. Chains of merges whose pairs are close together take at most ten a pair.
+- An importer can prove a claim about operations that hold floats, Maps and recursive types, and
+  that its own simple rules keep its state.

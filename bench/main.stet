@@ -13,6 +13,7 @@ type Shape =
   | nested         // The second half undoes the first.
   | absorbed       // The last operation absorbs every second one, past all the others.
   | chain          // Each merge clears the way for just one more, which is earlier in the log.
+  | wide_chain     // The same, but each pair has half the log between them.
   | all_protected
 
 fn cancels(earlier: Op, later: Op) -> Bool {
@@ -71,6 +72,11 @@ fn log_of(shape: Shape, size: Size) -> List<Op> {
       Op { key: at / 2 + 1, change: :load(at / 2) }
     } else {
       Op { key: at / 2, change: :set(0) }
+    }
+    :wide_chain => if at < (size - 1) / 2 {
+      Op { key: at + 1, change: :load(at) }
+    } else {
+      Op { key: at - (size - 1) / 2, change: :set(0) }
     }
     :absorbed => if at == size - 1 {
       Op { key: 0, change: :set(1) }
