@@ -1,6 +1,6 @@
 // A chain that can also say at once which of two ids comes first. It labels them with numbers that
 // rise along the chain, and spreads those out where they get crowded, as Dietz and Sleator do.
-import ./chain { Chain, Id, store, unknown_id }
+import ./chain { Chain, Direction, Id, store, unknown_id }
 
 const label_limit = 1 << 62
 
@@ -15,6 +15,13 @@ pub fn Order.new() -> Order { Order {} }
 
 pub fn Order.is_before(self, id: Id, other: Id) -> Bool {
   (@labels.get(id) else unknown_id()) < (@labels.get(other) else unknown_id())
+}
+
+// The one that a walk in this direction would come to first.
+pub fn Order.nearer(self, one: Id?, other: Id?, direction: Direction) -> Id? {
+  first = one else return other
+  second = other else return one
+  if @is_before(first, second) == (direction is :forward) { first } else { second }
 }
 
 // Adds an id just after `previous`, or at the front if that's none.

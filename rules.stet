@@ -27,3 +27,6 @@ internal fn Rules.ask_cancels(self, earlier: Op, later: Op) -> Bool { @cancels(e
 internal fn Rules.ask_combine(self, earlier: Op, later: Op) -> Op? { @combine(earlier, later) }
 
 internal fn Rules.ask_commutes(self, earlier: Op, later: Op) -> Bool { @commutes(earlier, later) }
+
+// What an operation reads or writes. The order and repeats of a list mean nothing.
+pub type Keys<K> = only(List<K>) | everything
