@@ -6,7 +6,7 @@ pub module
 must only panic explicitly
 
 import ./meaning {
-  Ledger, Meeting, ascending, is_allowed, is_entry_for, is_settled, reduces, times_listed,
+  Declares, Ledger, Meeting, ascending, is_allowed, is_entry_for, is_settled, reduces, times_listed,
   untouched,
 }
 import ./proofs/recording
@@ -182,54 +182,14 @@ pub fn Compactor.into_result(take self) -> Compacted<Op> {
   claim if @is_done() { result.is_fully_merged(@rules, @reach) }
   claim every position: Int { result.positions.has(position) == @protects(position) }
 
-  spec stretches = @stretches
-  spec original = @original
-  spec rules = @rules
-  spec reach = @reach
-  spec is_done = @is_done()
-  var compacted = Compacted<Op> {
-    log: [],
-    positions: Map.of_pairs([(0, 0)]),
-    replaces: [],
-    canceled: [],
-    fates: [],
+  spec before = self
+  compacted =
+    Pieces { original: @original, log_size: @log_size, stretches: take @stretches }.joined()
+  proof joining_keeps_moves(compacted, before.stretches, before.original, before.rules)
+  proof if before.is_done() {
+    joining_keeps_merged(compacted, before.stretches, before.original, before.rules, before.reach)
   }
 
-  proof recording.reduces_log(rules, compacted.ledger(), compacted.ledger())
-  for at, part in take @stretches {
-    invariant compacted.lists_each_once(covered_by(stretches, at)), compacted.matches(original)
-
-    // What's been put together so far is a correct result for the originals that it covers.
-    invariant compacted.is_reduction_of(original[..covered_by(stretches, at)], rules)
-      and untouched(original, 0, covered_by(stretches, at)).becomes(rules, compacted.ledger())
-      and compacted.respects_positions()
-
-    invariant every position: Int {
-      compacted.positions.has(position) == has_end(stretches[..at], position)
-    }
-
-    spec before = compacted
-    compacted.append(part)
-    proof matches_grow(before, compacted, original, stretches[at])
-    proof sides_grow(before, compacted, original, covered_by(stretches, at), stretches[at], rules)
-    proof if is_done {
-      merged_part_grows(before, compacted, covered_by(stretches, at), stretches[at], rules, reach)
-    }
-
-    proof reduction_grows(
-      before,
-      compacted,
-      original,
-      covered_by(stretches, at),
-      stretches[at],
-      rules,
-    )
-  }
-
-  proof listed_are_in_range(compacted, original.size)
-
-  // allow(slow-guard): it's one pass over the record, and Stretch.is_in_range says why it's plain.
-  compacted.fates = fates_of(compacted.replaces, @log_size)
   compacted
 }
 
@@ -304,6 +264,54 @@ fn split<Op: Owned>(take log: List<Op>, is_end: [Bool]) -> List<Stretch<Op>> {
   }
 
   stretches
+}
+
+// The stretches of a whole log, wherever the work on them has stopped.
+type Pieces<Op: Owned> {
+  original: ProofOnly<List<Op>>,
+  log_size: Size,
+  stretches: List<Stretch<Op>>,
+}
+  claim covered_by(@stretches, @stretches.size) == @log_size, @log_size == @original.size
+  claim every at, part in @stretches { part.accounts_for(@original, covered_by(@stretches, at)) }
+  claim every at, part in @stretches { covered_by(@stretches, at) < part.end }
+
+fn Pieces.joined(take self) -> Compacted<Op> {
+  claim result.is_joined_from(@stretches), result.accounts_for(@original)
+  claim every position: Int {
+    result.positions.has(position) == has_end(@stretches, position)
+  }
+
+  spec stretches = @stretches
+  spec original = @original
+  var compacted = Compacted<Op> {
+    log: [],
+    positions: Map.of_pairs([(0, 0)]),
+    replaces: [],
+    canceled: [],
+    fates: [],
+  }
+
+  spec var joining = Joining<Op> { stages: [compacted] }
+  for at, part in take @stretches {
+    invariant compacted.lists_each_once(covered_by(stretches, at)), compacted.matches(original)
+    invariant joining.is_of(stretches[..at]), identical(joining.stages[at], compacted)
+    invariant every position: Int {
+      compacted.positions.has(position) == has_end(stretches[..at], position)
+    }
+
+    spec before = compacted
+    compacted.append(part)
+    proof matches_grow(before, compacted, original, stretches[at])
+    spec joining = Joining { stages: joining.stages + [compacted] }
+  }
+
+  proof listed_are_in_range(compacted, original.size)
+
+  // allow(slow-guard): it's one pass over the record, and Stretch.is_in_range says why it's plain.
+  compacted.fates = fates_of(compacted.replaces, @log_size)
+  proof by_joining(compacted, stretches, joining)
+  compacted
 }
 
 fn Compacted.append(edit self, take part: Stretch<Op>) {
@@ -381,7 +389,7 @@ pub spec fn is_protected(position: Int, protected: [Int], log_size: Int) -> Bool
 
 // Whether the log up to each position was made from the original up to that position, by moves that
 // the rules declare. meaning.keeps_state shows that the two then give the same state.
-pub spec fn Compacted.is_reduction_of(self, original: [Op], rules: Rules<Op>) -> Bool {
+pub spec fn Compacted.is_reduction_of(self, original: [Op], rules: any Declares<Op>) -> Bool {
   @positions.get(original.size) == @log.size and every from, to in @positions {
     0 <= to <= from <= original.size
       and to <= @log.size
@@ -391,7 +399,7 @@ pub spec fn Compacted.is_reduction_of(self, original: [Op], rules: Rules<Op>) ->
 
 // Whether one series of declared moves makes both the log and the record. So each entry, and each
 // canceled group, lists in ascending order the very originals that went into it.
-pub spec fn Compacted.records_moves_from(self, original: [Op], rules: Rules<Op>) -> Bool {
+pub spec fn Compacted.records_moves_from(self, original: [Op], rules: any Declares<Op>) -> Bool {
   untouched(original, 0, original.size).becomes(rules, @ledger())
 }
 
@@ -410,6 +418,13 @@ pub spec fn Compacted.respects_positions(self) -> Bool {
 
 pub spec fn Compacted.ledger(self) -> Ledger<Op> {
   Ledger { log: @log, replaces: @replaces, canceled: @canceled }
+}
+
+// Whether this is the stretches one after another, with a position at the end of each.
+spec fn Compacted.is_joined_from(self, stretches: [Stretch<Op>]) -> Bool {
+  opaque
+
+  any joining: Joining<Op> { joining.is_of(stretches) and joining.ends_in(self) }
 }
 
 // Whether each original is listed exactly once, and its fate says where.
@@ -443,7 +458,7 @@ spec fn is_fate(fate: Fate, index: Int, replaces: [List<Int>]) -> Bool {
 }
 
 // Whether any pair within reach that could still meet and merge has a protected position between.
-pub spec fn Compacted.is_fully_merged(self, rules: Rules<Op>, reach: Int) -> Bool {
+pub spec fn Compacted.is_fully_merged(self, rules: any Declares<Op>, reach: Int) -> Bool {
   every meeting: Meeting {
     if meeting.later - meeting.earlier <= reach and is_allowed(rules, @log, meeting) {
       any _, position in @positions { meeting.earlier < position <= meeting.later }

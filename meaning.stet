@@ -13,27 +13,45 @@ part proofs/meaning
 
 pub type Rules<Op: Owned> = declared.Rules<Op>
 
+// Rules of some kind, which say what moves are allowed. Only claims call these. They aren't spec
+// members, because the prover refuses those in a lemma that a program doesn't use.
+pub trait Declares<Op: Owned> {
+  says_cancels(self, earlier: Op, later: Op) -> Bool uses nothing
+  says_combine(self, earlier: Op, later: Op) -> Op? uses nothing
+  says_commutes(self, earlier: Op, later: Op) -> Bool uses nothing
+}
+
+pub declared.Rules<Op: Owned> is Declares<Op> {
+  fn says_cancels(self, earlier: Op, later: Op) -> Bool { @ask_cancels(earlier, later) }
+  fn says_combine(self, earlier: Op, later: Op) -> Op? { @ask_combine(earlier, later) }
+  fn says_commutes(self, earlier: Op, later: Op) -> Bool { @ask_commutes(earlier, later) }
+}
+
 // What the rules declare. A call that would panic or never end declares nothing, so that the proofs
 // hold for any functions.
 
-pub spec fn can_cancel<Op: Owned>(rules: Rules<Op>, earlier: Op, later: Op) -> Bool {
-  rules.ask_cancels(earlier, later) returns _ and rules.ask_cancels(earlier, later)
+pub spec fn can_cancel<Op: Owned>(rules: any Declares<Op>, earlier: Op, later: Op) -> Bool {
+  rules.says_cancels(earlier, later) returns _ and rules.says_cancels(earlier, later)
 }
 
-pub spec fn combination<Op: Owned>(rules: Rules<Op>, earlier: Op, later: Op) -> Op? {
-  if rules.ask_combine(earlier, later) returns _ { rules.ask_combine(earlier, later) } else { none }
+pub spec fn combination<Op: Owned>(rules: any Declares<Op>, earlier: Op, later: Op) -> Op? {
+  if rules.says_combine(earlier, later) returns _ {
+    rules.says_combine(earlier, later)
+  } else {
+    none
+  }
 }
 
-pub spec fn can_trade<Op: Owned>(rules: Rules<Op>, earlier: Op, later: Op) -> Bool {
-  rules.ask_commutes(earlier, later) returns _ and rules.ask_commutes(earlier, later)
+pub spec fn can_trade<Op: Owned>(rules: any Declares<Op>, earlier: Op, later: Op) -> Bool {
+  rules.says_commutes(earlier, later) returns _ and rules.says_commutes(earlier, later)
 }
 
-pub spec fn can_merge<Op: Owned>(rules: Rules<Op>, earlier: Op, later: Op) -> Bool {
+pub spec fn can_merge<Op: Owned>(rules: any Declares<Op>, earlier: Op, later: Op) -> Bool {
   can_cancel(rules, earlier, later) or combination(rules, earlier, later) is not none
 }
 
 // What's left of a pair that can merge.
-pub spec fn remainder<Op: Owned>(rules: Rules<Op>, earlier: Op, later: Op) -> [Op] {
+pub spec fn remainder<Op: Owned>(rules: any Declares<Op>, earlier: Op, later: Op) -> [Op] {
   if can_cancel(rules, earlier, later) { return [] }
   if combination(rules, earlier, later) is some(op) { [op] } else { [] }
 }
@@ -44,7 +62,7 @@ pub spec data Meeting { earlier: Int, point: Int, later: Int }
 pub spec data History { meetings: List<Meeting> }
 
 // Whether the rules let the pair merge, and let each trade places with everything on its way.
-pub spec fn is_allowed<Op: Owned>(rules: Rules<Op>, log: [Op], meeting: Meeting) -> Bool {
+pub spec fn is_allowed<Op: Owned>(rules: any Declares<Op>, log: [Op], meeting: Meeting) -> Bool {
   Meeting { earlier, point, later } = meeting
   0 <= earlier < point <= later < log.size
     and can_merge(rules, log[earlier], log[later])
@@ -53,7 +71,12 @@ pub spec fn is_allowed<Op: Owned>(rules: Rules<Op>, log: [Op], meeting: Meeting)
 }
 
 // Whether no pair that's within reach could meet and merge, among the first `count` operations.
-pub spec fn is_settled<Op: Owned>(rules: Rules<Op>, log: [Op], reach: Int, count: Int) -> Bool {
+pub spec fn is_settled<Op: Owned>(
+  rules: any Declares<Op>,
+  log: [Op],
+  reach: Int,
+  count: Int,
+) -> Bool {
   every meeting: Meeting {
     if meeting.later < count and meeting.later - meeting.earlier <= reach {
       not is_allowed(rules, log, meeting)
@@ -61,7 +84,7 @@ pub spec fn is_settled<Op: Owned>(rules: Rules<Op>, log: [Op], reach: Int, count
   }
 }
 
-pub spec fn after_meeting<Op: Owned>(rules: Rules<Op>, log: [Op], meeting: Meeting) -> [Op] {
+pub spec fn after_meeting<Op: Owned>(rules: any Declares<Op>, log: [Op], meeting: Meeting) -> [Op] {
   require 0 <= meeting.earlier < meeting.point <= meeting.later < log.size
 
   Meeting { earlier, point, later } = meeting
@@ -74,7 +97,7 @@ pub spec fn after_meeting<Op: Owned>(rules: Rules<Op>, log: [Op], meeting: Meeti
 
 // Whether each meeting is allowed in its turn, and together they turn one log into the other.
 pub spec fn leads_to<Op: Owned>(
-  rules: Rules<Op>,
+  rules: any Declares<Op>,
   from: [Op],
   meetings: [Meeting],
   to: [Op],
@@ -87,7 +110,7 @@ pub spec fn leads_to<Op: Owned>(
 }
 
 // Whether one log can be made from the other by nothing but moves that the rules declare.
-pub spec fn reduces<Op: Owned>(rules: Rules<Op>, from: [Op], to: [Op]) -> Bool {
+pub spec fn reduces<Op: Owned>(rules: any Declares<Op>, from: [Op], to: [Op]) -> Bool {
   opaque
 
   any history: History { leads_to(rules, from, history.meetings, to) }
@@ -120,7 +143,7 @@ pub spec fn Ledger.followed_by(self, next: Ledger<Op>) -> Ledger<Op> {
 }
 
 // A meeting pools the pair's originals. They go to the combined entry, or are one canceled group.
-pub spec fn Ledger.after(self, rules: Rules<Op>, meeting: Meeting) -> Ledger<Op> {
+pub spec fn Ledger.after(self, rules: any Declares<Op>, meeting: Meeting) -> Ledger<Op> {
   require 0 <= meeting.earlier < meeting.point <= meeting.later < @log.size
   require @replaces.size == @log.size
 
@@ -138,7 +161,12 @@ pub spec fn Ledger.after(self, rules: Rules<Op>, meeting: Meeting) -> Ledger<Op>
   }
 }
 
-pub spec fn Ledger.leads_to(self, rules: Rules<Op>, meetings: [Meeting], to: Ledger<Op>) -> Bool {
+pub spec fn Ledger.leads_to(
+  self,
+  rules: any Declares<Op>,
+  meetings: [Meeting],
+  to: Ledger<Op>,
+) -> Bool {
   decreases meetings.size
 
   if @replaces.size != @log.size { return false }
@@ -148,7 +176,7 @@ pub spec fn Ledger.leads_to(self, rules: Rules<Op>, meetings: [Meeting], to: Led
 }
 
 // Whether one series of declared moves makes both the other's log and its record.
-pub spec fn Ledger.becomes(self, rules: Rules<Op>, to: Ledger<Op>) -> Bool {
+pub spec fn Ledger.becomes(self, rules: any Declares<Op>, to: Ledger<Op>) -> Bool {
   opaque
 
   any history: History { @leads_to(rules, history.meetings, to) }
@@ -180,7 +208,7 @@ pub spec fn replay<State: Owned, Op: Owned>(
 
 // Whether all that the rules declare is so in every state, when operations are run by `apply`.
 pub spec fn are_truthful<State: Owned, Op: Owned>(
-  rules: Rules<Op>,
+  rules: any Declares<Op>,
   apply: fn(State, Op) -> State,
 ) -> Bool {
   every state: State {
@@ -191,7 +219,7 @@ pub spec fn are_truthful<State: Owned, Op: Owned>(
 }
 
 pub spec fn is_truthful<State: Owned, Op: Owned>(
-  rules: Rules<Op>,
+  rules: any Declares<Op>,
   apply: fn(State, Op) -> State,
   state: State,
   earlier: Op,
@@ -206,7 +234,7 @@ pub spec fn is_truthful<State: Owned, Op: Owned>(
 }
 
 pub proof fn keeps_state<State: Owned, Op: Owned>(
-  rules: Rules<Op>,
+  rules: any Declares<Op>,
   apply: fn(State, Op) -> State,
   start: State,
   from: [Op],

@@ -3,8 +3,8 @@
 // Each operation in turn searches for an earlier one to merge with. A merge may clear the way
 // between two that were already tried, so the operations after it search again a little later.
 import ./meaning {
-  Ledger, Meeting, after_meeting, ascending, can_merge, can_trade, is_allowed, is_entry_for,
-  is_settled, remainder, times_listed, untouched,
+  Declares, Ledger, Meeting, after_meeting, ascending, can_merge, can_trade, is_allowed,
+  is_entry_for, is_settled, remainder, times_listed, untouched,
 }
 import ./proofs/recording
 import ./rules { Merged, Rules }
@@ -338,10 +338,17 @@ pub spec fn Stretch.is_fresh(self) -> Bool {
 }
 
 // Whether this is what the rules can make of the original log from `start` to the stretch's end.
+pub spec fn Stretch.is_made_from(
+  self,
+  original: [Op],
+  start: Int,
+  rules: any Declares<Op>,
+) -> Bool {
+  0 <= start < @end <= original.size and untouched(original, start, @end).becomes(rules, @ledger())
+}
+
 pub spec fn Stretch.stands_for(self, original: [Op], start: Int, rules: Rules<Op>) -> Bool {
-  0 <= start < @end <= original.size
-    and @is_sound(rules)
-    and untouched(original, start, @end).becomes(rules, @ledger())
+  @is_sound(rules) and @is_made_from(original, start, rules)
 }
 
 pub spec fn Stretch.is_untouched(self, original: [Op], start: Int) -> Bool {

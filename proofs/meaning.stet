@@ -14,7 +14,7 @@ pub proof fn replay_in_two<State: Owned, Op: Owned>(
 }
 
 proof fn moves_forward<State: Owned, Op: Owned>(
-  rules: Rules<Op>,
+  rules: any Declares<Op>,
   apply: fn(State, Op) -> State,
   start: State,
   op: Op,
@@ -30,7 +30,7 @@ proof fn moves_forward<State: Owned, Op: Owned>(
 }
 
 proof fn moves_back<State: Owned, Op: Owned>(
-  rules: Rules<Op>,
+  rules: any Declares<Op>,
   apply: fn(State, Op) -> State,
   start: State,
   others: [Op],
@@ -46,7 +46,7 @@ proof fn moves_back<State: Owned, Op: Owned>(
 }
 
 proof fn meeting_keeps_state<State: Owned, Op: Owned>(
-  rules: Rules<Op>,
+  rules: any Declares<Op>,
   apply: fn(State, Op) -> State,
   start: State,
   log: [Op],
@@ -87,7 +87,7 @@ proof fn meeting_keeps_state<State: Owned, Op: Owned>(
 }
 
 proof fn history_keeps_state<State: Owned, Op: Owned>(
-  rules: Rules<Op>,
+  rules: any Declares<Op>,
   apply: fn(State, Op) -> State,
   start: State,
   from: [Op],

@@ -1,15 +1,15 @@
 // How the changes to a ledger fit together. The proofs about the code use these, and never name a
 // history.
 import ../meaning {
-  History, Ledger, Meeting, Rules, ascending, is_allowed, leads_to, reduces, untouched,
+  Declares, History, Ledger, Meeting, ascending, is_allowed, leads_to, reduces, untouched,
 }
 
-pub proof fn by_nothing<Op: Owned>(rules: Rules<Op>, ledger: Ledger<Op>) {
+pub proof fn by_nothing<Op: Owned>(rules: any Declares<Op>, ledger: Ledger<Op>) {
   require ledger.replaces.size == ledger.log.size
   claim ledger.becomes(rules, ledger)
 }
 
-pub proof fn by_meeting<Op: Owned>(rules: Rules<Op>, ledger: Ledger<Op>, meeting: Meeting) {
+pub proof fn by_meeting<Op: Owned>(rules: any Declares<Op>, ledger: Ledger<Op>, meeting: Meeting) {
   require ledger.replaces.size == ledger.log.size, is_allowed(rules, ledger.log, meeting)
   claim ledger.becomes(rules, ledger.after(rules, meeting))
 
@@ -17,7 +17,7 @@ pub proof fn by_meeting<Op: Owned>(rules: Rules<Op>, ledger: Ledger<Op>, meeting
 }
 
 pub proof fn in_turn<Op: Owned>(
-  rules: Rules<Op>,
+  rules: any Declares<Op>,
   from: Ledger<Op>,
   via: Ledger<Op>,
   to: Ledger<Op>,
@@ -37,7 +37,7 @@ pub proof fn in_turn<Op: Owned>(
 }
 
 pub proof fn side_by_side<Op: Owned>(
-  rules: Rules<Op>,
+  rules: any Declares<Op>,
   left: Ledger<Op>,
   new_left: Ledger<Op>,
   right: Ledger<Op>,
@@ -59,7 +59,7 @@ pub proof fn side_by_side<Op: Owned>(
 }
 
 // The same moves reduce the log, if its record is ignored.
-pub proof fn reduces_log<Op: Owned>(rules: Rules<Op>, from: Ledger<Op>, to: Ledger<Op>) {
+pub proof fn reduces_log<Op: Owned>(rules: any Declares<Op>, from: Ledger<Op>, to: Ledger<Op>) {
   require from.becomes(rules, to)
   claim reduces(rules, from.log, to.log), to.log.size <= from.log.size
   claim from.replaces.size == from.log.size, to.replaces.size == to.log.size
@@ -86,7 +86,7 @@ pub spec fn is_within<Op: Owned>(ledger: Ledger<Op>, start: Int, end: Int) -> Bo
 
 // Moves only pool the originals that they started with.
 pub proof fn stays_in_range<Op: Owned>(
-  rules: Rules<Op>,
+  rules: any Declares<Op>,
   original: [Op],
   start: Int,
   end: Int,
@@ -113,7 +113,7 @@ pub spec fn is_in_order(replaces: [List<Int>]) -> Bool {
 }
 
 // A meeting moves only its pair, whose originals are then no longer alone in an entry.
-pub proof fn stays_in_order<Op: Owned>(rules: Rules<Op>, original: [Op], to: Ledger<Op>) {
+pub proof fn stays_in_order<Op: Owned>(rules: any Declares<Op>, original: [Op], to: Ledger<Op>) {
   require untouched(original, 0, original.size).becomes(rules, to)
   claim is_in_order(to.replaces)
 
@@ -144,7 +144,7 @@ pub proof fn one_order(indexes: [Int], in_order: [Int]) {
 }
 
 proof fn history_reduces_log<Op: Owned>(
-  rules: Rules<Op>,
+  rules: any Declares<Op>,
   from: Ledger<Op>,
   meetings: [Meeting],
   to: Ledger<Op>,
@@ -160,7 +160,7 @@ proof fn history_reduces_log<Op: Owned>(
 }
 
 proof fn history_stays_in_range<Op: Owned>(
-  rules: Rules<Op>,
+  rules: any Declares<Op>,
   from: Ledger<Op>,
   meetings: [Meeting],
   to: Ledger<Op>,
@@ -177,7 +177,7 @@ proof fn history_stays_in_range<Op: Owned>(
 }
 
 proof fn history_stays_in_order<Op: Owned>(
-  rules: Rules<Op>,
+  rules: any Declares<Op>,
   from: Ledger<Op>,
   meetings: [Meeting],
   to: Ledger<Op>,
@@ -192,7 +192,7 @@ proof fn history_stays_in_order<Op: Owned>(
 }
 
 proof fn by_history<Op: Owned>(
-  rules: Rules<Op>,
+  rules: any Declares<Op>,
   from: Ledger<Op>,
   history: History,
   to: Ledger<Op>,
@@ -202,7 +202,7 @@ proof fn by_history<Op: Owned>(
 }
 
 proof fn histories_join<Op: Owned>(
-  rules: Rules<Op>,
+  rules: any Declares<Op>,
   from: Ledger<Op>,
   first: [Meeting],
   via: Ledger<Op>,
@@ -229,7 +229,7 @@ spec fn between<Op: Owned>(head: Ledger<Op>, middle: Ledger<Op>, tail: Ledger<Op
 
 // What's around a part of a ledger has no bearing on what that part becomes.
 proof fn within<Op: Owned>(
-  rules: Rules<Op>,
+  rules: any Declares<Op>,
   head: Ledger<Op>,
   from: Ledger<Op>,
   to: Ledger<Op>,
@@ -249,7 +249,7 @@ proof fn within<Op: Owned>(
 }
 
 proof fn history_within<Op: Owned>(
-  rules: Rules<Op>,
+  rules: any Declares<Op>,
   head: Ledger<Op>,
   from: Ledger<Op>,
   meetings: [Meeting],
@@ -270,7 +270,7 @@ proof fn history_within<Op: Owned>(
 }
 
 proof fn meeting_within<Op: Owned>(
-  rules: Rules<Op>,
+  rules: any Declares<Op>,
   head: Ledger<Op>,
   ledger: Ledger<Op>,
   meeting: Meeting,
