@@ -5,6 +5,7 @@ pub module
 
 must only panic explicitly
 
+import ./keyed_stretch { KeyedStretch }
 import ./meaning {
   Declares, Ledger, Meeting, ascending, is_allowed, is_entry_for, is_settled, reduces, times_listed,
   untouched,
@@ -13,7 +14,7 @@ import ./proofs/recording
 import ./rules as declared
 import ./stretch { Entry, Stretch, Work }
 
-part proofs/compaction
+part with_keys, proofs/compaction
 
 pub type Rules<Op: Owned> = declared.Rules<Op>
 

@@ -30,3 +30,8 @@ internal fn Rules.ask_commutes(self, earlier: Op, later: Op) -> Bool { @commutes
 
 // What an operation reads or writes. The order and repeats of a list mean nothing.
 pub type Keys<K> = only(List<K>) | everything
+
+// The three rules decide for related operations. The others can trade places, and don't merge.
+pub data KeyedRules<Op: Owned, K: Key + Copy + Owned> { rules: Rules<Op>, keys: fn(Op) -> Keys<K> }
+
+internal fn KeyedRules.ask_keys(self, op: Op) -> Keys<K> { @keys(op) }

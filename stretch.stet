@@ -56,11 +56,15 @@ fn Search.next_to_pass(self) -> Size {
   if is_forward { @to } else { @from - 1 }
 }
 
-pub fn Stretch.new(take entries: List<Entry<Op>>, end: Size) -> Stretch<Op> {
+pub fn Stretch.new(
+  take entries: List<Entry<Op>>,
+  end: Size,
+  take canceled: List<List<Int>> = [],
+) -> Stretch<Op> {
   claim identical(result.entries(), entries), result.end == end, result.is_fresh()
-  claim result.canceled.is_empty(), result.is_unstarted()
+  claim result.canceled == canceled, result.is_unstarted()
 
-  Stretch { end, behind: [], ahead: Deque.of(entries) }
+  Stretch { end, behind: [], ahead: Deque.of(entries), canceled }
 }
 
 pub fn Stretch.is_done(self) -> Bool {
@@ -287,7 +291,7 @@ fn Stretch.meet(edit self, earlier: Size, point: Size, take merged: Merged<Op>) 
 }
 
 // Copies only the shorter list, or an operation that absorbs a long run would take quadratic time.
-fn joined(take first: List<Int>, take second: List<Int>) -> List<Int> {
+pub fn joined(take first: List<Int>, take second: List<Int>) -> List<Int> {
   claim result.size == first.size + second.size
   claim ascending(result) == ascending(ascending(first) + ascending(second))
   claim every index: Int {

@@ -1,0 +1,73 @@
+// Keeps track of which entries have to search again, because a merge may have freed a pair.
+//
+// A slip here could miss a merge or waste time, but couldn't make a wrong one.
+import ./chain { Direction, Id, unknown_id }
+import ./order { Order }
+
+// An entry's search for a partner, on one side of it.
+pub data Task { id: Id, direction: Direction }
+
+data Side {
+  // An entry that this one can't pass, and that has kept it from a partner.
+  blocker: Id? = none,
+  is_due: Bool = false,
+}
+
+data Status { sides: [Side; 2] = [Side {}, Side {}], blocks: List<Task> = [] }
+
+pub type Agenda {
+  // Indexed by id.
+  statuses: List<Status> = [],
+  // The last is done first. One that's no longer due is skipped when its turn comes.
+  urgent: List<Task> = [],
+}
+
+pub fn Agenda.new() -> Agenda { Agenda {} }
+
+pub fn Agenda.add_entry(edit self, id: Id) {
+  while @statuses.size <= id { @statuses.push(Status {}) }
+}
+
+// Forgets an entry that has merged. Those that it blocked will search again.
+pub fn Agenda.remove_entry(edit self, id: Id) {
+  for task in replace(edit @status(id), Status {}).blocks {
+    if @side(task).blocker == id {
+      @side(task).blocker = none
+      @schedule(task)
+    }
+  }
+}
+
+pub fn Agenda.schedule(edit self, task: Task) {
+  @side(task).is_due = true
+  @urgent.push(task)
+}
+
+pub fn Agenda.is_empty(self) -> Bool { @urgent.is_empty() }
+
+// Takes one task off the agenda, and returns it if it's still due.
+pub fn Agenda.pop(edit self) -> Task? {
+  task = try @urgent.pop()
+  if replace(edit @side(task).is_due, false) { task } else { none }
+}
+
+pub fn Agenda.block(edit self, task: Task, blocker: Id) {
+  if @side(task).blocker == blocker { return }
+  @side(task).blocker = blocker
+  @status(blocker).blocks.push(task)
+}
+
+// Whether the pair is known to be unable to meet. If each such pair walked to its blockers again,
+// they'd take cubic time.
+pub fn Agenda.keeps_apart(self, earlier: Id, later: Id, order: Order) -> Bool {
+  @side(Task { id: earlier, direction: :forward }).blocker is some(first)
+    and @side(Task { id: later, direction: :backward }).blocker is some(second)
+    and not order.is_before(second, first)
+}
+
+fn Agenda.status(self, id: Id) -> edit Status {
+  if id >= @statuses.size { unknown_id() }
+  @statuses[id]
+}
+
+fn Agenda.side(self, task: Task) -> edit Side { @status(task.id).sides[Int(task.direction)] }

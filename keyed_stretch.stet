@@ -1,0 +1,125 @@
+// Compacts the operations between two protected positions by their keys, a small step at a time.
+//
+// Each operation in turn enters the log, and searches the related ones before it for a partner.
+// A combined operation searches on both sides, and so may free more merges by its new keys.
+import ./agenda { Agenda, Task }
+import ./approach { Approach }
+import ./chain { Id }
+import ./keyed_log { KeyedLog }
+import ./rules { KeyedRules, Merged }
+import ./stretch { Entry, Stretch, joined }
+
+// The entries are those in the log and then those ahead, whose keys haven't been asked for yet.
+pub type KeyedStretch<Op: Owned, K: Key + Copy + Owned> {
+  // The position in the original log where this stretch ends.
+  pub readonly end: Size,
+  log: KeyedLog<Op, K>,
+  ahead: Deque<Entry<Op>>,
+  canceled: List<List<Int>>,
+  agenda: Agenda = Agenda(),
+  search: Search? = none,
+  // The search waits while a pair that it found is brought together.
+  approach: Approach? = none,
+}
+
+// The entries as far as `reached` have been tried.
+data Search { task: Task, reached: Id }
+
+pub fn KeyedStretch.new(take part: Stretch<Op>) -> KeyedStretch<Op, K> {
+  end = part.end
+  (entries, canceled) = part.into_parts()
+  KeyedStretch { end, log: KeyedLog.new(), ahead: Deque.of(entries), canceled }
+}
+
+pub fn KeyedStretch.is_done(self) -> Bool {
+  @approach is none and @search is none and @agenda.is_empty() and @ahead.is_empty()
+}
+
+// Calls each rule at most once, including the key function.
+pub fn KeyedStretch.step(edit self, rules: KeyedRules<Op, K>) {
+  if @approach.take() is some(approach) {
+    @bring_closer(approach, rules)
+  } else if @search.take() is some(search) {
+    @try_next(search, rules)
+  } else if not @agenda.is_empty() {
+    if @agenda.pop() is some(task) { @start_search(task) }
+  } else if @ahead.pop_front() is some(entry) {
+    id = @enter(@log.order.chain.last, entry, rules)
+    @start_search(Task { id, direction: :backward })
+  }
+}
+
+// Returns the entries and the canceled groups as they stand.
+pub fn KeyedStretch.into_stretch(take self) -> Stretch<Op> {
+  var entries = (take @log).into_entries()
+  entries.append((take @ahead).into_list())
+  Stretch.new(entries, @end, take @canceled)
+}
+
+fn KeyedStretch.enter(
+  edit self,
+  previous: Id?,
+  take entry: Entry<Op>,
+  rules: KeyedRules<Op, K>,
+) -> Id {
+  keys = rules.ask_keys(entry.op)
+  id = @log.insert(previous, entry, keys)
+  @agenda.add_entry(id)
+  id
+}
+
+fn KeyedStretch.start_search(edit self, task: Task) { @search = Search { task, reached: task.id } }
+
+// The search goes on past a blocker, since an entry beyond that may be able to come to this one.
+fn KeyedStretch.try_next(edit self, search: Search, rules: KeyedRules<Op, K>) {
+  Task { id, direction } = search.task
+  other = @log.next_related(id, search.reached, direction) else return
+  @search = Search { ..search, reached: other }
+
+  (earlier, later) = if direction is :backward { (other, id) } else { (id, other) }
+  if rules.rules.merge(@log.op(earlier), @log.op(later)) is none { return }
+  if @agenda.keeps_apart(earlier, later, @log.order) { return }
+  @approach = Approach(earlier, later)
+}
+
+fn KeyedStretch.bring_closer(edit self, approach: Approach, rules: KeyedRules<Op, K>) {
+  Approach { earlier, later, .. } = approach
+  match approach.step(@log, rules.rules) {
+    :under_way(closer) => @approach = closer
+    :blocked(first, second) => {
+      @agenda.block(Task { id: earlier, direction: :forward }, first)
+      @agenda.block(Task { id: later, direction: :backward }, second)
+    }
+    :meets_after(point) => {
+      // The search asked this too. Asking again saves keeping the answer between steps.
+      merged = rules.rules.merge(@log.op(earlier), @log.op(later)) else return
+      @meet(earlier, point, later, merged, rules)
+    }
+  }
+}
+
+// Replaces the pair by what they become, which stands just after `point`.
+fn KeyedStretch.meet(
+  edit self,
+  earlier: Id,
+  point: Id,
+  later: Id,
+  take merged: Merged<Op>,
+  rules: KeyedRules<Op, K>,
+) {
+  previous = if point == earlier { @log.order.chain.neighbor(earlier, :backward) } else { point }
+  second = @log.remove(later)
+  first = @log.remove(earlier)
+  originals = joined(first.originals, second.originals)
+  @agenda.remove_entry(earlier)
+  @agenda.remove_entry(later)
+  @search = none
+  match take merged {
+    :nothing => @canceled.push(originals)
+    :one(op) => {
+      id = @enter(previous, Entry { op, originals }, rules)
+      @agenda.schedule(Task { id, direction: :forward })
+      @start_search(Task { id, direction: :backward })
+    }
+  }
+}
