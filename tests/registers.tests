@@ -1,6 +1,6 @@
 // A small machine with truthful rules, for the other tests to use. It has only three registers, so
 // that generated operations often meet.
-import compaction { Rules }
+import compaction { Keys, Rules }
 
 pub type Register = a | b | c
 pub type Amount = Int where -3 <= it <= 3
@@ -43,6 +43,10 @@ pub fn replay(log: [Op]) -> [Int; 3] {
 }
 
 pub fn rules() -> Rules<Op> { Rules { cancels, combine, commutes } }
+
+pub fn keys(op: Op) -> Keys<Register> {
+  if op is :load(register, source) { :only([register, source]) } else { :only([target(op)]) }
+}
 
 fn cancels(earlier: Op, later: Op) -> Bool {
   target(earlier) == target(later) and match (earlier, later) {

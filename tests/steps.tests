@@ -1,7 +1,7 @@
-import compaction { Compactor, Rules, compact }
+import compaction { Compactor, KeyedCompactor, Rules, compact, compact_with_keys }
 import sim
 import tasks
-import ./registers { Op, SmallOp, log_of, replay, rules }
+import ./registers { Op, SmallOp, keys, log_of, replay, rules }
 
 test "with no steps, every operation is kept" {
   log: List<Op> = [:negate(:a), :negate(:a)]
@@ -49,6 +49,24 @@ test "the size of the installments makes no difference" (ops: List<SmallOp>, pic
   steps = each(1, 7, 1000)
   while not compactor.is_done() { compactor.advance(steps) }
   expect compactor.into_result() == compact(log, protected, rules())
+}
+
+test "with keys too, any installments give a correct log, and the same one at the end" (
+  ops: List<SmallOp>,
+  pick: u8,
+) {
+  log = log_of(ops.first_items(24))
+  paused = Int(pick) % (log.size + 1)
+  var compactor = KeyedCompactor.new(log, [paused], rules(), keys)
+  steps = each(1, 7, 1000)
+  while not compactor.is_done() {
+    compactor.advance(steps)
+    so_far = (copy compactor).into_result()
+    expect replay(so_far.log[..so_far.positions[paused]]) == replay(log[..paused])
+    expect replay(so_far.log) == replay(log)
+  }
+
+  expect compactor.into_result() == compact_with_keys(log, [paused], rules(), keys)
 }
 
 fn forbidden_test(_earlier: Op, _later: Op) -> Bool { panic("a rule was asked") }

@@ -1,0 +1,166 @@
+// Compares compaction by keys with a slow model of the spec, under rules and keys that are drawn at
+// random. Those needn't be sensible in any way, and a combined operation may have any keys.
+import compaction { Compacted, KeyedCompactor, Keys, Rules, compact_with_keys }
+import random
+
+// An operation lists the originals that it was made from, so the record can be checked against it.
+data Op { kind: Int, made_from: List<Int> }
+
+type Answer = cancels | combines(Int) | neither
+
+// `keys` has an item for each kind, and the others have one for each pair of kinds.
+data World { keys: List<Keys<Int>>, merging: List<Answer>, commuting: List<Bool> }
+
+fn keys(world: World, op: Op) -> Keys<Int> { world.keys[op.kind] }
+
+fn World.relates(self, one: Op, other: Op) -> Bool {
+  :only(first) = @keys[one.kind] else return true
+  :only(second) = @keys[other.kind] else return true
+  first.any(key => second.has(key))
+}
+
+fn World.pair(self, earlier: Op, later: Op) -> Int {
+  if not @relates(earlier, later) { panic("a rule was asked about an unrelated pair") }
+  earlier.kind * @keys.size + later.kind
+}
+
+fn cancels(world: World, earlier: Op, later: Op) -> Bool {
+  world.merging[world.pair(earlier, later)] == :cancels
+}
+
+fn combine(world: World, earlier: Op, later: Op) -> Op? {
+  :combines(kind) = world.merging[world.pair(earlier, later)] else return none
+  Op { kind, made_from: earlier.made_from + later.made_from }
+}
+
+fn commutes(world: World, earlier: Op, later: Op) -> Bool {
+  world.commuting[world.pair(earlier, later)]
+}
+
+fn World.lets_trade(self, earlier: Op, later: Op) -> Bool {
+  not @relates(earlier, later) or commutes(self, earlier, later)
+}
+
+fn random_world(edit rng: random.Rng) -> World {
+  (kinds, key_count) = (3 + rng.below(8), 1 + rng.below(6))
+  (everything_share, merging_odds, commuting_share) =
+    (rng.below(4), 4 + rng.below(30), rng.below(5))
+  World {
+    keys: List.filled_by(kinds, _ => if rng.below(8) < everything_share {
+      Keys<Int>.everything
+    } else {
+      Keys<Int>.only(List.filled_by(rng.below(4), _ => rng.below(key_count)))
+    }),
+    merging: List.filled_by(kinds * kinds, _ => match rng.below(merging_odds) {
+      0 => Answer.cancels
+      1 | 2 => Answer.combines(rng.below(kinds))
+      else => Answer.neither
+    }),
+    commuting: List.filled_by(kinds * kinds, _ => rng.below(4) < commuting_share),
+  }
+}
+
+data Case { world: World, log: List<Op>, protected: List<Int> }
+
+fn random_case(seed: u64, max_size: Int) -> Case {
+  var rng = random.new(seed)
+  world = random_world(edit rng)
+  log = List.filled_by(rng.below(max_size + 1), index => Op {
+    kind: rng.below(world.keys.size),
+    made_from: [index],
+  })
+
+  protected = List.filled_by(rng.below(3), _ => rng.below(log.size + 1))
+  Case { world, log, protected }
+}
+
+fn Case.rules(self) -> Rules<Op> {
+  Rules {
+    cancels: cancels(@world, _, _),
+    combine: combine(@world, _, _),
+    commutes: commutes(@world, _, _),
+  }
+}
+
+fn Case.compacted(self) -> Compacted<Op> {
+  compact_with_keys(@log, @protected, @rules(), keys(@world, _))
+}
+
+// All of a result but its fates. Nothing is promised about the order of the canceled groups.
+data Outcome {
+  log: List<Op>,
+  positions: Map<Int, Int>,
+  replaces: List<List<Int>>,
+  canceled: Set<List<Int>>,
+}
+
+fn outcome_of(take compacted: Compacted<Op>) -> Outcome {
+  Compacted { log, positions, replaces, canceled, .. } = take compacted
+  Outcome { log, positions, replaces, canceled: Set.of(canceled) }
+}
+
+// What merging this pair leads to, or none if it mustn't be merged.
+fn Case.after_merge(self, before: Outcome, earlier: Int, later: Int) -> Outcome? {
+  (first, second) = (before.log[earlier], before.log[later])
+  if not @world.relates(first, second) { return none }
+  if @world.merging[@world.pair(first, second)] == :neither { return none }
+  if before.positions.any((_, position) => earlier < position <= later) { return none }
+
+  var point = later
+  while point > earlier + 1 and @world.lets_trade(before.log[point - 1], second) { point -= 1 }
+  if not before.log[earlier + 1..point].all(op => @world.lets_trade(first, op)) { return none }
+
+  var after = before
+  _ = after.log.remove(later)
+  _ = after.log.remove(earlier)
+  if cancels(@world, first, second) {
+    after.canceled.add((first.made_from + second.made_from).sorted())
+  } else {
+    after.log.insert(point - 1, try combine(@world, first, second))
+  }
+
+  after.replaces = after.log.map(op => op.made_from.sorted())
+  for from, to in before.positions {
+    if to > later {
+      after.positions[from] = to - (before.log.size - after.log.size)
+    }
+  }
+
+  after
+}
+
+// Every outcome that one more merge could lead to.
+fn Case.merges(self, before: Outcome) -> List<Outcome> {
+  var outcomes = List<Outcome>()
+  for later in 0..before.log.size {
+    for earlier in 0..later {
+      if @after_merge(before, earlier, later) is some(after) { outcomes.push(after) }
+    }
+  }
+
+  outcomes
+}
+
+test "each step merges at most one pair that may be, and records just that" (seed: u64) {
+  case = random_case(seed, each(12, 40))
+  var compactor = KeyedCompactor.new(case.log, case.protected, case.rules(), keys(case.world, _))
+  var before = outcome_of((copy compactor).into_result())
+  expect before.log == case.log and before.canceled.is_empty()
+
+  while not compactor.is_done() {
+    compactor.advance(1)
+    after = outcome_of((copy compactor).into_result())
+    expect after == before or case.merges(before).has(after)
+    before = after
+  }
+
+  expect compactor.into_result() == case.compacted()
+}
+
+// A merge that frees another in just one way is rare, so each seed stands for many cases.
+test "no pair is left that could meet and merge" (seed: u64) {
+  for offset in 0..50 {
+    case = random_case(seed +% u64(offset), 10 + 2 * offset)
+    expect case.merges(outcome_of(case.compacted())).is_empty()
+  }
+}
