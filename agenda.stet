@@ -10,6 +10,8 @@ pub data Task { id: Id, direction: Direction }
 data Side {
   // An entry that this one can't pass, and that has kept it from a partner.
   blocker: Id? = none,
+  // Whether it may have a partner that was out of reach.
+  is_cut_short: Bool = false,
   is_due: Bool = false,
 }
 
@@ -20,6 +22,11 @@ pub type Agenda {
   statuses: List<Status> = [],
   // The last is done first. One that's no longer due is skipped when its turn comes.
   urgent: List<Task> = [],
+  // Searches that may now reach further. Most find nothing, and many merges would ask for the same
+  // ones, so they wait until there's nothing else to do.
+  deferred: Deque<Task> = Deque(),
+  // Whether the reach has ever mattered.
+  pub readonly has_cut_short: Bool = false,
 }
 
 pub fn Agenda.new() -> Agenda { Agenda {} }
@@ -43,11 +50,26 @@ pub fn Agenda.schedule(edit self, task: Task) {
   @urgent.push(task)
 }
 
-pub fn Agenda.is_empty(self) -> Bool { @urgent.is_empty() }
+pub fn Agenda.cut_short(edit self, task: Task) {
+  @side(task).is_cut_short = true
+  @has_cut_short = true
+}
+
+pub fn Agenda.defer(edit self, task: Task) {
+  if not replace(edit @side(task).is_due, true) { @deferred.push_back(task) }
+}
+
+pub fn Agenda.defer_if_cut_short(edit self, task: Task) {
+  if replace(edit @side(task).is_cut_short, false) { @defer(task) }
+}
+
+pub fn Agenda.has_urgent(self) -> Bool { not @urgent.is_empty() }
+
+pub fn Agenda.is_empty(self) -> Bool { @urgent.is_empty() and @deferred.is_empty() }
 
 // Takes one task off the agenda, and returns it if it's still due.
 pub fn Agenda.pop(edit self) -> Task? {
-  task = try @urgent.pop()
+  task = try (@urgent.pop() else @deferred.pop_front())
   if replace(edit @side(task).is_due, false) { task } else { none }
 }
 

@@ -4,7 +4,7 @@ import ./chain { Direction, Id, store, unknown_id }
 import ./lane { Lane }
 import ./order { Order }
 import ./rules { Keys }
-import ./stretch { Entry }
+import ./stretch { Entry, Reach }
 
 pub type KeyedLog<Op: Owned, K: Key + Copy + Owned> {
   pub readonly order: Order = Order(),
@@ -61,6 +61,24 @@ pub fn KeyedLog.next_related(self, id: Id, from: Id, direction: Direction) -> Id
 
   nearest
 }
+
+// The first `count` entries beyond this one for each of its keys, and as many that touch
+// everything. There are none if it touches everything itself.
+pub fn KeyedLog.nearest_by_key(self, id: Id, direction: Direction, count: Reach) -> List<Id> {
+  :only(listed) = (@keys.get(id) else unknown_id()) else return []
+  var nearest = @everything.nearest(id, direction, count, @order)
+  for key in listed {
+    if @lanes.get(key) is some(ids) { nearest.append(ids.nearest(id, direction, count, @order)) }
+  }
+
+  nearest
+}
+
+pub fn KeyedLog.touches_everything(self, id: Id) -> Bool {
+  (@keys.get(id) else unknown_id()) is :everything
+}
+
+pub fn KeyedLog.count_touching_everything(self) -> Size { @everything.size() }
 
 pub fn KeyedLog.into_entries(take self) -> List<Entry<Op>> {
   var slots = take @slots, entries = List<Entry<Op>>(), next = @order.chain.first

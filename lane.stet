@@ -27,7 +27,17 @@ pub fn Lane.next(self, from: Id, direction: Direction, order: Order) -> Id? {
   if 0 <= at < @size() { @id_at(at) } else { none }
 }
 
-fn Lane.size(self) -> Size { @behind.size + @ahead.size }
+// As many as `count` of the ids that lie just beyond `from`, in no particular order.
+pub fn Lane.nearest(self, from: Id, direction: Direction, count: Int, order: Order) -> List<Id> {
+  require count >= 0
+
+  boundary = @boundary(from, direction, order)
+  taken = min(count, if direction is :backward { boundary } else { @size() - boundary })
+  start = if direction is :backward { boundary - taken } else { boundary }
+  List.filled_by(taken, at => @id_at(start + at))
+}
+
+pub fn Lane.size(self) -> Size { @behind.size + @ahead.size }
 
 fn Lane.id_at(self, at: Int) -> Id {
   require 0 <= at < @size()

@@ -9,13 +9,15 @@ pub type KeyedRules<Op: Owned, K: Key + Copy + Owned> = declared.KeyedRules<Op, 
 
 // Shortens a log as `compact` does, but only asks the rules about related operations. The others
 // can trade places and don't merge, so they have to do the same in either order, in every state.
+// Only the entries that are related to one of a pair count toward the reach.
 pub fn compact_with_keys<Op: Owned, K: Key + Copy + Owned>(
   take log: List<Op>,
   protected: [Int],
   rules: Rules<Op>,
   take keys: fn(Op) -> Keys<K>,
+  reach: Reach = any_distance,
 ) -> Compacted<Op> fails PositionOutOfRange {
-  var compactor = KeyedCompactor.new(log, protected, rules, keys)
+  var compactor = KeyedCompactor.new(log, protected, rules, keys, reach)
   while not compactor.is_done() { compactor.step() }
   compactor.into_result()
 }
@@ -25,6 +27,7 @@ pub fn compact_with_keys<Op: Owned, K: Key + Copy + Owned>(
 pub type KeyedCompactor<Op: Owned, K: Key + Copy + Owned> {
   pub readonly original: ProofOnly<List<Op>>,
   pub readonly rules: KeyedRules<Op, K>,
+  pub readonly reach: Reach,
   log_size: Size,
   stretches: List<Stretch<Op>>,
   // The stretches before this one are done.
@@ -40,11 +43,12 @@ pub fn KeyedCompactor.new(
   protected: [Int],
   take rules: Rules<Op>,
   take keys: fn(Op) -> Keys<K>,
+  reach: Reach = any_distance,
 ) -> KeyedCompactor<Op, K> fails PositionOutOfRange {
   original: ProofOnly<List<Op>> = proof_only(log)
   log_size = log.size
   stretches = split(log, stretch_ends(protected, log_size))
-  KeyedCompactor { original, rules: KeyedRules { rules, keys }, log_size, stretches }
+  KeyedCompactor { original, rules: KeyedRules { rules, keys }, reach, log_size, stretches }
 }
 
 // Whether there's nothing left to merge.
@@ -70,7 +74,7 @@ fn KeyedCompactor.step(edit self) {
   require not @is_done()
 
   if edit @open is some(part) and not part.is_done() {
-    part.step(@rules)
+    part.step(@rules, @reach)
   } else if @open.take() is some(part) {
     @stretches[@current] = part.into_stretch()
     @current += 1

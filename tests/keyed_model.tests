@@ -1,6 +1,6 @@
 // Compares compaction by keys with a slow model of the spec, under rules and keys that are drawn at
 // random. Those needn't be sensible in any way, and a combined operation may have any keys.
-import compaction { Compacted, KeyedCompactor, Keys, Rules, compact_with_keys }
+import compaction { Compacted, KeyedCompactor, Keys, Rules, any_distance, compact_with_keys }
 import random
 
 // An operation lists the originals that it was made from, so the record can be checked against it.
@@ -60,7 +60,7 @@ fn random_world(edit rng: random.Rng) -> World {
   }
 }
 
-data Case { world: World, log: List<Op>, protected: List<Int> }
+data Case { world: World, log: List<Op>, protected: List<Int>, reach: Int }
 
 fn random_case(seed: u64, max_size: Int) -> Case {
   var rng = random.new(seed)
@@ -71,7 +71,8 @@ fn random_case(seed: u64, max_size: Int) -> Case {
   })
 
   protected = List.filled_by(rng.below(3), _ => rng.below(log.size + 1))
-  Case { world, log, protected }
+  reach = if rng.below(3) == 0 { any_distance } else { 1 + rng.below(1 + rng.below(12)) }
+  Case { world, log, protected, reach }
 }
 
 fn Case.rules(self) -> Rules<Op> {
@@ -83,7 +84,7 @@ fn Case.rules(self) -> Rules<Op> {
 }
 
 fn Case.compacted(self) -> Compacted<Op> {
-  compact_with_keys(@log, @protected, @rules(), keys(@world, _))
+  compact_with_keys(@log, @protected, @rules(), keys(@world, _), @reach)
 }
 
 // All of a result but its fates. Nothing is promised about the order of the canceled groups.
@@ -105,6 +106,10 @@ fn Case.after_merge(self, before: Outcome, earlier: Int, later: Int) -> Outcome?
   if not @world.relates(first, second) { return none }
   if @world.merging[@world.pair(first, second)] == :neither { return none }
   if before.positions.any((_, position) => earlier < position <= later) { return none }
+
+  between = before.log[earlier + 1..later]
+  distance = 1 + between.count(op => @world.relates(first, op) or @world.relates(second, op))
+  if distance > @reach { return none }
 
   var point = later
   while point > earlier + 1 and @world.lets_trade(before.log[point - 1], second) { point -= 1 }
@@ -143,7 +148,8 @@ fn Case.merges(self, before: Outcome) -> List<Outcome> {
 
 test "each step merges at most one pair that may be, and records just that" (seed: u64) {
   case = random_case(seed, each(12, 40))
-  var compactor = KeyedCompactor.new(case.log, case.protected, case.rules(), keys(case.world, _))
+  var compactor =
+    KeyedCompactor.new(case.log, case.protected, case.rules(), keys(case.world, _), case.reach)
   var before = outcome_of((copy compactor).into_result())
   expect before.log == case.log and before.canceled.is_empty()
 
@@ -158,7 +164,7 @@ test "each step merges at most one pair that may be, and records just that" (see
 }
 
 // A merge that frees another in just one way is rare, so each seed stands for many cases.
-test "no pair is left that could meet and merge" (seed: u64) {
+test "no pair within reach is left that could meet and merge" (seed: u64) {
   for offset in 0..50 {
     case = random_case(seed +% u64(offset), 10 + 2 * offset)
     expect case.merges(outcome_of(case.compacted())).is_empty()

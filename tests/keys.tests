@@ -1,12 +1,14 @@
-import compaction { Compacted, KeyedCompactor, Keys, compact, compact_with_keys }
+import compaction {
+  Compacted, KeyedCompactor, Keys, Reach, any_distance, compact, compact_with_keys,
+}
 import sim
 import tasks
 import ./counters { Op, keys, log_of, rules, strict_rules }
 
 const mixed = "add a 1, add b 5, note, add a -1, add b 2"
 
-fn compacted(text: Str) -> Compacted<Op> {
-  compact_with_keys(log_of(text), [], strict_rules(), keys)
+fn compacted(text: Str, reach: Reach = any_distance) -> Compacted<Op> {
+  compact_with_keys(log_of(text), [], strict_rules(), keys, reach)
 }
 
 fn expect_result(result: Compacted<Op>, log: Str, replaces: List<List<Int>>) {
@@ -67,6 +69,28 @@ test "an operation that touches everything is related to all the others" {
   expect_result(compacted(blocked), blocked, [[0], [1], [2]])
   expect_result(compacted("add a 1, add b 2, clear, add a 3"), "clear, add a 3", [[0, 1, 2], [3]])
   expect_result(compacted("add a 1, note, clear"), "note, clear", [[1], [0, 2]])
+}
+
+test "unrelated entries don't count toward the reach, but a protected position still holds" {
+  sets = List.filled_by(1000, number => Op.set("other {number}", 1))
+  log = log_of("add a 1") + sets + log_of("add a 2")
+  result = compact_with_keys(log, [], strict_rules(), keys, reach: 1)
+  expect result.log == log_of("add a 3") + sets
+  expect result.replaces[0] == [0, 1001]
+
+  paused = compact_with_keys(log, [500], strict_rules(), keys, reach: 1)
+  expect paused.log == log and paused.positions[500] == 500
+}
+
+test "an entry that's related to either of the pair does count" {
+  text = "copy a b, add a 1, set b 0"
+  expect_result(compacted(text, reach: 1), text, [[0], [1], [2]])
+  expect_result(compacted(text, reach: 2), "set b 0, add a 1", [[0, 2], [1]])
+}
+
+test "a merge can bring another pair within reach" {
+  result = compacted("copy a b, add a 1, set b 0, add a -1", reach: 1)
+  expect_result(result, "set b 0", [[0, 2]])
 }
 
 test "a position outside the log is refused, and an empty log is done at once" {
