@@ -170,3 +170,34 @@ test "no pair within reach is left that could meet and merge" (seed: u64) {
     expect case.merges(outcome_of(case.compacted())).is_empty()
   }
 }
+
+// Random cases seldom have this. 7 cancels 1, which lets 3 go back past 2 and absorb 0. Only then
+// are 2 and 6 within reach.
+test "a pair comes within reach when one that touches everything moves out from between them" {
+  touched: List<Keys<Int>> = [
+    :only([0]),
+    :only([0]),
+    :only([1]),
+    :everything,
+    :only([1]),
+    :only([1]),
+    :only([1]),
+    :only([0]),
+  ]
+
+  log = List.filled_by(8, kind => Op { kind, made_from: [kind] })
+  var world = World {
+    keys: touched,
+    merging: List.filled(64, Answer.neither),
+    commuting: List.filled(64, false),
+  }
+
+  for (earlier, later) in [(3, 7), (2, 3), (4, 6), (5, 6)] {
+    world.commuting[earlier * 8 + later] = true
+  }
+
+  for (earlier, later) in [(1, 7), (2, 6)] { world.merging[earlier * 8 + later] = :cancels }
+  world.merging[3] = :combines(3)
+
+  expect Case { world, log, protected: [], reach: 3 }.compacted().replaces == [[0, 3], [4], [5]]
+}
