@@ -122,6 +122,7 @@ fn KeyedStretch.meet(
   rules: KeyedRules<Op, K>,
   reach: Reach,
 ) {
+  first_between = @log.order.chain.neighbor(earlier, :forward)
   following = @log.order.chain.neighbor(later, :forward)
   touching_everything = @log.count_touching_everything()
   if @agenda.has_cut_short {
@@ -134,7 +135,14 @@ fn KeyedStretch.meet(
   @search = none
   if @replace_pair(earlier, point, later, merged, rules) is some(id) {
     @agenda.schedule(Task { id, direction: :forward })
-    @start_search(Task { id, direction: :backward }, reach)
+    task = Task { id, direction: :backward }
+    @agenda.schedule(task)
+
+    // It looks first beyond those that the earlier one passed. If one that absorbs many went back
+    // over them after each, it would take quadratic time.
+    if point != earlier and first_between is some(reached) {
+      @search = Search { task, reached, reach_left: reach }
+    }
   }
 
   has_lost_one = @log.count_touching_everything() < touching_everything

@@ -1,5 +1,5 @@
 // How many steps compaction takes, which unlike its time is the same on any machine.
-import compaction { Compactor, Rules }
+import compaction { Compactor, KeyedCompactor, Keys, Rules }
 
 // These work on a set of numbers. A clear absorbs an insert, unless someone has read it.
 type Op = insert(Int) | read(Int) | read_all | clear | lock | unlock
@@ -39,4 +39,17 @@ test "nor do they when merges keep bringing the read closer" {
   compactor.advance(log.size * log.size)
   expect compactor.is_done()
   expect compactor.into_result().log == inserts + reads + List.filled(100, Op.clear)
+}
+
+fn keys(_op: Op) -> Keys<Int> { :only([0]) }
+
+test "nor do they when all of them have the same key" {
+  inserts = List.filled_by(100, number => Op.insert(number))
+  reads = each(List.filled(100, Op.read_all), List.filled_by(100, number => Op.read(number)))
+  log = inserts + reads + List.filled(100, Op.clear)
+
+  var compactor = KeyedCompactor.new(log, [], Rules { cancels, combine, commutes }, keys)
+  compactor.advance(log.size * log.size)
+  expect compactor.is_done()
+  expect compactor.into_result().log == log
 }
