@@ -12,6 +12,8 @@ import ./rules as declared
 part proofs/meaning
 
 pub type Rules<Op: Owned> = declared.Rules<Op>
+pub type Keys<K> = declared.Keys<K>
+pub type KeyedRules<Op: Owned, K: Key + Copy + Owned> = declared.KeyedRules<Op, K>
 
 // Rules of some kind, which say what moves are allowed. Only claims call these. They aren't spec
 // members, because the prover refuses those in a lemma that a program doesn't use.
@@ -25,6 +27,54 @@ pub declared.Rules<Op: Owned> is Declares<Op> {
   fn says_cancels(self, earlier: Op, later: Op) -> Bool { @ask_cancels(earlier, later) }
   fn says_combine(self, earlier: Op, later: Op) -> Op? { @ask_combine(earlier, later) }
   fn says_commutes(self, earlier: Op, later: Op) -> Bool { @ask_commutes(earlier, later) }
+}
+
+// For related operations, the three rules decide. The others can trade places, and don't merge.
+pub declared.KeyedRules<Op: Owned, K: Key + Copy + Owned> is Declares<Op> {
+  fn says_cancels(self, earlier: Op, later: Op) -> Bool {
+    says_related(self, earlier, later) and @rules.ask_cancels(earlier, later)
+  }
+
+  fn says_combine(self, earlier: Op, later: Op) -> Op? {
+    if says_related(self, earlier, later) { @rules.ask_combine(earlier, later) } else { none }
+  }
+
+  fn says_commutes(self, earlier: Op, later: Op) -> Bool {
+    not says_related(self, earlier, later) or @rules.ask_commutes(earlier, later)
+  }
+}
+
+fn says_related<Op: Owned, K: Key + Copy + Owned>(
+  rules: KeyedRules<Op, K>,
+  one: Op,
+  other: Op,
+) -> Bool {
+  (:only(first), :only(second)) = (rules.ask_keys(one), rules.ask_keys(other)) else return true
+  first.any(key => second.has(key))
+}
+
+// Whether they share a key, or either is everything.
+pub spec fn overlap<K: Key>(one: Keys<K>, other: Keys<K>) -> Bool {
+  :only(first) = one else return true
+  :only(second) = other else return true
+  any key in first { second.has(key) }
+}
+
+pub spec fn keys_of<Op: Owned, K: Key + Copy + Owned>(
+  rules: KeyedRules<Op, K>,
+  op: Op,
+) -> Keys<K>? {
+  if rules.ask_keys(op) returns _ { rules.ask_keys(op) } else { none }
+}
+
+pub spec fn are_related<Op: Owned, K: Key + Copy + Owned>(
+  rules: KeyedRules<Op, K>,
+  one: Op,
+  other: Op,
+) -> Bool {
+  keys_of(rules, one) is some(first)
+    and keys_of(rules, other) is some(second)
+    and overlap(first, second)
 }
 
 // What the rules declare. A call that would panic or never end declares nothing, so that the proofs
