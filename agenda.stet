@@ -93,3 +93,5 @@ fn Agenda.status(self, id: Id) -> edit Status {
 }
 
 fn Agenda.side(self, task: Task) -> edit Side { @status(task.id).sides[Int(task.direction)] }
+
+pub spec fn Agenda.size(self) -> Int { @urgent.size + @deferred.size }

@@ -1,7 +1,8 @@
 // Finds out where a pair can meet, one trade at a time. Nothing in the log moves meanwhile.
-import ./chain { Id }
+import ./chain { Chain, Id }
 import ./keyed_log { KeyedLog }
-import ./rules { Rules }
+import ./meaning { are_related, can_trade }
+import ./rules { KeyedRules, Rules }
 
 // The later one goes back as far as it can. If something blocks it, the earlier one then comes
 // forward to just after that. Each asks only about the entries that are related to it.
@@ -26,20 +27,99 @@ pub fn Approach.new(earlier: Id, later: Id) -> Approach {
 pub fn Approach.step<Op: Owned, K: Key + Copy + Owned>(
   self,
   log: KeyedLog<Op, K>,
-  rules: Rules<Op>,
+  rules: KeyedRules<Op, K>,
 ) -> Progress {
+  claim if @is_sound(log, rules) {
+    match result {
+      :under_way(next) => next.is_sound(log, rules)
+        and next.trades_left(log.order.chain) < @trades_left(log.order.chain)
+      :meets_after(point) =>
+        @can_close_in(log, rules, log.order.chain.rank(point), log.order.chain.rank(point) + 1)
+      :blocked(_, _) => true
+    }
+  }
+
+  claim before Rules<Op>.ask_commutes(_, one, other) {
+    if @is_sound(log, rules) { are_related(rules, one, other) }
+  }
+
+  proof if @is_sound(log, rules) {
+    unrelated_can_trade(log, rules, @earlier)
+    unrelated_can_trade(log, rules, @later)
+  }
+
   if @blocker is some(blocker) {
     next = log.next_related(@earlier, @reached, :forward) else return :meets_after(blocker)
     if log.order.is_before(blocker, next) { return :meets_after(blocker) }
-    if not rules.ask_commutes(log.op(@earlier), log.op(next)) { return :blocked(next, blocker) }
+    if not rules.rules.ask_commutes(log.op(@earlier), log.op(next)) {
+      return :blocked(next, blocker)
+    }
+
     return :under_way(Approach { ..self, reached: next })
   }
 
   next = log.next_related(@later, @reached, :backward) else return :meets_after(@earlier)
   if not log.order.is_before(@earlier, next) { return :meets_after(@earlier) }
-  if rules.ask_commutes(log.op(next), log.op(@later)) {
+  if rules.rules.ask_commutes(log.op(next), log.op(@later)) {
     :under_way(Approach { ..self, reached: next })
   } else {
     :under_way(Approach { ..self, reached: @earlier, blocker: next })
+  }
+}
+
+// The claims above are written in terms of these definitions, which are never compiled.
+
+// Whether the pair is related, and the rules allow the trades that it has been through.
+pub spec fn Approach.is_sound<Op: Owned, K: Key + Copy + Owned>(
+  self,
+  log: KeyedLog<Op, K>,
+  rules: KeyedRules<Op, K>,
+) -> Bool {
+  ids = log.order.chain
+  log.is_keyed_by(rules)
+    and log.relates(@earlier, @later)
+    and if @blocker is some(blocker) {
+      @can_close_in(log, rules, ids.rank(@reached), ids.rank(blocker) + 1)
+    } else {
+      @can_close_in(log, rules, ids.rank(@earlier), ids.rank(@reached))
+    }
+}
+
+// Whether the earlier one can move forward to the index `left`, and the later one back to `right`.
+pub spec fn Approach.can_close_in<Op: Owned, K: Key + Copy + Owned>(
+  self,
+  log: KeyedLog<Op, K>,
+  rules: KeyedRules<Op, K>,
+  left: Int,
+  right: Int,
+) -> Bool {
+  (earlier, later) = (log.order.chain.rank(@earlier), log.order.chain.rank(@later))
+  0 <= earlier <= left < right <= later < log.entries.size
+    and (every i in earlier + 1..left + 1 {
+      can_trade(rules, log.entries[earlier].op, log.entries[i].op)
+    })
+    and every i in right..later { can_trade(rules, log.entries[i].op, log.entries[later].op) }
+}
+
+pub spec fn Approach.trades_left(self, ids: Chain) -> Int {
+  if @blocker is none {
+    ids.ids.size + 2 + ids.rank(@reached)
+  } else {
+    ids.ids.size - ids.rank(@reached)
+  }
+}
+
+proof fn unrelated_can_trade<Op: Owned, K: Key + Copy + Owned>(
+  log: KeyedLog<Op, K>,
+  rules: KeyedRules<Op, K>,
+  id: Id,
+) {
+  require log.is_keyed_by(rules), log.order.chain.has(id)
+  claim every at, entry in log.entries {
+    other = log.order.chain.ids[at]
+    op = log.entries[log.order.chain.rank(id)].op
+    log.order.chain.rank(other) == at
+      and (log.relates(id, other)
+        or (can_trade(rules, op, entry.op) and can_trade(rules, entry.op, op)))
   }
 }

@@ -1,7 +1,9 @@
+import ./rules { Keys }
 import ./stretch { Entry }
 
 // An operation's keys are its letters, and one with a "!" lets those before it trade places with
 // it.
+fn keys(op: Text) -> Keys<u8> { :only(op.bytes.filter(byte => byte.is_letter())) }
 fn cancels(_earlier: Text, _later: Text) -> Bool { false }
 fn combine(_earlier: Text, _later: Text) -> Text? { none }
 fn commutes(_earlier: Text, later: Text) -> Bool { later.has('!') }
@@ -10,13 +12,12 @@ fn commutes(_earlier: Text, later: Text) -> Bool { later.has('!') }
 fn outcome(ops: [Str]) -> Progress {
   var log = KeyedLog<Text, u8>.new()
   for index, op in ops {
-    letters = op.bytes.filter(byte => byte.is_letter())
-    _ = log.insert(log.order.chain.last, Entry { op, originals: [index] }, :only(letters))
+    _ = log.insert(log.order.chain.last, Entry { op, originals: [index] }, keys(op))
   }
 
   var progress = Progress.under_way(Approach(0, ops.size - 1))
   while progress is :under_way(approach) {
-    progress = approach.step(log, Rules { cancels, combine, commutes })
+    progress = approach.step(log, KeyedRules { rules: Rules { cancels, combine, commutes }, keys })
   }
 
   progress

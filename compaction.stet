@@ -7,12 +7,12 @@ must only panic explicitly
 
 import ./keyed_stretch { KeyedStretch }
 import ./meaning {
-  Declares, Ledger, Meeting, ascending, is_allowed, is_entry_for, is_settled, reduces, times_listed,
-  untouched,
+  Declares, Ledger, Meeting, are_related, ascending, is_allowed, is_entry_for, is_settled, reduces,
+  times_listed, untouched,
 }
 import ./proofs/recording
 import ./rules as declared
-import ./stretch { Entry, Stretch, Work }
+import ./stretch { Contents, Entry, Stretch, Work }
 
 part with_keys, proofs/compaction
 
@@ -318,7 +318,7 @@ fn Pieces.joined(take self) -> Compacted<Op> {
 fn Compacted.append(edit self, take part: Stretch<Op>) {
   claim identical(@ledger(), (old self).ledger().followed_by(part.ledger()))
   claim every index: Int {
-    @listings(index) == (old self).listings(index) + part.listings(index)
+    @listings(index) == (old self).listings(index) + part.contents().listings(index)
   }
 
   claim every position: Int {

@@ -1,8 +1,8 @@
 // A log that's indexed by key, so that the way from an entry to the next related one doesn't lead
 // past all those between them.
-import ./chain { Chain, Direction, Id, store, unknown_id }
+import ./chain { Direction, Id, store, unknown_id }
 import ./lane { Lane, follows_without }
-import ./meaning { overlap }
+import ./meaning { keys_of, overlap }
 import ./order { Order }
 import ./rules { KeyedRules, Keys }
 import ./stretch { Entry, Reach }
@@ -38,6 +38,8 @@ pub fn KeyedLog.new() -> KeyedLog<Op, K> {
 }
 
 pub fn KeyedLog.op(self, id: Id) -> read Op {
+  claim @entries.get(@order.chain.rank(id)) is some(entry) and identical(result, entry.op)
+
   if id < @slots.size and @slots[id] is some(entry) { entry.op } else { unknown_id() }
 }
 
@@ -200,6 +202,15 @@ pub spec fn KeyedLog.keys_at(self, id: Id) -> Keys<K>? { @keys.get(id) }
 
 pub spec fn KeyedLog.relates(self, id: Id, other: Id) -> Bool {
   @keys_at(id) is some(first) and @keys_at(other) is some(second) and overlap(first, second)
+}
+
+// Whether each entry has the keys that the key function gives for it.
+pub spec fn KeyedLog.is_keyed_by(self, rules: KeyedRules<Op, K>) -> Bool {
+  every id: Id {
+    if @entries.get(@order.chain.rank(id)) is some(entry) {
+      @keys_at(id) is not none and identical(keys_of(rules, entry.op), @keys_at(id))
+    }
+  }
 }
 
 spec fn is_in_lane<K: Key>(lanes: Map<K, Lane>, key: K, id: Id) -> Bool {

@@ -7,8 +7,12 @@ import ./approach { Approach }
 import ./chain { Id }
 import ./distance
 import ./keyed_log { KeyedLog }
-import ./rules { KeyedRules, Merged }
-import ./stretch { Entry, Reach, Stretch, joined }
+import ./meaning { Meeting, are_related, ascending, is_allowed, remainder, can_cancel }
+import ./proofs/recording
+import ./rules { KeyedRules, Merged, Rules }
+import ./stretch { Contents, Entry, Reach, Stretch, Work, joined, merge_keeps_accounts }
+
+part proofs/keyed_stretch
 
 // The entries are those in the log and then those ahead, whose keys haven't been asked for yet.
 pub type KeyedStretch<Op: Owned, K: Key + Copy + Owned> {
@@ -27,6 +31,8 @@ pub type KeyedStretch<Op: Owned, K: Key + Copy + Owned> {
 data Search { task: Task, reached: Id, reach_left: Int }
 
 pub fn KeyedStretch.new(take part: Stretch<Op>) -> KeyedStretch<Op, K> {
+  claim identical(result.contents(), part.contents()), result.end == part.end, result.is_unstarted()
+
   end = part.end
   (entries, canceled) = part.into_parts()
   KeyedStretch { end, log: KeyedLog.new(), ahead: Deque.of(entries), canceled }
@@ -38,20 +44,41 @@ pub fn KeyedStretch.is_done(self) -> Bool {
 
 // Calls each rule at most once, including the key function.
 pub fn KeyedStretch.step(edit self, rules: KeyedRules<Op, K>, reach: Reach) {
-  if @approach.take() is some(approach) {
+  claim @end == old @end
+  claim if (old self).is_sound(rules) and not (old self).is_done() {
+    @follows_from(old self, rules)
+  }
+
+  claim before Rules<Op>.ask_cancels(_, one, other) {
+    if (old self).is_sound(rules) { are_related(rules, one, other) }
+  }
+
+  claim before Rules<Op>.ask_combine(_, one, other) {
+    if (old self).is_sound(rules) { are_related(rules, one, other) }
+  }
+
+  claim before Rules<Op>.ask_commutes(_, one, other) {
+    if (old self).is_sound(rules) { are_related(rules, one, other) }
+  }
+
+  proof recording.by_nothing(rules, @contents().ledger())
+  if @approach is some(approach) {
     @bring_closer(approach, rules, reach)
-  } else if @search.take() is some(search) {
+  } else if @search is some(search) {
     @try_next(search, rules, reach)
   } else if @agenda.has_urgent() or @ahead.is_empty() {
     if @agenda.pop() is some(task) { @start_search(task, reach) }
   } else if @ahead.pop_front() is some(entry) {
     id = @enter(@log.order.chain.last, entry, rules)
     @start_search(Task { id, direction: :backward }, reach)
+    prove identical(@contents(), (old self).contents())
   }
 }
 
 // Returns the entries and the canceled groups as they stand.
 pub fn KeyedStretch.into_stretch(take self) -> Stretch<Op> {
+  claim identical(result.contents(), @contents()), result.end == @end
+
   var entries = (take @log).into_entries()
   entries.append((take @ahead).into_list())
   Stretch.new(entries, @end, take @canceled)
@@ -63,6 +90,13 @@ fn KeyedStretch.enter(
   take entry: Entry<Op>,
   rules: KeyedRules<Op, K>,
 ) -> Id {
+  spec at = (old @log).order.chain.rank_after(previous)
+
+  claim identical(self, KeyedStretch { ..old self, log: @log, agenda: @agenda })
+  claim identical(@log.entries, (old @log).entries[..at] + [entry] + (old @log).entries[at..])
+  claim @log.order.chain.adds(result, at, (old @log).order.chain)
+  claim if (old @log).is_keyed_by(rules) { @log.is_keyed_by(rules) }
+
   keys = rules.ask_keys(entry.op)
   id = @log.insert(previous, entry, keys)
   @agenda.add_entry(id)
@@ -75,7 +109,28 @@ fn KeyedStretch.start_search(edit self, task: Task, reach: Reach) {
 
 // The search goes on past a blocker, since an entry beyond that may be able to come to this one.
 fn KeyedStretch.try_next(edit self, search: Search, rules: KeyedRules<Op, K>, reach: Reach) {
+  require @search == search, @approach is none
+  claim identical(self, KeyedStretch {
+    ..old self,
+    agenda: @agenda,
+    search: @search,
+    approach: @approach,
+  })
+
+  claim if (old self).is_sound(rules) {
+    @is_sound(rules) and @work_left().is_less_than((old self).work_left())
+  }
+
+  claim before Rules<Op>.ask_cancels(_, one, other) {
+    if (old self).is_sound(rules) { are_related(rules, one, other) }
+  }
+
+  claim before Rules<Op>.ask_combine(_, one, other) {
+    if (old self).is_sound(rules) { are_related(rules, one, other) }
+  }
+
   Task { id, direction } = search.task
+  @search = none
   other = @log.next_related(id, search.reached, direction) else return
   if search.reach_left <= 0 { return @agenda.cut_short(search.task) }
   @search = Search { ..search, reached: other, reach_left: search.reach_left - 1 }
@@ -97,8 +152,25 @@ fn KeyedStretch.bring_closer(
   rules: KeyedRules<Op, K>,
   reach: Reach,
 ) {
+  require @approach == approach
+  claim @end == old @end
+  claim if (old self).is_sound(rules) { @follows_from(old self, rules) }
+  claim before Rules<Op>.ask_cancels(_, one, other) {
+    if (old self).is_sound(rules) { are_related(rules, one, other) }
+  }
+
+  claim before Rules<Op>.ask_combine(_, one, other) {
+    if (old self).is_sound(rules) { are_related(rules, one, other) }
+  }
+
+  claim before Rules<Op>.ask_commutes(_, one, other) {
+    if (old self).is_sound(rules) { are_related(rules, one, other) }
+  }
+
+  proof recording.by_nothing(rules, @contents().ledger())
   Approach { earlier, later, .. } = approach
-  match approach.step(@log, rules.rules) {
+  @approach = none
+  match approach.step(@log, rules) {
     :under_way(closer) => @approach = closer
     :blocked(first, second) => {
       @agenda.block(Task { id: earlier, direction: :forward }, first)
@@ -122,6 +194,11 @@ fn KeyedStretch.meet(
   rules: KeyedRules<Op, K>,
   reach: Reach,
 ) {
+  claim @end == old @end, @approach == old @approach
+  claim if (old self).may_meet(earlier, point, later, merged, rules) and old @approach is none {
+    @is_sound(rules) and @is_shortened_from(old self, rules)
+  }
+
   first_between = @log.order.chain.neighbor(earlier, :forward)
   following = @log.order.chain.neighbor(later, :forward)
   touching_everything = @log.count_touching_everything()
@@ -160,15 +237,141 @@ fn KeyedStretch.replace_pair(
   take merged: Merged<Op>,
   rules: KeyedRules<Op, K>,
 ) -> Id? {
+  spec ids = (old @log).order.chain
+  spec is_safe = (old self).may_meet(earlier, point, later, old merged, rules)
+
+  claim identical(self, KeyedStretch {
+    ..old self,
+    log: @log,
+    canceled: @canceled,
+    agenda: @agenda,
+  })
+
+  claim if is_safe {
+    @log.is_keyed_by(rules) and @is_shortened_from(old self, rules)
+  }
+
+  claim if is_safe and result is some(made) {
+    every id: Id {
+      if ids.rank(earlier) < ids.rank(id) <= ids.rank(point) {
+        0 <= @log.order.chain.rank(id) < @log.order.chain.rank(made)
+      }
+    }
+  }
+
   previous = if point == earlier { @log.order.chain.neighbor(earlier, :backward) } else { point }
+  spec meeting = @meeting(earlier, point, later)
   second = @log.remove(later)
   first = @log.remove(earlier)
+  spec shorter = @log
+  prove if is_safe { @log.is_keyed_by(rules) }
+  prove if is_safe { @log.order.chain.rank_after(previous) == meeting.point - 1 }
   originals = joined(first.originals, second.originals)
+  spec both = originals
+  var combined: Id? = none
   match take merged {
-    :nothing => {
-      @canceled.push(originals)
-      none
-    }
-    :one(op) => @enter(previous, Entry { op, originals }, rules)
+    :nothing => @canceled.push(originals)
+    :one(op) => combined = @enter(previous, Entry { op, originals }, rules)
+  }
+
+  proof if is_safe {
+    middle =
+      @log.entries[meeting.point - 1..meeting.point - 1 + @log.entries.size - shorter.entries.size]
+    prove identical(@log.entries, spliced((old @log).entries, meeting, middle))
+    prove identical(@contents().entries, spliced((old self).contents().entries, meeting, middle))
+    merge_is_recorded((old self).contents(), @contents(), meeting, middle, both, rules)
+  }
+
+  combined
+}
+
+// The claims above are written in terms of these definitions, which are never compiled.
+
+pub spec fn KeyedStretch.contents(self) -> Contents<Op> {
+  Contents { entries: @log.entries + @ahead.items(), canceled: @canceled }
+}
+
+pub spec fn KeyedStretch.is_unstarted(self) -> Bool {
+  @log.entries.is_empty() and @search is none and @approach is none
+}
+
+// Whether what the fields say about the entries is so. Nothing relies on the agenda.
+pub spec fn KeyedStretch.is_sound(self, rules: KeyedRules<Op, K>) -> Bool {
+  ids = @log.order.chain
+  @log.is_keyed_by(rules)
+    and (if @search is some(Search { task, reached, .. }) and ids.has(task.id) {
+      ids.has(reached) and ids.offset(task.id, task.direction, reached) >= 0
+    })
+    and if @approach is some(approach) { approach.is_sound(@log, rules) }
+}
+
+// Whether this is a sound step further than the other, and only declared moves have been made.
+pub spec fn KeyedStretch.follows_from(
+  self,
+  before: KeyedStretch<Op, K>,
+  rules: KeyedRules<Op, K>,
+) -> Bool {
+  @is_sound(rules)
+    and is_made_from(@contents(), before.contents(), rules)
+    and @work_left().is_less_than(before.work_left())
+}
+
+spec fn KeyedStretch.is_shortened_from(
+  self,
+  before: KeyedStretch<Op, K>,
+  rules: KeyedRules<Op, K>,
+) -> Bool {
+  is_made_from(@contents(), before.contents(), rules)
+    and @contents().entries.size < before.contents().entries.size
+}
+
+spec fn is_made_from<Op: Owned, K: Key + Copy + Owned>(
+  after: Contents<Op>,
+  before: Contents<Op>,
+  rules: KeyedRules<Op, K>,
+) -> Bool {
+  before.ledger().becomes(rules, after.ledger()) and after.keeps_accounts(before)
+}
+
+spec fn KeyedStretch.meeting(self, earlier: Id, point: Id, later: Id) -> Meeting {
+  ids = @log.order.chain
+  Meeting { earlier: ids.rank(earlier), point: ids.rank(point) + 1, later: ids.rank(later) }
+}
+
+// Whether the rules let the pair meet just after `point`, and say that this is what they become.
+spec fn KeyedStretch.may_meet(
+  self,
+  earlier: Id,
+  point: Id,
+  later: Id,
+  merged: Merged<Op>,
+  rules: KeyedRules<Op, K>,
+) -> Bool {
+  (ops, meeting) = (@contents().ledger().log, @meeting(earlier, point, later))
+  @log.is_keyed_by(rules)
+    and is_allowed(rules, ops, meeting)
+    and identical(
+      remainder(rules, ops[meeting.earlier], ops[meeting.later]),
+      if merged is :one(op) { [op] } else { [] },
+    )
+}
+
+// Here `rechecks` counts the entries that have yet to enter the log.
+pub spec fn KeyedStretch.work_left(self) -> Work {
+  ids = @log.order.chain
+  Work {
+    entries: @contents().entries.size,
+    rechecks: @ahead.size,
+    searches: @agenda.size(),
+    pairs: if @search is some(search) {
+      if search.task.direction is :backward {
+        ids.rank(search.reached) + 2
+      } else {
+        ids.ids.size - ids.rank(search.reached)
+      }
+    } else {
+      0
+    },
+    trades: if @approach is some(approach) { approach.trades_left(ids) } else { 0 },
   }
 }

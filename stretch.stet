@@ -80,7 +80,7 @@ pub fn Stretch.step(edit self, rules: Rules<Op>, reach: Reach) {
   }
 
   claim if (old self).is_thorough(rules, reach) { @is_thorough(rules, reach) }
-  claim @keeps_accounts(old self)
+  claim @contents().keeps_accounts((old self).contents())
 
   claim if (old self).is_done() {
     @is_done()
@@ -167,7 +167,7 @@ fn Stretch.try_pair(edit self, search: Search, rules: Rules<Op>, reach: Reach) {
   }
 
   claim if (old self).is_thorough(rules, reach) { @is_thorough(rules, reach) }
-  claim @keeps_accounts(old self)
+  claim @contents().keeps_accounts((old self).contents())
   claim @work_left().is_less_than((old self).work_left())
 
   Search { earlier, from, to, point } = search
@@ -238,7 +238,7 @@ fn Stretch.meet(edit self, earlier: Size, point: Size, take merged: Merged<Op>) 
   require earlier < point < @behind.size, @overtaken <= @ahead.size
   claim @end == old @end, @is_fresh()
   claim @unsettled_from == min(old @unsettled_from else earlier, earlier)
-  claim @keeps_accounts(old self)
+  claim @contents().keeps_accounts((old self).contents())
   claim identical(
     @ops(),
     ops[..earlier]
@@ -287,7 +287,13 @@ fn Stretch.meet(edit self, earlier: Size, point: Size, take merged: Merged<Op>) 
       + before[last + 1..],
   )
 
-  proof merge_keeps_accounts(old self, self, Meeting { earlier, point, later: last }, middle, both)
+  proof merge_keeps_accounts(
+    (old self).contents(),
+    @contents(),
+    Meeting { earlier, point, later: last },
+    middle,
+    both,
+  )
 }
 
 // Copies only the shorter list, or an operation that absorbs a long run would take quadratic time.
@@ -315,10 +321,23 @@ pub spec fn Stretch.groups(self) -> [List<Int>] {
   @entries().map(entry => ascending(entry.originals))
 }
 
-// The log and the record that this stretch would give if the work stopped here.
-pub spec fn Stretch.ledger(self) -> Ledger<Op> {
-  Ledger { log: @ops(), replaces: @groups(), canceled: @canceled.map(group => ascending(group)) }
+// All that a stretch holds, with keys or without, wherever its searches have got to.
+pub spec data Contents<Op: Owned> { entries: List<Entry<Op>>, canceled: List<List<Int>> }
+
+pub spec fn Stretch.contents(self) -> Contents<Op> {
+  Contents { entries: @entries(), canceled: @canceled }
 }
+
+pub spec fn Contents.ledger(self) -> Ledger<Op> {
+  Ledger {
+    log: @entries.map(entry => entry.op),
+    replaces: @entries.map(entry => ascending(entry.originals)),
+    canceled: @canceled.map(group => ascending(group)),
+  }
+}
+
+// The log and the record that this stretch would give if the work stopped here.
+pub spec fn Stretch.ledger(self) -> Ledger<Op> { @contents().ledger() }
 
 // Whether what the fields say about the entries is so.
 pub spec fn Stretch.is_sound(self, rules: Rules<Op>) -> Bool {
@@ -363,25 +382,29 @@ pub spec fn Stretch.is_untouched(self, original: [Op], start: Int) -> Bool {
 }
 
 // How many times an original is listed, by an entry or as canceled.
-pub spec fn Stretch.listings(self, index: Int) -> Int {
-  @entries().sum(entry => entry.originals.count_of(index)) + times_listed(@canceled, index)
+pub spec fn Contents.listings(self, index: Int) -> Int {
+  @entries.sum(entry => entry.originals.count_of(index)) + times_listed(@canceled, index)
 }
 
 // Whether each entry replaces something, and one that replaces a single original is that original.
-pub spec fn Stretch.matches(self, original: [Op]) -> Bool {
-  every entry in @entries() { is_entry_for(entry.op, entry.originals, original) }
+pub spec fn Contents.matches(self, original: [Op]) -> Bool {
+  every entry in @entries { is_entry_for(entry.op, entry.originals, original) }
 }
 
 pub spec fn Stretch.accounts_for(self, original: [Op], start: Int) -> Bool {
+  @contents().accounts_for(original, start, @end)
+}
+
+pub spec fn Contents.accounts_for(self, original: [Op], start: Int, end: Int) -> Bool {
   @matches(original) and every index: Int {
-    @listings(index) == if start <= index < @end { 1 } else { 0 }
+    @listings(index) == if start <= index < end { 1 } else { 0 }
   }
 }
 
 // Whether the same originals are listed, and only combining has made new entries.
-pub spec fn Stretch.keeps_accounts(self, before: Stretch<Op>) -> Bool {
-  (every index: Int { @listings(index) == before.listings(index) }) and every entry in @entries() {
-    entry.originals.size >= 2 or any other in before.entries() {
+pub spec fn Contents.keeps_accounts(self, before: Contents<Op>) -> Bool {
+  (every index: Int { @listings(index) == before.listings(index) }) and every entry in @entries {
+    entry.originals.size >= 2 or any other in before.entries {
       identical(other.op, entry.op) and other.originals == entry.originals
     }
   }

@@ -17,8 +17,41 @@ pub fn compact_with_keys<Op: Owned, K: Key + Copy + Owned>(
   take keys: fn(Op) -> Keys<K>,
   reach: Reach = any_distance,
 ) -> Compacted<Op> fails PositionOutOfRange {
+  spec keyed = KeyedRules { rules, keys: old keys }
+
+  claim fails == any position in protected { position < 0 or position > log.size }
+  claim if succeeds {
+    result.is_reduction_of(log, keyed) and result.log.size <= log.size
+  }
+
+  claim if succeeds { result.accounts_for(log) }
+  claim if succeeds {
+    result.records_moves_from(log, keyed) and result.respects_positions()
+  }
+
+  claim if succeeds {
+    every position: Int {
+      result.positions.has(position) == is_protected(position, protected, log.size)
+    }
+  }
+
+  claim before Rules<Op>.ask_cancels(_, one, other) { are_related(keyed, one, other) }
+  claim before Rules<Op>.ask_combine(_, one, other) { are_related(keyed, one, other) }
+  claim before Rules<Op>.ask_commutes(_, one, other) { are_related(keyed, one, other) }
+  claim terminates
+
   var compactor = KeyedCompactor.new(log, protected, rules, keys, reach)
-  while not compactor.is_done() { compactor.step() }
+  spec begun = compactor
+  while not compactor.is_done() {
+    spec work = compactor.work_left()
+    spec stages = compactor.stages_left()
+
+    invariant compactor.has_same_job(begun)
+    decreases (stages, work.entries, work.rechecks, work.searches, work.pairs, work.trades)
+
+    compactor.step()
+  }
+
   compactor.into_result()
 }
 
@@ -36,6 +69,19 @@ pub type KeyedCompactor<Op: Owned, K: Key + Copy + Owned> {
   open: KeyedStretch<Op, K>? = none,
 }
   claim @current <= @stretches.size, @open is none or @current < @stretches.size
+  claim covered_by(@stretches, @stretches.size) == @log_size, @log_size == @original.size
+  claim if @open is some(part) {
+    part.is_sound(@rules) and part.end == @stretches[@current].end
+  }
+  claim every at, part in @stretches {
+    contents = if at == @current and @open is some(open) {
+      open.contents()
+    } else {
+      part.contents()
+    }
+
+    stands_for(contents, @original, covered_by(@stretches, at), part.end, @rules)
+  }
 
 // The arguments are those of `compact_with_keys`. This calls none of the rules.
 pub fn KeyedCompactor.new(
@@ -45,10 +91,30 @@ pub fn KeyedCompactor.new(
   take keys: fn(Op) -> Keys<K>,
   reach: Reach = any_distance,
 ) -> KeyedCompactor<Op, K> fails PositionOutOfRange {
+  claim fails == any position in protected { position < 0 or position > log.size }
+  claim if succeeds {
+    identical(result.original, log)
+      and identical(result.rules, KeyedRules { rules, keys })
+      and result.reach == reach
+  }
+
+  claim if succeeds {
+    every position: Int {
+      result.protects(position) == is_protected(position, protected, log.size)
+    }
+  }
+
   original: ProofOnly<List<Op>> = proof_only(log)
   log_size = log.size
   stretches = split(log, stretch_ends(protected, log_size))
-  KeyedCompactor { original, rules: KeyedRules { rules, keys }, reach, log_size, stretches }
+  keyed = KeyedRules { rules, keys }
+  prove every at, part in stretches {
+    stands_for(part.contents(), original, covered_by(stretches, at), part.end, keyed)
+  } by {
+    recording.by_nothing(keyed, part.ledger())
+  }
+
+  KeyedCompactor { original, rules: keyed, reach, log_size, stretches }
 }
 
 // Whether there's nothing left to merge.
@@ -56,7 +122,28 @@ pub fn KeyedCompactor.is_done(self) -> Bool { @current == @stretches.size }
 
 // Takes that many steps, or fewer if it's done sooner. A step calls each rule at most once.
 pub fn KeyedCompactor.advance(edit self, steps: Size) {
-  for _ in 0..steps {
+  claim @has_same_job(old self)
+  claim if steps > 0 and not (old self).is_done() { @is_further_than(old self) }
+  claim KeyedCompactor.step.calls.size <= steps
+  claim if not @is_done() { KeyedCompactor.step.calls.size == steps }
+  claim terminates
+  claim before Rules<Op>.ask_cancels(_, one, other) { are_related(old @rules, one, other) }
+  claim before Rules<Op>.ask_combine(_, one, other) { are_related(old @rules, one, other) }
+  claim before Rules<Op>.ask_commutes(_, one, other) { are_related(old @rules, one, other) }
+  claim Rules.ask_cancels.calls.size <= steps,
+    Rules.ask_combine.calls.size <= steps,
+    Rules.ask_commutes.calls.size <= steps,
+    KeyedRules.ask_keys.calls.size <= steps
+
+  for taken in 0..steps {
+    invariant @has_same_job(old self)
+    invariant if taken == 0 { identical(self, old self) } else { @is_further_than(old self) }
+    invariant KeyedCompactor.step.calls.size == taken
+    invariant Rules.ask_cancels.calls.size <= taken,
+      Rules.ask_combine.calls.size <= taken,
+      Rules.ask_commutes.calls.size <= taken,
+      KeyedRules.ask_keys.calls.size <= taken
+
     if @is_done() { return }
     @step()
   }
@@ -65,16 +152,42 @@ pub fn KeyedCompactor.advance(edit self, steps: Size) {
 // Returns the log as it stands, and calls none of the rules. If the compactor isn't done, the
 // result is just as correct, but may be longer.
 pub fn KeyedCompactor.into_result(take self) -> Compacted<Op> {
+  claim result.is_reduction_of(@original, @rules), result.log.size <= @original.size
+  claim result.accounts_for(@original)
+  claim result.records_moves_from(@original, @rules), result.respects_positions()
+  claim every position: Int { result.positions.has(position) == @protects(position) }
+
+  spec before = self
   var stretches = take @stretches
   if take @open is some(part) { stretches[@current] = part.into_stretch() }
-  Pieces { original: @original, log_size: @log_size, stretches }.joined()
+  spec parts = stretches
+  compacted = Pieces { original: @original, log_size: @log_size, stretches }.joined()
+  proof joining_keeps_moves(compacted, parts, before.original, before.rules)
+  compacted
 }
 
 fn KeyedCompactor.step(edit self) {
   require not @is_done()
+  claim @has_same_job(old self), @is_further_than(old self)
+  claim before Rules<Op>.ask_cancels(_, one, other) { are_related(old @rules, one, other) }
+  claim before Rules<Op>.ask_combine(_, one, other) { are_related(old @rules, one, other) }
+  claim before Rules<Op>.ask_commutes(_, one, other) { are_related(old @rules, one, other) }
+  claim Rules.ask_cancels.calls.size <= 1,
+    Rules.ask_combine.calls.size <= 1,
+    Rules.ask_commutes.calls.size <= 1,
+    KeyedRules.ask_keys.calls.size <= 1
 
   if edit @open is some(part) and not part.is_done() {
+    spec before = part.contents()
     part.step(@rules, @reach)
+    proof still_stands_for(
+      before,
+      part.contents(),
+      @original,
+      covered_by(@stretches, @current),
+      part.end,
+      @rules,
+    )
   } else if @open.take() is some(part) {
     @stretches[@current] = part.into_stretch()
     @current += 1
@@ -82,4 +195,48 @@ fn KeyedCompactor.step(edit self) {
     placeholder = Stretch<Op>.new([], @stretches[@current].end)
     @open = KeyedStretch<Op, K>.new(replace(edit @stretches[@current], placeholder))
   }
+}
+
+// The claims above are written in terms of these definitions, which are never compiled.
+
+pub spec fn KeyedCompactor.protects(self, position: Int) -> Bool { has_end(@stretches, position) }
+
+// Whether the two were made from the same arguments.
+pub spec fn KeyedCompactor.has_same_job(self, other: KeyedCompactor<Op, K>) -> Bool {
+  identical(@original, other.original)
+    and identical(@rules, other.rules)
+    and @reach == other.reach
+    and @stretches.size == other.stretches.size
+    and every at, part in @stretches { part.end == other.stretches[at].end }
+}
+
+// No compactor can go further and further forever, which is why `compact_with_keys` ends.
+pub spec fn KeyedCompactor.is_further_than(self, other: KeyedCompactor<Op, K>) -> Bool {
+  @stages_left() < other.stages_left()
+    or (@stages_left() == other.stages_left() and @work_left().is_less_than(other.work_left()))
+}
+
+// Each stretch is opened and then closed.
+spec fn KeyedCompactor.stages_left(self) -> Int {
+  2 * (@stretches.size - @current) - if @open is none { 0 } else { 1 }
+}
+
+spec fn KeyedCompactor.work_left(self) -> Work {
+  if @open is some(part) { return part.work_left() }
+  Work { entries: 0, rechecks: 0, searches: 0, pairs: 0, trades: 0 }
+}
+
+// Whether the contents are what the rules can make of the originals from `start` to `end`.
+spec fn stands_for<Op: Owned, K: Key + Copy + Owned>(
+  contents: Contents<Op>,
+  original: [Op],
+  start: Int,
+  end: Int,
+  rules: KeyedRules<Op, K>,
+) -> Bool {
+  opaque
+
+  0 <= start < end <= original.size
+    and untouched(original, start, end).becomes(rules, contents.ledger())
+    and contents.accounts_for(original, start, end)
 }

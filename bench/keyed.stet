@@ -1,6 +1,6 @@
 // Compacts a long log of a given shape by its keys, checks the result by replaying it, and prints
 // the time. Usage: keyed SHAPE OPERATIONS [REACH]
-import compaction { Keys, Reach, Rules, any_distance, compact_with_keys }
+import compaction { Keys, Reach, Rules, any_distance, compact, compact_with_keys }
 import random
 
 type Op =
@@ -16,6 +16,7 @@ type Shape =
   | many_keys  // Ten operations for each key, at random, and one in ten is a copy between two.
   | snapshots  // The same, with ten snapshots.
   | clears     // The same, with ten clears.
+  | keyless    // The same, but the keys aren't given, for comparison.
   | all_protected
   | hot_keys  // The same, on a hundred keys.
   | one_key   // Nothing merges, so each search goes as far as it may.
@@ -57,6 +58,18 @@ fn combine(earlier: Op, later: Op) -> Op? {
 
 fn commutes(earlier: Op, later: Op) -> Bool { earlier is :add(_, _) and later is :add_to_all }
 
+// What the keys would say, for operations that don't touch everything.
+fn are_independent(earlier: Op, later: Op) -> Bool {
+  target(earlier) != target(later)
+    and target(earlier) != source_of(later)
+    and source_of(earlier) != target(later)
+    and source_of(earlier) != source_of(later)
+}
+
+fn source_of(op: Op) -> Int? {
+  if op is :load(_, source) { source } else { target(op) }
+}
+
 // Returns the values at the end, followed by their total at each snapshot.
 fn replay(log: [Op], key_count: Size) -> List<Int> {
   var values = List.filled_by(key_count, key => key), totals = List<Int>()
@@ -81,7 +94,7 @@ fn log_of(shape: Shape, size: Size) -> List<Op> {
   List.filled_by(size, at => match shape {
     :snapshots if at % tenth == tenth / 2 => Op.snapshot
     :clears if at % tenth == tenth / 2 => Op.clear
-    :many_keys | :snapshots | :clears | :all_protected => random_op(edit rng, tenth)
+    :many_keys | :snapshots | :clears | :keyless | :all_protected => random_op(edit rng, tenth)
     :hot_keys => random_op(edit rng, min(size, 100))
     :one_key => if at % 2 == 0 { Op.negate(0) } else { Op.add(0, 1) }
     :chain => if at % 2 == 0 and at < size - 2 {
@@ -122,7 +135,12 @@ fn main() -> u8 {
   protected = if shape == :all_protected { List.filled_by(size, at => at) } else { List<Int>() }
 
   start = Clock.monotonic()
-  compacted = compact_with_keys(log, protected, Rules { cancels, combine, commutes }, keys, reach)
+  compacted = if shape == :keyless {
+    compact(log, protected, Rules { cancels, combine, commutes: are_independent }, reach)
+  } else {
+    compact_with_keys(log, protected, Rules { cancels, combine, commutes }, keys, reach)
+  }
+
   elapsed = Clock.monotonic() - start
 
   Console.print("{shape.name}: {size} to {compacted.log.size} in {elapsed.ms()} ms")

@@ -175,7 +175,7 @@ proof fn matches_grow<Op: Owned>(
   original: [Op],
   part: Stretch<Op>,
 ) {
-  require before.matches(original), part.matches(original)
+  require before.matches(original), part.contents().matches(original)
   require identical(after.log, before.log + part.ops())
   require after.replaces == before.replaces + part.groups()
   claim after.matches(original)
@@ -243,4 +243,19 @@ proof fn listed_are_in_range<Op: Owned>(compacted: Compacted<Op>, count: Int) {
   } by {
     prove times_listed(compacted.replaces, index) >= 1
   }
+}
+
+proof fn still_stands_for<Op: Owned, K: Key + Copy + Owned>(
+  before: Contents<Op>,
+  after: Contents<Op>,
+  original: [Op],
+  start: Int,
+  end: Int,
+  rules: KeyedRules<Op, K>,
+) {
+  require stands_for(before, original, start, end, rules)
+  require before.ledger().becomes(rules, after.ledger()), after.keeps_accounts(before)
+  claim stands_for(after, original, start, end, rules)
+
+  recording.in_turn(rules, untouched(original, start, end), before.ledger(), after.ledger())
 }

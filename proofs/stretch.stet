@@ -1,19 +1,19 @@
 // The lemmas about a merge within a stretch.
 part of stretch
 
-proof fn merge_keeps_accounts<Op: Owned>(
-  before: Stretch<Op>,
-  after: Stretch<Op>,
+pub proof fn merge_keeps_accounts<Op: Owned>(
+  before: Contents<Op>,
+  after: Contents<Op>,
   meeting: Meeting,
   middle: [Entry<Op>],
   originals: [Int],
 ) {
   (earlier, point, later) = (meeting.earlier, meeting.point, meeting.later)
-  entries = before.entries()
+  entries = before.entries
 
   require 0 <= earlier < point <= later < entries.size, originals.size >= 2
   require identical(
-    after.entries(),
+    after.entries,
     entries[..earlier]
       + entries[earlier + 1..point]
       + middle
