@@ -283,6 +283,24 @@ pub spec fn is_truthful<State: Owned, Op: Owned>(
     })
 }
 
+// Whether unrelated operations do the same in either order, in every state.
+pub spec fn keys_are_truthful<State: Owned, Op: Owned, K: Key + Copy + Owned>(
+  rules: KeyedRules<Op, K>,
+  apply: fn(State, Op) -> State,
+) -> Bool {
+  every state: State {
+    every one: Op {
+      every other: Op {
+        if keys_of(rules, one) is some(first)
+            and keys_of(rules, other) is some(second)
+            and not overlap(first, second) {
+          identical(apply(apply(state, one), other), apply(apply(state, other), one))
+        }
+      }
+    }
+  }
+}
+
 pub proof fn keeps_state<State: Owned, Op: Owned>(
   rules: any Declares<Op>,
   apply: fn(State, Op) -> State,

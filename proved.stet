@@ -1,7 +1,10 @@
 // The package's promises from end to end, for any rules and any way of applying an operation. This
 // file is only here for its proofs.
-import ./compaction { Compacted, Compactor, Fate, PositionOutOfRange, Reach, Rules, compact }
-import ./meaning { are_truthful, keeps_state, replay }
+import ./compaction {
+  Compacted, Compactor, Fate, KeyedCompactor, KeyedRules, PositionOutOfRange, Reach, Rules, compact,
+  compact_with_keys,
+}
+import ./meaning { are_truthful, keeps_state, keys_are_truthful, replay }
 import ./proofs/recording
 
 // These can stand for any types, since the package does nothing with an operation but move it and
@@ -77,6 +80,81 @@ pub fn compact_in_part(
   compacted
 }
 
+// With keys, what the three rules would say about unrelated operations needn't be true.
+pub fn compact_at_once_with_keys(
+  log: List<Op>,
+  protected: [Int],
+  keyed: KeyedRules<Op, Int>,
+  reach: Reach,
+  apply: fn(State, Op) -> State,
+  start: State,
+) -> Compacted<Op> fails PositionOutOfRange {
+  claim if succeeds and are_truthful(keyed, apply) {
+    no_reader_can_tell(log, protected, result, apply, start)
+  }
+
+  claim if succeeds { result.log.size <= log.size and result.accounts_for(log) }
+  claim if succeeds {
+    result.records_moves_from(log, keyed) and result.respects_positions()
+  }
+
+  claim if succeeds { kept_are_in_order(result.fates) }
+  claim terminates
+
+  compacted = compact_with_keys(log, protected, keyed.rules, keyed.keys, reach)
+  proof recording.stays_in_order(keyed, log, compacted.ledger())
+  proof if are_truthful(keyed, apply) {
+    readers_are_safe(log, protected, compacted, keyed, apply, start)
+  }
+
+  compacted
+}
+
+pub fn compact_in_part_with_keys(
+  log: List<Op>,
+  protected: [Int],
+  keyed: KeyedRules<Op, Int>,
+  reach: Reach,
+  installments: [Size],
+  apply: fn(State, Op) -> State,
+  start: State,
+) -> Compacted<Op> fails PositionOutOfRange {
+  claim if succeeds and are_truthful(keyed, apply) {
+    no_reader_can_tell(log, protected, result, apply, start)
+  }
+
+  claim if succeeds { result.log.size <= log.size and result.accounts_for(log) }
+  claim if succeeds {
+    result.records_moves_from(log, keyed) and result.respects_positions()
+  }
+
+  claim if succeeds { kept_are_in_order(result.fates) }
+
+  var compactor = KeyedCompactor.new(log, protected, keyed.rules, keyed.keys, reach)
+  spec begun = compactor
+  for steps in installments {
+    invariant compactor.has_same_job(begun)
+
+    compactor.advance(steps)
+  }
+
+  compacted = compactor.into_result()
+  proof recording.stays_in_order(keyed, log, compacted.ledger())
+  proof if are_truthful(keyed, apply) {
+    readers_are_safe(log, protected, compacted, keyed, apply, start)
+  }
+
+  compacted
+}
+
+pub proof fn truthful_rules_and_keys_are_enough(
+  keyed: KeyedRules<Op, Int>,
+  apply: fn(State, Op) -> State,
+) {
+  require are_truthful(keyed.rules, apply), keys_are_truthful(keyed, apply)
+  claim are_truthful(keyed, apply)
+}
+
 // With no reach given, no pair is too far apart.
 pub fn compact_by_default(log: List<Op>, protected: [Int], rules: Rules<Op>) -> Compacted<Op>
     fails PositionOutOfRange {
@@ -123,7 +201,7 @@ proof fn readers_are_safe(
   log: [Op],
   protected: [Int],
   compacted: Compacted<Op>,
-  rules: Rules<Op>,
+  rules: any meaning.Declares<Op>,
   apply: fn(State, Op) -> State,
   start: State,
 ) {

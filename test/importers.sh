@@ -74,3 +74,22 @@ fn main() { Console.print("{compact([6, 7, 6], [], Rules { cancels, combine, com
 END
 stet prove --thorough
 test "$(stet run src/main.stet)" = "[7]"
+
+# Nor does one that only compacts with keys, which are records of its own.
+cat > src/main.stet <<'END'
+import you/compaction { Keys, Rules, compact_with_keys }
+
+data Cell { sheet: Text, row: Int }
+
+fn odd_part(n: Int) -> Int { if n % 2 == 0 { odd_part(n / 2) } else { n } }
+fn keys(op: Int) -> Keys<Cell> { :only([Cell { sheet: "first", row: odd_part(op) }]) }
+fn cancels(earlier: Int, later: Int) -> Bool { earlier == later }
+fn combine(_earlier: Int, _later: Int) -> Int? { none }
+fn commutes(_earlier: Int, _later: Int) -> Bool { false }
+
+fn main() {
+  Console.print("{compact_with_keys([6, 7, 6], [], Rules { cancels, combine, commutes }, keys).log}")
+}
+END
+stet prove --thorough
+test "$(stet run src/main.stet)" = "[7]"
