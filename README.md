@@ -95,7 +95,89 @@ or 390 MB if every position is protected.
 | 10,000 of those | any | 3 s |
 | 2,000 of those, with half the log between each pair | any | 13 s |
 
-## What's proved
+## Keys
+If your log edits many separate things, such as rows or accounts, also say which ones each operation
+touches. The entries that have nothing to do with a pair then cost no time.
+
+```stet
+import you/compaction { Keys, Rules, compact_with_keys }
+
+type Op = deposit(Text, Int) | pay(Text, Text) | audit
+
+fn keys(op: Op) -> Keys<Text> {
+  match op {
+    :deposit(account, _) => :only([account])
+    :pay(from, to) => :only([from, to])
+    :audit => :everything
+  }
+}
+
+// These are only asked about related operations, so two deposits are always to the same account.
+fn cancels(earlier: Op, later: Op) -> Bool {
+  earlier is :deposit(_, m) and later is :deposit(_, n) and m.checked_add(n) == 0
+}
+
+fn combine(earlier: Op, later: Op) -> Op? {
+  (:deposit(account, m), :deposit(_, n)) = (earlier, later) else return none
+  :deposit(account, try m.checked_add(n))
+}
+
+fn commutes(_earlier: Op, _later: Op) -> Bool { false }
+
+fn main() {
+  log: List<Op> = [
+    :deposit("ann", 1),
+    :pay("bob", "cy"),
+    :deposit("ann", 2),
+    :audit,
+    :deposit("ann", 4),
+  ]
+
+  compacted = compact_with_keys(log, [], Rules { cancels, combine, commutes }, keys)
+  Console.print("{compacted.log[0]}")  // deposit("ann", 3)
+  Console.print("{compacted.replaces}")  // [[0, 2], [1], [3], [4]]
+}
+```
+
+- The key function gives the keys that an operation reads or writes, or `:everything`. A key can be
+  text, a number or a record of those. The list may be empty, and its order and repeats mean nothing.
+- Two operations are *related* if they share a key, or if either touches everything. Your three rules
+  decide for those. Unrelated ones can trade places and don't merge, so keys are *truthful* if
+  unrelated operations do the same in either order, in every state.
+- A combined operation has the keys that your function gives for it.
+- For a `reach`, a pair's distance is one plus the entries between them that are related to either.
+- `KeyedCompactor.new(log, protected, rules, keys, reach)` works in steps, as a `Compactor` does, and
+  the key function counts as a rule. Even with a `reach`, an occasional step goes over as many entries
+  as lie between two protected positions.
+
+These are from bench/keyed.stet, whose rules are cheap and whose keys are numbers. Memory is the whole
+program's peak. In a random log, one operation in ten is a copy between two keys.
+
+| Log | Reach | Time | Memory |
+|-|-|-|-|
+| 100,000 at random on 10,000 keys | any | 0.2 s | 20 MB |
+| The same, without giving the keys | any | 70 s | 20 MB |
+| 1,000,000 at random on 100,000 keys | any | 2.5 s | 200 MB |
+| 2,000,000 on 200,000 keys | any | 5 s | 340 MB |
+| 1,000,000 on 100,000 keys, with ten snapshots | any | 4.5 s | 350 MB |
+| 2,000,000 on 200,000 keys, with ten snapshots | any | 9 s | 610 MB |
+| 1,000,000, with every position protected | any | 0.7 s | 340 MB |
+| 1,000,000 in which each merge clears the way for one more | any | 1 s | 420 MB |
+| 1,000,000 on one key, which never merge | 100 | 7 s | 430 MB |
+| 10,000 of those | any | 7 s | 15 MB |
+
+### Which logs are still slow
+An operation is tried with every related one within reach, so with no `reach` these take quadratic time:
+- Many operations on one key survive, even if they only read it. Each pair then costs about ten times
+  as much as it does without keys.
+- Many survive that touch everything. A thousand snapshots among 100,000 operations take 6 s.
+- An operation lists thousands of keys, since each step of its search goes over them all. One with
+  10,000 keys that are all in use takes 2 s.
+
+When an entry merges, those that it kept from a partner search again. So if most of a log is related,
+and what blocks it keeps merging, the time can be cubic.
+
+## What's proved without keys
 These hold for any rules, for `compact` and for a `Compactor` that's stopped anywhere. The claims are
 in compaction.stet and proved.stet, in the words that meaning.stet defines.
 - If the rules are truthful, replaying to a protected position or to the end gives the same state as
@@ -141,3 +223,35 @@ for one set of rules, which look their answers up in the operations:
   reach, under random rules. Chains of merges whose pairs are close together take at most ten a pair.
 - An importer can prove a claim about operations that hold floats, Maps and recursive types, and
   that its own simple rules keep its state.
+
+## What's proved with keys
+These hold for any rules and any key function, for `compact_with_keys` and for a `KeyedCompactor`
+that's stopped anywhere. The claims are in with_keys.stet and proved.stet.
+- The three rules are never asked about unrelated operations.
+- The log and its record are made by one series of declared moves. Related operations only trade
+  places, cancel or combine if the rules say so, and unrelated ones never merge.
+- If the rules and keys are truthful, a reader at a protected position or at the end sees the same
+  state as before. The rules only have to be truthful about related operations.
+- The log never grows, and no original crosses a protected position.
+- Every original is listed exactly once, and its fate agrees. One that's kept is unchanged, and those
+  that are kept stay in their order.
+- `compact_with_keys` and `advance` end if your functions do. `advance(n)` takes n steps, or fewer if
+  it finishes.
+- A call fails exactly when a protected position is outside the log.
+
+The proofs stop where those without keys do, and are checked for keys that are numbers. For one set of
+rules and keys, proofs/counting.stet shows that `advance(n)` calls each of the four at most n times,
+that `new`, `is_done` and `into_result` call none, and that "related" in the claims means what it does
+above.
+
+### Only tested with keys
+- A finished run leaves no pair within reach that could meet and merge. So the proofs alone don't
+  promise that a log gets any shorter.
+- A step merges at most one pair, which is within reach, and meets where NOTES.md says. This and the
+  line above are compared with a slow model, under random rules and keys.
+- The size of the installments doesn't change the result.
+- A failure names the position that's out of range, and the key function's panic reaches the caller.
+- The package's own code doesn't panic. It would if it used an entry that had left the log.
+- The time that it takes. The tests limit the steps for small logs, and the time for a million
+  operations in eight shapes.
+- An importer can prove that its own simple rules and text keys keep its state.
