@@ -241,8 +241,8 @@ that's stopped anywhere. The claims are in with_keys.stet and proved.stet.
 
 The proofs stop where those without keys do, and are checked for keys that are numbers. For one set of
 rules and keys, proofs/counting.stet shows that `advance(n)` calls each of the four at most n times,
-that `new`, `is_done` and `into_result` call none, and that "related" in the claims means what it does
-above.
+that `new`, `is_done` and `into_result` call none, that no route takes an unrelated pair to a rule,
+and that "related" in the claims means what it does above.
 
 ### Only tested with keys
 - A finished run leaves no pair within reach that could meet and merge. So the proofs alone don't

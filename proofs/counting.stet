@@ -94,6 +94,9 @@ pub fn advance_with_keys(edit compactor: KeyedCompactor<Op, Int>, steps: Size) {
   require compactor.rules == counted_keyed_rules()
   claim cancels.calls.size <= steps, combine.calls.size <= steps, commutes.calls.size <= steps
   claim touched.calls.size <= steps
+  claim before cancels(one, other) { are_related(one, other) }
+  claim before combine(one, other) { are_related(one, other) }
+  claim before commutes(one, other) { are_related(one, other) }
 
   compactor.advance(steps)
 }
