@@ -181,6 +181,7 @@ pub fn KeyedLog.into_entries(take self) -> List<Entry<Op>> {
   spec expected = @entries
   var slots = take @slots, entries = List<Entry<Op>>(), next = @order.chain.first
   while next is some(id) {
+    // The entries so far are the start of the log, and the rest are still in their slots.
     invariant entries.size <= expected.size, identical(entries, expected[..entries.size])
     invariant next == all.ids.get(entries.size), slots.size == all.id_limit()
     invariant every other, slot in slots {

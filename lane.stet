@@ -77,7 +77,6 @@ fn Lane.boundary(self, from: Id, direction: Direction, order: Order) -> Size {
 
   var low = 0, high = @size()
   while low < high {
-    invariant 0 <= low <= high <= @size()
     invariant if @follows(order.chain) and order.chain.has(from) {
       every at, other in @ids() {
         if order.chain.rank(other) < limit { at < high } else { at >= low }

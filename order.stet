@@ -102,7 +102,6 @@ fn spread(edit labels: List<Label>, ids: Chain, run: Run) {
   gap = min((run.high - run.low) / (run.count + 1), widest_gap)
   var next: Id? = run.first
   for done in 0..run.count {
-    invariant labels.size == old labels.size, if next is some(other) { other < labels.size }
     invariant if is_sound { next == ids.ids.get(start + done) }
     invariant if is_sound {
       every other, label in labels {

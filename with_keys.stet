@@ -5,6 +5,7 @@ part of compaction
 // related if they share a key, or if either touches everything.
 pub type Keys<K> = declared.Keys<K>
 
+// The three rules together with the key function, which is what the claims speak of.
 pub type KeyedRules<Op: Owned, K: Key + Copy + Owned> = declared.KeyedRules<Op, K>
 
 // Shortens a log as `compact` does, but only asks the rules about related operations. The others

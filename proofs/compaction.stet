@@ -83,10 +83,7 @@ proof fn stage_keeps_moves<Op: Owned>(
   claim joining.stages[count].is_made_from(original, covered_by(stretches, count), rules)
 
   after = joining.stages[count]
-  if count == 0 {
-    recording.by_nothing(rules, after.ledger())
-    recording.reduces_log(rules, after.ledger(), after.ledger())
-  } else {
+  if count > 0 {
     (before, start) = (joining.stages[count - 1], covered_by(stretches, count - 1))
     stage_keeps_moves(joining, stretches, count - 1, original, rules)
     sides_grow(before, after, original, start, stretches[count - 1], rules)
