@@ -1,7 +1,11 @@
 # Notes
 
 ## Open questions about the spec
-None.
+- **Is it right to refuse a position that a merge has already crossed?** The ticket lets me protect
+  any position at any time, and only names those outside the log as refused. But once `add a 1, add a
+  2` has become `add a 3`, no place in the log has the state at position 1, so accepting it would break
+  rules 1 and 2. It's refused, with `PositionCrossed`. Undoing the merge instead would make every
+  program keep its originals, and would reopen finished work.
 
 ## Rules that must always hold
 These hold with keys and without.
@@ -17,6 +21,11 @@ These hold with keys and without.
 7. When it has run to its end, no two operations are left that could meet and merge, unless they're
    out of reach or have a protected position between them.
 8. When I give keys, my three rules are never asked about unrelated operations.
+9. Protecting a position during the work calls none of my rules, nor my key function. From then on
+   it's protected like one that I gave at the start.
+10. If a position is refused, the work goes on as if I had never asked.
+11. A program that never adds a position pays nothing for being able to. Its operations needn't be
+    copyable, and it gets the same answers in the same time.
 
 ## Other rules that a user would notice
 - Bounded steps are a budget that the caller sets and can resume.
@@ -37,3 +46,6 @@ These hold with keys and without.
   keys is related to those that touch everything, and to no others.
 - A combined operation has the keys that the key function gives for it, whatever its parts had.
 - With keys, a pair's distance is one plus the entries now between them that are related to either.
+- A merge has crossed a position if an entry or a canceled group has originals on both sides of it.
+  A pair that's only being tried hasn't, and is given up when a position is protected between them.
+- Adding a position needn't give the same log as giving it at the start would have.
