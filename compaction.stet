@@ -48,6 +48,16 @@ PositionOutOfRange is Shown {
   }
 }
 
+// It's too late to protect a position once operations from both sides of it have merged, since no
+// place in the shorter log then has its state.
+pub data PositionCrossed { position: Int }
+
+PositionCrossed is Shown {
+  fn text(self) -> Text {
+    "position {@position} can't be protected, since operations have already merged across it"
+  }
+}
+
 // Shortens a log. If the rules are truthful, replaying to any protected position, or to the end,
 // gives the same state as before. A position is the number of operations that a reader has
 // replayed. They can be in any order, and may repeat.
@@ -174,6 +184,14 @@ pub fn Compactor.advance(edit self, steps: Size) {
   }
 }
 
+// Protects one more position of the original log, and calls none of the rules. A refusal changes
+// nothing.
+pub fn Compactor.protect(edit self, position: Int) fails PositionOutOfRange | PositionCrossed {
+  at = stretch_around(@stretches, position, @log_size) else return
+  split_stretch(edit @stretches, at, position)
+  if at < @current { @current += 1 }
+}
+
 // Returns the log as it stands, and calls none of the rules. If the compactor isn't done, the
 // result is just as correct, but may be longer.
 pub fn Compactor.into_result(take self) -> Compacted<Op> {
@@ -265,6 +283,23 @@ fn split<Op: Owned>(take log: List<Op>, is_end: [Bool]) -> List<Stretch<Op>> {
   }
 
   stretches
+}
+
+// The index of the stretch that a position is inside, or none if it's protected already.
+fn stretch_around<Op: Owned>(stretches: [Stretch<Op>], position: Int, log_size: Size) -> Size?
+    fails PositionOutOfRange {
+  if not (0 <= position <= log_size) { fail PositionOutOfRange { position, log_size } }
+  if position == 0 or stretches.any(part => part.end == position) { return none }
+  stretches.find_where(part => part.end > position)
+}
+
+fn split_stretch<Op: Owned>(edit stretches: List<Stretch<Op>>, at: Size, position: Size)
+    fails PositionCrossed {
+  require at < stretches.size
+
+  if stretches[at].has_crossed(position) { fail PositionCrossed { position } }
+  rest = stretches[at].split_off(position)
+  stretches.insert(at + 1, rest)
 }
 
 // The stretches of a whole log, wherever the work on them has stopped.

@@ -56,6 +56,14 @@ fn Search.next_to_pass(self) -> Size {
   if is_forward { @to } else { @from - 1 }
 }
 
+// The same search once the first `count` entries are gone. It's over if it had got to those.
+fn Search.without_first(self, count: Size) -> Search? {
+  require @earlier < @from <= @to <= @point
+
+  if @earlier < count { return none }
+  Search { earlier: @earlier - count, from: @from - count, to: @to - count, point: @point - count }
+}
+
 pub fn Stretch.new(
   take entries: List<Entry<Op>>,
   end: Size,
@@ -109,6 +117,42 @@ pub fn Stretch.into_parts(take self) -> (List<Entry<Op>>, List<List<Int>>) {
   var entries = take @behind
   entries.append((take @ahead).into_list())
   (entries, take @canceled)
+}
+
+// Whether a merge has pooled originals from both sides of the position.
+pub fn Stretch.has_crossed(self, position: Int) -> Bool {
+  @behind.any(entry => spans(entry.originals, position))
+    or @ahead.any(entry => spans(entry.originals, position))
+    or @canceled.any(group => spans(group, position))
+}
+
+// Ends this stretch at a position that no merge has crossed, and returns the rest. Neither loses
+// what its searches have found out.
+pub fn Stretch.split_off(edit self, position: Size) -> Stretch<Op> {
+  require @is_in_range()
+
+  end = replace(edit @end, position)
+  canceled = split_off_groups(edit @canceled, position)
+  behind = split_off_entries(edit @behind, position)
+  if behind.is_empty() {
+    entries = split_off_ahead(edit @ahead, position)
+    @overtaken = min(@overtaken, @ahead.size)
+    return Stretch.new(entries, end, canceled)
+  }
+
+  count = @behind.size
+  unsettled_from = @unsettled_from
+  @unsettled_from = unsettled_from.map(from => min(from, count))
+  Stretch {
+    end,
+    behind,
+    ahead: replace(edit @ahead, Deque()),
+    canceled,
+    overtaken: replace(edit @overtaken, 0),
+    search: if @search.take() is some(search) { search.without_first(count) } else { none },
+    unsettled_from: unsettled_from.map(from => max(from - count, 0)),
+    allowance: @allowance,
+  }
 }
 
 // This is asked for by a plain `require`. A `proved require` would have every program that imports
@@ -309,6 +353,41 @@ pub fn joined(take first: List<Int>, take second: List<Int>) -> List<Int> {
   longer.append(shorter)
   proof recording.pooling(old first, old second, longer)
   longer
+}
+
+pub fn starts_before(originals: [Int], position: Int) -> Bool {
+  originals.any(index => index < position)
+}
+
+pub fn spans(originals: [Int], position: Int) -> Bool {
+  starts_before(originals, position) and originals.any(index => index >= position)
+}
+
+// Removes and returns the entries from the position on. The list gives up its spare room, or each
+// of many stretches could hold on to enough for the whole log.
+fn split_off_entries<Op: Owned>(edit entries: List<Entry<Op>>, position: Int) -> List<Entry<Op>> {
+  count = entries.find_where(entry => not starts_before(entry.originals, position))
+  rest = entries.split_off(count else entries.size)
+  entries.shrink_to_fit()
+  rest
+}
+
+pub fn split_off_ahead<Op: Owned>(edit ahead: Deque<Entry<Op>>, position: Int) -> List<Entry<Op>> {
+  var entries = replace(edit ahead, Deque()).into_list()
+  rest = split_off_entries(edit entries, position)
+  ahead = Deque.of(entries)
+  rest
+}
+
+// Removes and returns the canceled groups from the position on, which may be anywhere in the list.
+pub fn split_off_groups(edit groups: List<List<Int>>, position: Int) -> List<List<Int>> {
+  var rest = List<List<Int>>()
+  all = groups.take()
+  for group in take all {
+    if starts_before(group, position) { groups.push(group) } else { rest.push(group) }
+  }
+
+  rest
 }
 
 // The claims above are written in terms of these definitions, which are never compiled.

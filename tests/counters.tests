@@ -1,4 +1,4 @@
-// Operations on counters, for the tests of keys to use. The rules never let them trade places.
+// Operations on counters, for the tests of keys to use. `rules` never lets them trade places.
 import compaction { Keys, Rules }
 
 pub type Op =
@@ -37,7 +37,10 @@ pub fn keys(op: Op) -> Keys<Text> {
 
 pub fn rules() -> Rules<Op> { Rules { cancels, combine, commutes } }
 
-// The same rules, but they panic if they're asked about an unrelated pair.
+// The same rules, but adds to different counters can trade places.
+pub fn trading_rules() -> Rules<Op> { Rules { cancels, combine, commutes: are_separate_adds } }
+
+// The first rules again, but they panic if they're asked about an unrelated pair.
 pub fn strict_rules() -> Rules<Op> {
   Rules { cancels: strict_cancels, combine: strict_combine, commutes: strict_commutes }
 }
@@ -57,6 +60,10 @@ fn combine(earlier: Op, later: Op) -> Op? {
 }
 
 fn commutes(_earlier: Op, _later: Op) -> Bool { false }
+
+fn are_separate_adds(earlier: Op, later: Op) -> Bool {
+  earlier is :add(a, _) and later is :add(b, _) and a != b
+}
 
 fn written(op: Op) -> Text? {
   if op is :set(counter, _) | :add(counter, _) | :copy_to(_, counter) { counter } else { none }

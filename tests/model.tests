@@ -1,6 +1,6 @@
 // Compares the package with a slow model of the spec, under rules that are drawn at random. Those
 // needn't be symmetric, transitive or sensible in any other way.
-import compaction { Compacted, Compactor, Rules, compact }
+import compaction { Compacted, Compactor, PositionCrossed, Rules, compact }
 import random
 
 // An operation lists the originals that it was made from, so the record can be checked against it.
@@ -197,6 +197,48 @@ test "each step merges at most one pair within reach, and records just that" (se
     }
 
     before = after
+  }
+}
+
+// What protecting a position leads to, or none if it's too late for that.
+fn Outcome.after_protecting(self, position: Int) -> Outcome? {
+  groups = @replaces + @canceled.keys()
+  if groups.any(group => group[0] < position <= group[group.size - 1]) { return none }
+
+  var after = self
+  after.positions[position] = @replaces.count(group => group[0] < position)
+  after
+}
+
+test "a position can be protected at any step until a merge crosses it, and then holds" (
+  seed: u64,
+) {
+  case = random_case(seed, each(12, 60))
+  var rng = random.new(~seed), odds = 1 + rng.below(40)
+  var compactor = Compactor.new(case.log, case.protected, case.rules(), case.reach)
+  var before = outcome_of((copy compactor).into_result())
+  while not compactor.is_done() {
+    compactor.advance(1)
+    after = outcome_of((copy compactor).into_result())
+    expect after == before or any later in 0..before.log.size {
+      any earlier in 0..later { case.after_merge(before, earlier, later) == after }
+    }
+
+    before = after
+    if rng.below(odds) > 0 { continue }
+    (position, was_done) = (rng.below(case.log.size + 1), compactor.is_done())
+    if before.after_protecting(position) is some(expected) {
+      compactor.protect(position)
+      before = expected
+    } else {
+      expect compactor.protect(position) fails PositionCrossed { position }
+    }
+
+    expect outcome_of((copy compactor).into_result()) == before and compactor.is_done() == was_done
+  }
+
+  expect every later in 0..before.log.size {
+    every earlier in 0..later { case.after_merge(before, earlier, later) is none }
   }
 }
 
