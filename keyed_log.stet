@@ -5,7 +5,7 @@ import ./lane { Lane, follows_without }
 import ./meaning { keys_of, overlap }
 import ./order { Order }
 import ./rules { KeyedRules, Keys }
-import ./stretch { Entry, Reach }
+import ./stretch { Entry, Reach, spans, starts_before }
 
 pub type KeyedLog<Op: Owned, K: Key + Copy + Owned> {
   pub readonly order: Order = Order(),
@@ -173,6 +173,18 @@ pub fn KeyedLog.touches_everything(self, id: Id) -> Bool {
 }
 
 pub fn KeyedLog.count_touching_everything(self) -> Size { @everything.size() }
+
+pub fn KeyedLog.is_before(self, id: Id, position: Int) -> Bool {
+  if id < @slots.size and @slots[id] is some(entry) {
+    starts_before(entry.originals, position)
+  } else {
+    unknown_id()
+  }
+}
+
+pub fn KeyedLog.has_crossed(self, position: Int) -> Bool {
+  @slots.any(slot => slot is some(entry) and spans(entry.originals, position))
+}
 
 pub fn KeyedLog.into_entries(take self) -> List<Entry<Op>> {
   claim identical(result, @entries)

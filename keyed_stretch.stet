@@ -10,7 +10,10 @@ import ./keyed_log { KeyedLog }
 import ./meaning { Meeting, are_related, ascending, is_allowed, remainder, can_cancel }
 import ./proofs/recording
 import ./rules { KeyedRules, Merged, Rules }
-import ./stretch { Contents, Entry, Reach, Stretch, Work, joined, merge_keeps_accounts }
+import ./stretch {
+  Contents, Entry, Reach, Stretch, Work, joined, merge_keeps_accounts, spans, split_off_ahead,
+  split_off_groups,
+}
 
 part proofs/keyed_stretch
 
@@ -82,6 +85,34 @@ pub fn KeyedStretch.into_stretch(take self) -> Stretch<Op> {
   var entries = (take @log).into_entries()
   entries.append((take @ahead).into_list())
   Stretch.new(entries, @end, take @canceled)
+}
+
+// Whether a merge has pooled originals from both sides of the position.
+pub fn KeyedStretch.has_crossed(self, position: Int) -> Bool {
+  @log.has_crossed(position)
+    or @ahead.any(entry => spans(entry.originals, position))
+    or @canceled.any(group => spans(group, position))
+}
+
+// Ends this stretch at a position that no merge has crossed, and returns the rest. Any of those
+// that had entered the log will have to search again.
+pub fn KeyedStretch.split_off(edit self, position: Size) -> Stretch<Op> {
+  while @log.order.chain.last is some(id) and not @log.is_before(id, position) {
+    entry = @withdraw(id)
+    @ahead.push_front(entry)
+  }
+
+  end = replace(edit @end, position)
+  entries = split_off_ahead(edit @ahead, position)
+  Stretch.new(entries, end, split_off_groups(edit @canceled, position))
+}
+
+// Takes an entry out of the log. A search that's under way may have got to it, so that starts over.
+fn KeyedStretch.withdraw(edit self, id: Id) -> Entry<Op> {
+  if @search.take() is some(search) { @agenda.schedule(search.task) }
+  @approach = none
+  @agenda.remove_entry(id)
+  @log.remove(id)
 }
 
 fn KeyedStretch.enter(

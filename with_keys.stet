@@ -150,6 +150,20 @@ pub fn KeyedCompactor.advance(edit self, steps: Size) {
   }
 }
 
+// Protects one more position of the original log, and calls none of the rules. A refusal changes
+// nothing.
+pub fn KeyedCompactor.protect(edit self, position: Int) fails PositionOutOfRange | PositionCrossed {
+  at = stretch_around(@stretches, position, @log_size) else return
+  if at == @current and edit @open is some(part) {
+    if part.has_crossed(position) { fail PositionCrossed { position } }
+    @stretches[at] = Stretch<Op>.new([], position)
+    @stretches.insert(at + 1, part.split_off(position))
+  } else {
+    split_stretch(edit @stretches, at, position)
+    if at < @current { @current += 1 }
+  }
+}
+
 // Returns the log as it stands, and calls none of the rules. If the compactor isn't done, the
 // result is just as correct, but may be longer.
 pub fn KeyedCompactor.into_result(take self) -> Compacted<Op> {

@@ -1,6 +1,8 @@
 // Compares compaction by keys with a slow model of the spec, under rules and keys that are drawn at
 // random. Those needn't be sensible in any way, and a combined operation may have any keys.
-import compaction { Compacted, KeyedCompactor, Keys, Rules, any_distance, compact_with_keys }
+import compaction {
+  Compacted, KeyedCompactor, Keys, PositionCrossed, Rules, any_distance, compact_with_keys,
+}
 import random
 
 // An operation lists the originals that it was made from, so the record can be checked against it.
@@ -168,6 +170,60 @@ test "no pair within reach is left that could meet and merge" (seed: u64) {
   for offset in 0..50 {
     case = random_case(seed +% u64(offset), 10 + 2 * offset)
     expect case.merges(outcome_of(case.compacted())).is_empty()
+  }
+}
+
+// What protecting a position leads to, or none if it's too late for that.
+fn Outcome.after_protecting(self, position: Int) -> Outcome? {
+  groups = @replaces + @canceled.keys()
+  if groups.any(group => group[0] < position <= group[group.size - 1]) { return none }
+
+  var after = self
+  after.positions[position] = @replaces.count(group => group[0] < position)
+  after
+}
+
+test "a position can be protected at any step until a merge crosses it, and then holds" (
+  seed: u64,
+) {
+  case = random_case(seed, each(12, 40))
+  var rng = random.new(~seed), odds = 1 + rng.below(40)
+  var compactor =
+    KeyedCompactor.new(case.log, case.protected, case.rules(), keys(case.world, _), case.reach)
+  var before = outcome_of((copy compactor).into_result())
+  while not compactor.is_done() {
+    compactor.advance(1)
+    after = outcome_of((copy compactor).into_result())
+    expect after == before or case.merges(before).has(after)
+
+    before = after
+    if rng.below(odds) > 0 { continue }
+    (position, was_done) = (rng.below(case.log.size + 1), compactor.is_done())
+    if before.after_protecting(position) is some(expected) {
+      compactor.protect(position)
+      before = expected
+    } else {
+      expect compactor.protect(position) fails PositionCrossed { position }
+    }
+
+    expect outcome_of((copy compactor).into_result()) == before and compactor.is_done() == was_done
+  }
+
+  expect case.merges(before).is_empty()
+}
+
+// A search is seldom lost in a way that no other makes up for, so here too a seed has many cases.
+test "no merge is missed because a position was protected during the work" (seed: u64) {
+  var rng = random.new(~seed)
+  for offset in 0..50 {
+    case = random_case(seed +% u64(offset), 10 + offset)
+    var compactor = KeyedCompactor.new(case.log, [], case.rules(), keys(case.world, _), case.reach)
+    while not compactor.is_done() {
+      compactor.advance(rng.below(10 + 2 * offset))
+      compactor.protect(rng.below(case.log.size + 1)) catch PositionCrossed(_) {}
+    }
+
+    expect case.merges(outcome_of(compactor.into_result())).is_empty()
   }
 }
 
