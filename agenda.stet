@@ -63,6 +63,8 @@ pub fn Agenda.defer_if_cut_short(edit self, task: Task) {
   if replace(edit @side(task).is_cut_short, false) { @defer(task) }
 }
 
+pub fn Agenda.is_due(self, id: Id) -> Bool { @status(id).sides.any(side => side.is_due) }
+
 pub fn Agenda.has_urgent(self) -> Bool { not @urgent.is_empty() }
 
 pub fn Agenda.is_empty(self) -> Bool { @urgent.is_empty() and @deferred.is_empty() }

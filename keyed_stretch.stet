@@ -94,6 +94,31 @@ pub fn KeyedStretch.has_crossed(self, position: Int) -> Bool {
     or @canceled.any(group => spans(group, position))
 }
 
+// Whether the searches have gone on beyond the position, and none is still owed before it.
+pub fn KeyedStretch.has_left_behind(self, position: Int) -> Bool {
+  var next = @log.order.chain.first
+  for _ in 0..@log.order.chain.id_limit() {
+    id = next else return false
+    if not @log.is_before(id, position) { return true }
+    if @agenda.is_due(id) or @search?.task.id == id { return false }
+    next = @log.order.chain.neighbor(id, :forward)
+  }
+
+  false
+}
+
+// Starts this stretch at a position that it has left behind, and returns the finished part.
+pub fn KeyedStretch.split_off_finished(edit self, position: Size) -> Stretch<Op> {
+  var entries = List<Entry<Op>>()
+  while @log.order.chain.first is some(id) and @log.is_before(id, position) {
+    entries.push(@withdraw(id))
+  }
+
+  var canceled = @canceled.take()
+  @canceled = split_off_groups(edit canceled, position)
+  Stretch.new(entries, position, canceled)
+}
+
 // Ends this stretch at a position that no merge has crossed, and returns the rest. Any of those
 // that had entered the log will have to search again.
 pub fn KeyedStretch.split_off(edit self, position: Size) -> Stretch<Op> {
@@ -107,10 +132,10 @@ pub fn KeyedStretch.split_off(edit self, position: Size) -> Stretch<Op> {
   Stretch.new(entries, end, split_off_groups(edit @canceled, position))
 }
 
-// Takes an entry out of the log. A search that's under way may have got to it, so that starts over.
+// Takes the first or the last entry out of the log. A search that has got that far is over.
 fn KeyedStretch.withdraw(edit self, id: Id) -> Entry<Op> {
-  if @search.take() is some(search) { @agenda.schedule(search.task) }
-  @approach = none
+  if @search is some(search) and (search.task.id == id or search.reached == id) { @search = none }
+  if @approach is some(pair) and (pair.earlier == id or pair.later == id) { @approach = none }
   @agenda.remove_entry(id)
   @log.remove(id)
 }

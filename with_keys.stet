@@ -156,8 +156,15 @@ pub fn KeyedCompactor.protect(edit self, position: Int) fails PositionOutOfRange
   at = stretch_around(@stretches, position, @log_size) else return
   if at == @current and edit @open is some(part) {
     if part.has_crossed(position) { fail PositionCrossed { position } }
-    @stretches[at] = Stretch<Op>.new([], position)
-    @stretches.insert(at + 1, part.split_off(position))
+
+    // Only one side can keep the index, and it goes to the first that has work left.
+    if part.has_left_behind(position) {
+      @stretches.insert(at, part.split_off_finished(position))
+      @current += 1
+    } else {
+      @stretches[at] = part.split_off(position)
+      @stretches.insert(at, Stretch<Op>.new([], position))
+    }
   } else {
     split_stretch(edit @stretches, at, position)
     if at < @current { @current += 1 }

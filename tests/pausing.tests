@@ -183,3 +183,20 @@ test "protecting a position asks no rule, and no keys" {
   expect result.log == log_of(counting) and result.positions[2] == 2
   expect result.fates == [:kept(0), :kept(1), :kept(2), :kept(3)]
 }
+
+test "readers that pause don't set the work back, whether they're behind it or ahead" {
+  // These are all related and none merge, so each is tried with all those before it.
+  log = List.filled(200, Op.pay("a", "b"))
+  var job = start(log)
+  job.advance(log.size * log.size / 4)
+
+  // By now about half of the pairs have been tried. Each reader pauses ten times.
+  is_behind = each(false, true)
+  for pause in 1..=10 {
+    job.protect(if is_behind { pause } else { log.size - pause })
+    job.advance(log.size * log.size / 40 + 20)
+  }
+
+  expect job.is_done()
+  expect job.into_result().log == log
+}
