@@ -227,6 +227,20 @@ test "no merge is missed because a position was protected during the work" (seed
   }
 }
 
+test "nor is one missed at any one step, whichever position is protected then" (seed: u64) {
+  case = random_case(seed, 24)
+  var compactor = KeyedCompactor.new(case.log, [], case.rules(), keys(case.world, _), case.reach)
+  while not compactor.is_done() {
+    compactor.advance(1)
+    for position in 1..case.log.size {
+      var paused = copy compactor
+      paused.protect(position) catch PositionCrossed(_) { continue }
+      while not paused.is_done() { paused.advance(1000) }
+      expect case.merges(outcome_of(paused.into_result())).is_empty()
+    }
+  }
+}
+
 // Random cases seldom have this. 7 cancels 1, which lets 3 go back past 2 and absorb 0. Only then
 // are 2 and 6 within reach.
 test "a pair comes within reach when one that touches everything moves out from between them" {

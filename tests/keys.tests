@@ -93,6 +93,16 @@ test "a merge can bring another pair within reach" {
   expect_result(result, "set b 0", [[0, 2]])
 }
 
+// That search waits until the note has entered, so the work seems to have left position 4 behind.
+test "that pair still merges if a position after it is protected, at any step" {
+  log = log_of("copy a b, add a 1, set b 0, add a -1, note")
+  var compactor = KeyedCompactor.new(log, [], strict_rules(), keys, reach: 1)
+  compactor.advance(each(0..40))
+  compactor.protect(4)
+  compactor.advance(1000)
+  expect_result(compactor.into_result(), "set b 0, note", [[0, 2], [4]])
+}
+
 test "a position outside the log is refused, and an empty log is done at once" {
   expect compact_with_keys(log_of(mixed), [6], rules(), keys) fails compaction.PositionOutOfRange {
     position: 6,

@@ -237,8 +237,26 @@ test "a position can be protected at any step until a merge crosses it, and then
     expect outcome_of((copy compactor).into_result()) == before and compactor.is_done() == was_done
   }
 
-  expect every later in 0..before.log.size {
-    every earlier in 0..later { case.after_merge(before, earlier, later) is none }
+  expect case.is_finished(before)
+}
+
+fn Case.is_finished(self, outcome: Outcome) -> Bool {
+  every later in 0..outcome.log.size {
+    every earlier in 0..later { @after_merge(outcome, earlier, later) is none }
+  }
+}
+
+test "no merge is missed, whichever position is protected at whichever step" (seed: u64) {
+  case = random_case(seed, 20)
+  var compactor = Compactor.new(case.log, [], case.rules(), case.reach)
+  while not compactor.is_done() {
+    compactor.advance(1)
+    for position in 1..case.log.size {
+      var paused = copy compactor
+      paused.protect(position) catch PositionCrossed(_) { continue }
+      while not paused.is_done() { paused.advance(1000) }
+      expect case.is_finished(outcome_of(paused.into_result()))
+    }
   }
 }
 
