@@ -1,8 +1,6 @@
 // Compacts a long log of a given shape by its keys, checks the result by replaying it, and prints
 // the time. Usage: keyed SHAPE OPERATIONS [REACH]
-import compaction {
-  Compacted, KeyedCompactor, Keys, Reach, Rules, any_distance, compact, compact_with_keys,
-}
+import compaction { Keys, Reach, Rules, any_distance, compact, compact_with_keys }
 import random
 
 type Op =
@@ -24,7 +22,6 @@ type Shape =
   | one_key   // Nothing merges, so each search goes as far as it may.
   | chain     // Each merge clears the way for just one more, which is earlier in the log.
   | crowded   // Every pair meets in the same place, and is then merged again.
-  | pausing   // Each has a key of its own, and a reader keeps pausing during the work.
 
 fn target(op: Op) -> Int? {
   if op is :set(key, _) | :add(key, _) | :negate(key) | :load(key, _) { key } else { none }
@@ -105,7 +102,6 @@ fn log_of(shape: Shape, size: Size) -> List<Op> {
     } else {
       Op.set(at / 2, 0)
     }
-    :pausing => Op.negate(at)
     :crowded if at < third => Op.add(at, 1)
     :crowded => if at == third { Op.add_to_all } else { Op.set(rng.below(third), at) }
   })
@@ -119,22 +115,6 @@ fn random_op(edit rng: random.Rng, key_count: Int) -> Op {
     4..=6 => :add(key, rng.below(9) - 4)
     else => :negate(key)
   }
-}
-
-// Each installment is longer than the last, so the work starts behind the reader and overtakes it.
-fn compact_with_pauses(take log: List<Op>, reach: Reach) -> Compacted<Op> {
-  (size, rules) = (log.size, Rules { cancels, combine, commutes })
-  var compactor = KeyedCompactor.new(log, [], rules, keys, reach), slowest = 0s
-  for pause in 1..100 {
-    compactor.advance(size / 1000 * pause)
-    start = Clock.monotonic()
-    compactor.protect(size / 100 * pause)
-    slowest = max(slowest, Clock.monotonic() - start)
-  }
-
-  Console.print("the slowest of 99 pauses took {slowest.ms()} ms")
-  while not compactor.is_done() { compactor.advance(size) }
-  compactor.into_result()
 }
 
 fn arguments(args: [Str]) -> (Shape, Size, Reach)? {
@@ -157,8 +137,6 @@ fn main() -> u8 {
   start = Clock.monotonic()
   compacted = if shape == :keyless {
     compact(log, protected, Rules { cancels, combine, commutes: are_independent }, reach)
-  } else if shape == :pausing {
-    compact_with_pauses(log, reach)
   } else {
     compact_with_keys(log, protected, Rules { cancels, combine, commutes }, keys, reach)
   }

@@ -1,6 +1,6 @@
 // Compacts a long log of a given shape, checks the result by replaying it, and prints the time.
 // Usage: bench SHAPE OPERATIONS [REACH]
-import compaction { Compacted, Compactor, Reach, Rules, any_distance, compact }
+import compaction { Rules, any_distance, compact }
 import random
 
 data Op { key: Int, change: Change }
@@ -15,7 +15,6 @@ type Shape =
   | chain          // Each merge clears the way for just one more, which is earlier in the log.
   | wide_chain     // The same, but each pair has half the log between them.
   | all_protected
-  | pausing  // All are different, and a reader keeps pausing during the work.
 
 fn cancels(earlier: Op, later: Op) -> Bool {
   earlier.key == later.key and match (earlier.change, later.change) {
@@ -63,7 +62,7 @@ fn log_of(shape: Shape, size: Size) -> List<Op> {
       change: random_change(edit rng),
     }
     :many_keys => Op { key: rng.below(size / 10 + 1), change: random_change(edit rng) }
-    :all_different | :pausing => Op { key: at, change: :negate }
+    :all_different => Op { key: at, change: :negate }
     :nested => if at < size / 2 {
       Op { key: 0, change: if at % 2 == 0 { :negate } else { :add(1) } }
     } else {
@@ -97,26 +96,10 @@ fn random_change(edit rng: random.Rng) -> Change {
   }
 }
 
-// Each installment is longer than the last, so the work starts behind the reader and overtakes it.
-fn compact_with_pauses(take log: List<Op>, reach: Reach) -> Compacted<Op> {
-  (size, rules) = (log.size, Rules { cancels, combine, commutes })
-  var compactor = Compactor.new(log, [], rules, reach), slowest = 0s
-  for pause in 1..100 {
-    compactor.advance(size / 250 * pause)
-    start = Clock.monotonic()
-    compactor.protect(size / 100 * pause)
-    slowest = max(slowest, Clock.monotonic() - start)
-  }
-
-  Console.print("the slowest of 99 pauses took {slowest.ms()} ms")
-  while not compactor.is_done() { compactor.advance(size) }
-  compactor.into_result()
-}
-
-fn arguments(args: [Str]) -> (Shape, Size, Reach)? {
+fn arguments(args: [Str]) -> (Shape, Size, compaction.Reach)? {
   reach = if args.get(2) is some(word) { try word.to_int() } else { any_distance }
   size = try (try args.get(1)).to_int()
-  (try Shape.from_name(try args.get(0)), try Size.of(size), try Reach.of(reach))
+  (try Shape.from_name(try args.get(0)), try Size.of(size), try compaction.Reach.of(reach))
 }
 
 fn main() -> u8 {
@@ -131,12 +114,7 @@ fn main() -> u8 {
   protected = if shape == :all_protected { List.filled_by(size, at => at) } else { List<Int>() }
 
   start = Clock.monotonic()
-  compacted = if shape == :pausing {
-    compact_with_pauses(log, reach)
-  } else {
-    compact(log, protected, Rules { cancels, combine, commutes }, reach)
-  }
-
+  compacted = compact(log, protected, Rules { cancels, combine, commutes }, reach)
   elapsed = Clock.monotonic() - start
 
   Console.print("{shape.name}: {size} to {compacted.log.size} in {elapsed.ms()} ms")
