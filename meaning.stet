@@ -109,6 +109,10 @@ pub spec fn remainder<Op: Owned>(rules: any Declares<Op>, earlier: Op, later: Op
 // Two operations, by their indexes, come together just before the index `point` and merge there.
 pub spec data Meeting { earlier: Int, point: Int, later: Int }
 
+pub spec fn Meeting.moved_by(self, places: Int) -> Meeting {
+  Meeting { earlier: @earlier + places, point: @point + places, later: @later + places }
+}
+
 pub spec data History { meetings: List<Meeting> }
 
 // Whether the rules let the pair merge, and let each trade places with everything on its way.
@@ -230,6 +234,28 @@ pub spec fn Ledger.becomes(self, rules: any Declares<Op>, to: Ledger<Op>) -> Boo
   opaque
 
   any history: History { @leads_to(rules, history.meetings, to) }
+}
+
+// Whether an entry or a canceled group has originals on both sides of the position.
+pub spec fn Ledger.crosses(self, position: Int) -> Bool {
+  (any group in @replaces { straddles(group, position) })
+    or any group in @canceled { straddles(group, position) }
+}
+
+pub spec fn straddles(group: [Int], position: Int) -> Bool {
+  has_any_before(group, position) and has_any_from(group, position)
+}
+
+pub spec fn has_any_before(group: [Int], position: Int) -> Bool {
+  opaque
+
+  any index in group { index < position }
+}
+
+pub spec fn has_any_from(group: [Int], position: Int) -> Bool {
+  opaque
+
+  any index in group { index >= position }
 }
 
 // Sorts a list of any size, which std's `sorted` can't do in a proof.
