@@ -187,8 +187,50 @@ pub fn Compactor.advance(edit self, steps: Size) {
 // Protects one more position of the original log, and calls none of the rules. A refusal changes
 // nothing.
 pub fn Compactor.protect(edit self, position: Int) fails PositionOutOfRange | PositionCrossed {
+  claim (fails PositionOutOfRange) == (position < 0 or position > @original.size)
+  claim (fails PositionCrossed)
+    == (0 <= position <= @original.size and (old self).has_crossed(position))
+  claim if fails or (old self).protects(position) { identical(self, old self) }
+  claim if succeeds {
+    every other: Int {
+      @protects(other) == ((old self).protects(other) or other == position)
+    }
+  }
+
+  claim identical(@original, old @original), identical(@rules, old @rules), @reach == old @reach
+  claim @is_done() == (old self).is_done()
+  claim terminates
+
+  spec before = @stretches
+  proof ends_rise(before)
+  prove every at, part in before {
+    if part.contents().crosses(position) { covered_by(before, at) < position < part.end }
+  } by {
+    stretch.crosses_only_inside(
+      part.contents(),
+      @original,
+      covered_by(before, at),
+      part.end,
+      @rules,
+      position,
+    )
+  }
+
   at = stretch_around(@stretches, position, @log_size) else return
   split_stretch(edit @stretches, at, position)
+  spec left = @stretches[at]
+  spec right = @stretches[at + 1]
+  proof stretch.split_keeps_progress(before[at], left, right, @rules, @reach)
+  proof stretch.split_keeps_record(
+    before[at].contents(),
+    left.contents(),
+    right.contents(),
+    @original,
+    covered_by(before, at),
+    position,
+    right.end,
+    @rules,
+  )
   if at < @current { @current += 1 }
 }
 
@@ -288,6 +330,15 @@ fn split<Op: Owned>(take log: List<Op>, is_end: [Bool]) -> List<Stretch<Op>> {
 // The index of the stretch that a position is inside, or none if it's protected already.
 fn stretch_around<Op: Owned>(stretches: [Stretch<Op>], position: Int, log_size: Size) -> Size?
     fails PositionOutOfRange {
+  claim fails == (position < 0 or position > log_size)
+  claim if succeeds and covered_by(stretches, stretches.size) == log_size {
+    (result is none) == has_end(stretches, position)
+  }
+
+  claim if succeeds and result is some(at) {
+    at < stretches.size and covered_by(stretches, at) < position < stretches[at].end
+  }
+
   if not (0 <= position <= log_size) { fail PositionOutOfRange { position, log_size } }
   if position == 0 or stretches.any(part => part.end == position) { return none }
   stretches.find_where(part => part.end > position)
@@ -295,7 +346,15 @@ fn stretch_around<Op: Owned>(stretches: [Stretch<Op>], position: Int, log_size: 
 
 fn split_stretch<Op: Owned>(edit stretches: List<Stretch<Op>>, at: Size, position: Size)
     fails PositionCrossed {
-  require at < stretches.size
+  require at < stretches.size, stretches[at].is_in_range()
+  claim fails == (old stretches)[at].contents().crosses(position)
+  claim if fails { identical(stretches, old stretches) }
+  claim if succeeds {
+    is_split(stretches, old stretches, at, position)
+      and (old stretches)[at].shares_progress_with(stretches[at], stretches[at + 1])
+      and (old stretches)[at].contents()
+        .is_split_into(stretches[at].contents(), stretches[at + 1].contents(), position)
+  }
 
   if stretches[at].has_crossed(position) { fail PositionCrossed { position } }
   rest = stretches[at].split_off(position)
@@ -504,6 +563,11 @@ pub spec fn Compacted.is_fully_merged(self, rules: any Declares<Op>, reach: Int)
 
 pub spec fn Compactor.protects(self, position: Int) -> Bool { has_end(@stretches, position) }
 
+// Whether an entry or a canceled group has originals on both sides of the position by now.
+pub spec fn Compactor.has_crossed(self, position: Int) -> Bool {
+  any part in @stretches { part.contents().crosses(position) }
+}
+
 // Whether the two were made from the same arguments.
 pub spec fn Compactor.has_same_job(self, other: Compactor<Op>) -> Bool {
   identical(@original, other.original)
@@ -527,6 +591,21 @@ spec fn Compactor.work_left(self) -> Work {
 // How many originals the first `count` stretches stand for.
 spec fn covered_by<Op: Owned>(stretches: [Stretch<Op>], count: Int) -> Int {
   if 0 < count <= stretches.size { stretches[count - 1].end } else { 0 }
+}
+
+// Whether two stretches that meet at the position have taken the place of the one at `at`.
+spec fn is_split<Op: Owned>(
+  after: [Stretch<Op>],
+  before: [Stretch<Op>],
+  at: Int,
+  position: Int,
+) -> Bool {
+  0 <= at < before.size
+    and after.size == before.size + 1
+    and identical(after[..at], before[..at])
+    and identical(after[at + 2..], before[at + 1..])
+    and after[at].end == position
+    and after[at + 1].end == before[at].end
 }
 
 spec fn has_end<Op: Owned>(stretches: [Stretch<Op>], position: Int) -> Bool {

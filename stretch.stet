@@ -3,9 +3,10 @@
 // Each operation in turn searches for an earlier one to merge with. A merge may clear the way
 // between two that were already tried, so the operations after it search again a little later.
 import ./meaning {
-  Declares, Ledger, Meeting, after_meeting, ascending, can_merge, can_trade, is_allowed,
-  is_entry_for, is_settled, remainder, times_listed, untouched,
+  Declares, Ledger, Meeting, after_meeting, ascending, can_merge, can_trade, has_any_before,
+  is_allowed, is_entry_for, is_settled, remainder, straddles, times_listed, untouched,
 }
+import ./proofs/dividing { groups_before, groups_from }
 import ./proofs/recording
 import ./rules { Merged, Rules }
 
@@ -121,6 +122,8 @@ pub fn Stretch.into_parts(take self) -> (List<Entry<Op>>, List<List<Int>>) {
 
 // Whether a merge has pooled originals from both sides of the position.
 pub fn Stretch.has_crossed(self, position: Int) -> Bool {
+  claim result == @contents().crosses(position)
+
   @behind.any(entry => spans(entry.originals, position))
     or @ahead.any(entry => spans(entry.originals, position))
     or @canceled.any(group => spans(group, position))
@@ -130,6 +133,9 @@ pub fn Stretch.has_crossed(self, position: Int) -> Bool {
 // what its searches have found out.
 pub fn Stretch.split_off(edit self, position: Size) -> Stretch<Op> {
   require @is_in_range()
+  claim @end == position, result.end == old @end
+  claim (old self).contents().is_split_into(@contents(), result.contents(), position)
+  claim (old self).shares_progress_with(self, result)
 
   end = replace(edit @end, position)
   canceled = split_off_groups(edit @canceled, position)
@@ -157,7 +163,7 @@ pub fn Stretch.split_off(edit self, position: Size) -> Stretch<Op> {
 
 // This is asked for by a plain `require`. A `proved require` would have every program that imports
 // the package repeat all of its proofs, for that program's own operations and rules.
-fn Stretch.is_in_range(self) -> Bool {
+pub fn Stretch.is_in_range(self) -> Bool {
   if @overtaken > @ahead.size { return false }
   if @unsettled_from is some(from) and from > @behind.size { return false }
   Search { earlier, from, to, point } = @search else return true
@@ -356,16 +362,22 @@ pub fn joined(take first: List<Int>, take second: List<Int>) -> List<Int> {
 }
 
 pub fn starts_before(originals: [Int], position: Int) -> Bool {
+  claim result == has_any_before(originals, position)
+
   originals.any(index => index < position)
 }
 
 pub fn spans(originals: [Int], position: Int) -> Bool {
+  claim result == straddles(originals, position)
+
   starts_before(originals, position) and originals.any(index => index >= position)
 }
 
 // Removes and returns the entries from the position on. The list gives up its spare room, or each
 // of many stretches could hold on to enough for the whole log.
 fn split_off_entries<Op: Owned>(edit entries: List<Entry<Op>>, position: Int) -> List<Entry<Op>> {
+  claim identical(old entries, entries + result), meet_at(entries, result, position)
+
   count = entries.find_where(entry => not starts_before(entry.originals, position))
   rest = entries.split_off(count else entries.size)
   entries.shrink_to_fit()
@@ -373,6 +385,9 @@ fn split_off_entries<Op: Owned>(edit entries: List<Entry<Op>>, position: Int) ->
 }
 
 pub fn split_off_ahead<Op: Owned>(edit ahead: Deque<Entry<Op>>, position: Int) -> List<Entry<Op>> {
+  claim identical(old ahead.items(), ahead.items() + result),
+    meet_at(ahead.items(), result, position)
+
   var entries = replace(edit ahead, Deque()).into_list()
   rest = split_off_entries(edit entries, position)
   ahead = Deque.of(entries)
@@ -381,9 +396,14 @@ pub fn split_off_ahead<Op: Owned>(edit ahead: Deque<Entry<Op>>, position: Int) -
 
 // Removes and returns the canceled groups from the position on, which may be anywhere in the list.
 pub fn split_off_groups(edit groups: List<List<Int>>, position: Int) -> List<List<Int>> {
+  claim groups == groups_before(old groups, position), result == groups_from(old groups, position)
+
   var rest = List<List<Int>>()
   all = groups.take()
-  for group in take all {
+  for at, group in take all {
+    invariant groups == groups_before((old groups)[..at], position)
+    invariant rest == groups_from((old groups)[..at], position)
+
     if starts_before(group, position) { groups.push(group) } else { rest.push(group) }
   }
 
@@ -487,6 +507,62 @@ pub spec fn Contents.keeps_accounts(self, before: Contents<Op>) -> Bool {
       identical(other.op, entry.op) and other.originals == entry.originals
     }
   }
+}
+
+// Whether an entry or a canceled group has originals on both sides of the position.
+pub spec fn Contents.crosses(self, position: Int) -> Bool {
+  (any entry in @entries { straddles(entry.originals, position) })
+    or any group in @canceled { straddles(group, position) }
+}
+
+pub spec fn Contents.is_split_into(
+  self,
+  left: Contents<Op>,
+  right: Contents<Op>,
+  position: Int,
+) -> Bool {
+  identical(@entries, left.entries + right.entries)
+    and meet_at(left.entries, right.entries, position)
+    and left.canceled == groups_before(@canceled, position)
+    and right.canceled == groups_from(@canceled, position)
+}
+
+// Whether the position lies between the last of one list and the first of the other.
+pub spec fn meet_at<Op: Owned>(left: [Entry<Op>], right: [Entry<Op>], position: Int) -> Bool {
+  (if left.last() is some(entry) { has_any_before(entry.originals, position) })
+    and if right.first() is some(entry) { not has_any_before(entry.originals, position) }
+}
+
+// Whether the two parts of this stretch have got just as far as it had.
+pub spec fn Stretch.shares_progress_with(self, left: Stretch<Op>, right: Stretch<Op>) -> Bool {
+  count = left.behind.size
+  identical(@entries(), left.entries() + right.entries())
+    and identical(@behind, left.behind + right.behind)
+    and left.unsettled_from == @unsettled_from.map(from => min(from, count))
+    and if right.behind.is_empty() {
+      left.search == @search
+        and left.overtaken == min(@overtaken, left.ahead.size)
+        and right.is_unstarted()
+    } else {
+      left.search is none
+        and left.ahead.is_empty()
+        and left.overtaken == 0
+        and right.overtaken == @overtaken
+        and (if @unsettled_from is some(from) {
+          right.unsettled_from == max(from - count, 0)
+        } else {
+          right.unsettled_from is none
+        })
+        and if @search is some(search) and search.earlier >= count {
+          right.search is some(moved)
+            and moved.earlier == search.earlier - count
+            and moved.from == search.from - count
+            and moved.to == search.to - count
+            and moved.point == search.point - count
+        } else {
+          right.search is none
+        }
+    }
 }
 
 pub spec fn Stretch.is_unstarted(self) -> Bool {

@@ -101,3 +101,148 @@ proof fn listed_in_turn<Op: Owned>(entries: [Entry<Op>], from: Int, to: Int, ind
   claim listed(entries[..to], index)
     == listed(entries[..from], index) + listed(entries[from..to], index)
 }
+
+// Each part of a stretch is what the rules can make of its own originals.
+pub proof fn split_keeps_record<Op: Owned>(
+  whole: Contents<Op>,
+  left: Contents<Op>,
+  right: Contents<Op>,
+  original: [Op],
+  start: Int,
+  position: Int,
+  end: Int,
+  rules: any Declares<Op>,
+) {
+  require 0 <= start <= position <= end <= original.size
+  require untouched(original, start, end).becomes(rules, whole.ledger())
+  require whole.accounts_for(original, start, end)
+  require whole.is_split_into(left, right, position), not whole.crosses(position)
+  claim untouched(original, start, position).becomes(rules, left.ledger())
+  claim untouched(original, position, end).becomes(rules, right.ledger())
+  claim left.accounts_for(original, start, position), right.accounts_for(original, position, end)
+
+  (ledger, count) = (whole.ledger(), left.entries.size)
+  ledger_crosses(whole, position)
+  dividing.divides(rules, original, start, position, end, ledger)
+  prove every at, entry in whole.entries {
+    has_any_before(ledger.replaces[at], position) == has_any_before(entry.originals, position)
+  } by {
+    dividing.sorting_keeps_sides(entry.originals, position)
+  }
+
+  prove count == dividing.count_before(ledger.replaces, position)
+  groups_divide(whole.canceled, position)
+  prove identical(left.ledger(), dividing.left_of(ledger, position, count))
+  prove identical(right.ledger(), dividing.right_of(ledger, position, count))
+
+  prove every index: Int {
+    whole.listings(index) == left.listings(index) + right.listings(index)
+      and (if index < position { right.listings(index) } else { left.listings(index) }) == 0
+  } by {
+    listings_divide(whole.canceled, position, index)
+    unlisted(left, original, start, position, rules, index)
+    unlisted(right, original, position, end, rules, index)
+  }
+}
+
+pub proof fn split_keeps_progress<Op: Owned>(
+  whole: Stretch<Op>,
+  left: Stretch<Op>,
+  right: Stretch<Op>,
+  rules: Rules<Op>,
+  reach: Int,
+) {
+  require whole.shares_progress_with(left, right)
+  require whole.is_sound(rules), whole.is_thorough(rules, reach)
+  claim left.is_sound(rules), right.is_sound(rules)
+  claim left.is_thorough(rules, reach), right.is_thorough(rules, reach)
+  claim if whole.is_done() { left.is_done() and right.is_done() }
+
+  prove identical(whole.ops(), left.ops() + right.ops())
+  prove every meeting: Meeting {
+    if is_allowed(rules, left.ops(), meeting) { is_allowed(rules, whole.ops(), meeting) }
+  }
+
+  prove every meeting: Meeting {
+    if is_allowed(rules, right.ops(), meeting) {
+      is_allowed(rules, whole.ops(), meeting.moved_by(left.ops().size))
+    }
+  }
+}
+
+pub proof fn ledger_crosses<Op: Owned>(contents: Contents<Op>, position: Int) {
+  claim contents.ledger().crosses(position) == contents.crosses(position)
+
+  prove every at, entry in contents.entries {
+    straddles(contents.ledger().replaces[at], position) == straddles(entry.originals, position)
+  } by {
+    dividing.sorting_keeps_sides(entry.originals, position)
+  }
+
+  prove every at, group in contents.canceled {
+    straddles(contents.ledger().canceled[at], position) == straddles(group, position)
+  } by {
+    dividing.sorting_keeps_sides(group, position)
+  }
+}
+
+// A stretch can only cross a position that's inside it.
+pub proof fn crosses_only_inside<Op: Owned>(
+  contents: Contents<Op>,
+  original: [Op],
+  start: Int,
+  end: Int,
+  rules: any Declares<Op>,
+  position: Int,
+) {
+  require 0 <= start <= end <= original.size
+  require untouched(original, start, end).becomes(rules, contents.ledger())
+  claim if contents.crosses(position) { start < position < end }
+
+  recording.stays_in_range(rules, original, start, end, contents.ledger())
+  ledger_crosses(contents, position)
+}
+
+proof fn unlisted<Op: Owned>(
+  contents: Contents<Op>,
+  original: [Op],
+  start: Int,
+  end: Int,
+  rules: any Declares<Op>,
+  index: Int,
+) {
+  require 0 <= start <= end <= original.size
+  require untouched(original, start, end).becomes(rules, contents.ledger())
+  claim start <= index < end or contents.listings(index) == 0
+
+  recording.stays_in_range(rules, original, start, end, contents.ledger())
+  if not (start <= index < end) {
+    prove every at, entry in contents.entries {
+      not contents.ledger().replaces[at].has(index) and entry.originals.count_of(index) == 0
+    }
+
+    prove every at, group in contents.canceled {
+      not contents.ledger().canceled[at].has(index) and group.count_of(index) == 0
+    }
+  }
+}
+
+proof fn groups_divide(groups: [List<Int>], position: Int) {
+  sorted = groups.map(group => ascending(group))
+
+  claim groups_before(groups, position).map(group => ascending(group))
+    == groups_before(sorted, position)
+  claim groups_from(groups, position).map(group => ascending(group))
+    == groups_from(sorted, position)
+
+  if groups.last() is some(last) {
+    groups_divide(groups[..groups.size - 1], position)
+    dividing.sorting_keeps_sides(last, position)
+  }
+}
+
+proof fn listings_divide(groups: [List<Int>], position: Int, index: Int) {
+  claim times_listed(groups, index)
+    == times_listed(groups_before(groups, position), index)
+      + times_listed(groups_from(groups, position), index)
+}
