@@ -2,7 +2,7 @@
 // past all those between them.
 import ./chain { Direction, Id, store, unknown_id }
 import ./lane { Lane, follows_without }
-import ./meaning { keys_of, overlap }
+import ./meaning { has_any_before, keys_of, overlap, straddles }
 import ./order { Order }
 import ./rules { KeyedRules, Keys }
 import ./stretch { Entry, Reach, spans, starts_before }
@@ -175,6 +175,9 @@ pub fn KeyedLog.touches_everything(self, id: Id) -> Bool {
 pub fn KeyedLog.count_touching_everything(self) -> Size { @everything.size() }
 
 pub fn KeyedLog.is_before(self, id: Id, position: Int) -> Bool {
+  claim @entries.get(@order.chain.rank(id)) is some(entry)
+    and result == has_any_before(entry.originals, position)
+
   if id < @slots.size and @slots[id] is some(entry) {
     starts_before(entry.originals, position)
   } else {
@@ -183,6 +186,9 @@ pub fn KeyedLog.is_before(self, id: Id, position: Int) -> Bool {
 }
 
 pub fn KeyedLog.has_crossed(self, position: Int) -> Bool {
+  claim result == any entry in @entries { straddles(entry.originals, position) }
+
+  prove every at, entry in @entries { identical(@slots[@order.chain.ids[at]], some(entry)) }
   @slots.any(slot => slot is some(entry) and spans(entry.originals, position))
 }
 

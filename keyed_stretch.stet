@@ -7,7 +7,9 @@ import ./approach { Approach }
 import ./chain { Id }
 import ./distance
 import ./keyed_log { KeyedLog }
-import ./meaning { Meeting, are_related, ascending, is_allowed, remainder, can_cancel }
+import ./meaning {
+  Meeting, are_related, ascending, has_any_before, is_allowed, remainder, can_cancel,
+}
 import ./proofs/recording
 import ./rules { KeyedRules, Merged, Rules }
 import ./stretch {
@@ -80,7 +82,7 @@ pub fn KeyedStretch.step(edit self, rules: KeyedRules<Op, K>, reach: Reach) {
 
 // Returns the entries and the canceled groups as they stand.
 pub fn KeyedStretch.into_stretch(take self) -> Stretch<Op> {
-  claim identical(result.contents(), @contents()), result.end == @end
+  claim identical(result.contents(), @contents()), result.end == @end, result.is_unstarted()
 
   var entries = (take @log).into_entries()
   entries.append((take @ahead).into_list())
@@ -89,6 +91,8 @@ pub fn KeyedStretch.into_stretch(take self) -> Stretch<Op> {
 
 // Whether a merge has pooled originals from both sides of the position.
 pub fn KeyedStretch.has_crossed(self, position: Int) -> Bool {
+  claim result == @contents().crosses(position)
+
   @log.has_crossed(position)
     or @ahead.any(entry => spans(entry.originals, position))
     or @canceled.any(group => spans(group, position))
@@ -96,6 +100,8 @@ pub fn KeyedStretch.has_crossed(self, position: Int) -> Bool {
 
 // Whether the searches have gone on beyond the position, and none is still owed before it.
 pub fn KeyedStretch.has_left_behind(self, position: Int) -> Bool {
+  claim if result { @has_entered_beyond(position) }
+
   var next = @log.order.chain.first
   for _ in 0..@log.order.chain.id_limit() {
     id = next else return false
@@ -109,8 +115,23 @@ pub fn KeyedStretch.has_left_behind(self, position: Int) -> Bool {
 
 // Starts this stretch at a position that it has left behind, and returns the finished part.
 pub fn KeyedStretch.split_off_finished(edit self, position: Size) -> Stretch<Op> {
+  claim result.end == position, @end == old @end, result.is_unstarted(), @is_as_sound_as(old self)
+  claim if (old self).has_entered_beyond(position) {
+    (old self).contents().is_split_into(result.contents(), @contents(), position)
+  }
+
   var entries = List<Entry<Op>>()
   while @log.order.chain.first is some(id) and @log.is_before(id, position) {
+    spec indexed = @log.entries.size
+
+    invariant @end == old @end,
+      @canceled == old @canceled,
+      identical(@ahead, old @ahead),
+      @is_as_sound_as(old self)
+    invariant identical(entries + @log.entries, (old @log).entries)
+    invariant every entry in entries { has_any_before(entry.originals, position) }
+    decreases indexed
+
     entries.push(@withdraw(id))
   }
 
@@ -122,7 +143,17 @@ pub fn KeyedStretch.split_off_finished(edit self, position: Size) -> Stretch<Op>
 // Ends this stretch at a position that no merge has crossed, and returns the rest. Any of those
 // that had entered the log will have to search again.
 pub fn KeyedStretch.split_off(edit self, position: Size) -> Stretch<Op> {
+  claim @end == position, result.end == old @end, result.is_unstarted(), @is_as_sound_as(old self)
+  claim (old self).contents().is_split_into(@contents(), result.contents(), position)
+
   while @log.order.chain.last is some(id) and not @log.is_before(id, position) {
+    spec indexed = @log.entries.size
+
+    invariant @end == old @end,
+      identical(@contents(), (old self).contents()),
+      @is_as_sound_as(old self)
+    decreases indexed
+
     entry = @withdraw(id)
     @ahead.push_front(entry)
   }
@@ -134,6 +165,13 @@ pub fn KeyedStretch.split_off(edit self, position: Size) -> Stretch<Op> {
 
 // Takes the first or the last entry out of the log. A search that has got that far is over.
 fn KeyedStretch.withdraw(edit self, id: Id) -> Entry<Op> {
+  spec at = (old @log).order.chain.rank(id)
+
+  claim @end == old @end, @canceled == old @canceled, identical(@ahead, old @ahead)
+  claim 0 <= at < (old @log).entries.size, identical(result, (old @log).entries[at])
+  claim identical(@log.entries, (old @log).entries[..at] + (old @log).entries[at + 1..])
+  claim if at == 0 or at == @log.entries.size { @is_as_sound_as(old self) }
+
   if @search is some(search) and (search.task.id == id or search.reached == id) { @search = none }
   if @approach is some(pair) and (pair.earlier == id or pair.later == id) { @approach = none }
   @agenda.remove_entry(id)
@@ -359,6 +397,17 @@ pub spec fn KeyedStretch.is_sound(self, rules: KeyedRules<Op, K>) -> Bool {
       ids.has(reached) and ids.offset(task.id, task.direction, reached) >= 0
     })
     and if @approach is some(approach) { approach.is_sound(@log, rules) }
+}
+
+// Whether this is sound for any rules that the other is.
+pub spec fn KeyedStretch.is_as_sound_as(self, other: KeyedStretch<Op, K>) -> Bool {
+  every rules: KeyedRules<Op, K> {
+    if other.is_sound(rules) { @is_sound(rules) }
+  }
+}
+
+pub spec fn KeyedStretch.has_entered_beyond(self, position: Int) -> Bool {
+  any entry in @log.entries { not has_any_before(entry.originals, position) }
 }
 
 // Whether this is a sound step further than the other, and only declared moves have been made.

@@ -71,6 +71,7 @@ pub type KeyedCompactor<Op: Owned, K: Key + Copy + Owned> {
 }
   claim @current <= @stretches.size, @open is none or @current < @stretches.size
   claim covered_by(@stretches, @stretches.size) == @log_size, @log_size == @original.size
+  claim every part in @stretches { part.is_unstarted() }
   claim if @open is some(part) {
     part.is_sound(@rules) and part.end == @stretches[@current].end
   }
@@ -153,7 +154,41 @@ pub fn KeyedCompactor.advance(edit self, steps: Size) {
 // Protects one more position of the original log, and calls none of the rules. A refusal changes
 // nothing.
 pub fn KeyedCompactor.protect(edit self, position: Int) fails PositionOutOfRange | PositionCrossed {
+  claim (fails PositionOutOfRange) == (position < 0 or position > @original.size)
+  claim (fails PositionCrossed)
+    == (0 <= position <= @original.size and (old self).has_crossed(position))
+  claim if fails or (old self).protects(position) { identical(self, old self) }
+  claim if succeeds {
+    every other: Int {
+      @protects(other) == ((old self).protects(other) or other == position)
+    }
+  }
+
+  claim identical(@original, old @original), identical(@rules, old @rules), @reach == old @reach
+  claim @is_done() == (old self).is_done()
+  claim terminates
+
+  proof ends_rise(@stretches)
+  prove every at, part in @stretches {
+    if @contents_at(at).crosses(position) { covered_by(@stretches, at) < position < part.end }
+  } by {
+    stretch.crosses_only_inside(
+      @contents_at(at),
+      @original,
+      covered_by(@stretches, at),
+      part.end,
+      @rules,
+      position,
+    )
+  }
+
   at = stretch_around(@stretches, position, @log_size) else return
+  spec before = @stretches
+  spec whole = @contents_at(at)
+  spec start = covered_by(@stretches, at)
+  prove stands_for(whole, @original, start, before[at].end, @rules)
+  proof sides_stand_for(whole, @original, start, position, before[at].end, @rules)
+
   if at == @current and edit @open is some(part) {
     if part.has_crossed(position) { fail PositionCrossed { position } }
 
@@ -161,14 +196,18 @@ pub fn KeyedCompactor.protect(edit self, position: Int) fails PositionOutOfRange
     if part.has_left_behind(position) {
       @stretches.insert(at, part.split_off_finished(position))
       @current += 1
+      prove whole.is_split_into(@stretches[at].contents(), part.contents(), position)
     } else {
       @stretches[at] = part.split_off(position)
       @stretches.insert(at, Stretch<Op>.new([], position))
+      prove whole.is_split_into(part.contents(), @stretches[at + 1].contents(), position)
     }
   } else {
     split_stretch(edit @stretches, at, position)
     if at < @current { @current += 1 }
   }
+
+  prove is_split(@stretches, before, at, position)
 }
 
 // Returns the log as it stands, and calls none of the rules. If the compactor isn't done, the
@@ -222,6 +261,17 @@ fn KeyedCompactor.step(edit self) {
 // The claims above are written in terms of these definitions, which are never compiled.
 
 pub spec fn KeyedCompactor.protects(self, position: Int) -> Bool { has_end(@stretches, position) }
+
+// Whether an entry or a canceled group has originals on both sides of the position by now.
+pub spec fn KeyedCompactor.has_crossed(self, position: Int) -> Bool {
+  any at in 0..@stretches.size { @contents_at(at).crosses(position) }
+}
+
+spec fn KeyedCompactor.contents_at(self, at: Int) -> Contents<Op> {
+  require 0 <= at < @stretches.size
+
+  if at == @current and @open is some(part) { part.contents() } else { @stretches[at].contents() }
+}
 
 // Whether the two were made from the same arguments.
 pub spec fn KeyedCompactor.has_same_job(self, other: KeyedCompactor<Op, K>) -> Bool {

@@ -265,3 +265,24 @@ proof fn ends_rise<Op: Owned>(stretches: [Stretch<Op>]) {
 
   if stretches.size > 0 { ends_rise(stretches[..stretches.size - 1]) }
 }
+
+proof fn sides_stand_for<Op: Owned, K: Key + Copy + Owned>(
+  whole: Contents<Op>,
+  original: [Op],
+  start: Int,
+  position: Int,
+  end: Int,
+  rules: KeyedRules<Op, K>,
+) {
+  require stands_for(whole, original, start, end, rules), start < position < end
+  claim every left: Contents<Op> {
+    every right: Contents<Op> {
+      if whole.is_split_into(left, right, position) and not whole.crosses(position) {
+        stands_for(left, original, start, position, rules)
+          and stands_for(right, original, position, end, rules)
+      }
+    }
+  } by {
+    stretch.split_keeps_record(whole, left, right, original, start, position, end, rules)
+  }
+}
