@@ -242,11 +242,13 @@ pub fn Compactor.into_result(take self) -> Compacted<Op> {
   claim result.records_moves_from(@original, @rules), result.respects_positions()
   claim if @is_done() { result.is_fully_merged(@rules, @reach) }
   claim every position: Int { result.positions.has(position) == @protects(position) }
+  claim every position: Int { result.ledger().crosses(position) == @has_crossed(position) }
 
   spec before = self
   compacted =
     Pieces { original: @original, log_size: @log_size, stretches: take @stretches }.joined()
   proof joining_keeps_moves(compacted, before.stretches, before.original, before.rules)
+  proof joining_keeps_crossings(compacted, before.stretches)
   proof if before.is_done() {
     joining_keeps_merged(compacted, before.stretches, before.original, before.rules, before.reach)
   }

@@ -2,7 +2,7 @@
 // file is only here for its proofs.
 import ./compaction {
   Compacted, Compactor, Fate, KeyedCompactor, KeyedRules, PositionOutOfRange, Reach, Rules, compact,
-  compact_with_keys,
+  compact_with_keys, is_protected,
 }
 import ./meaning { are_truthful, keeps_state, keys_are_truthful, replay }
 import ./proofs/recording
@@ -136,6 +136,109 @@ pub fn compact_in_part_with_keys(
     invariant compactor.has_same_job(begun)
 
     compactor.advance(steps)
+  }
+
+  compacted = compactor.into_result()
+  proof recording.stays_in_order(keyed, log, compacted.ledger())
+  proof if are_truthful(keyed, apply) {
+    readers_are_safe(log, protected, compacted, keyed, apply, start)
+  }
+
+  compacted
+}
+
+pub type Turn = advance(Size) | protect(Int)
+
+// Readers may also pause at any time. Each position that isn't refused is added to `protected`.
+pub fn compact_with_pauses(
+  log: List<Op>,
+  edit protected: List<Int>,
+  rules: Rules<Op>,
+  reach: Reach,
+  turns: [Turn],
+  apply: fn(State, Op) -> State,
+  start: State,
+) -> Compacted<Op> fails PositionOutOfRange {
+  claim if succeeds and are_truthful(rules, apply) {
+    no_reader_can_tell(log, protected, result, apply, start)
+  }
+
+  claim if succeeds { result.log.size <= log.size and result.accounts_for(log) }
+  claim if succeeds {
+    result.records_moves_from(log, rules) and result.respects_positions()
+  }
+
+  claim if succeeds { kept_are_in_order(result.fates) }
+  claim if succeeds {
+    every position: Int {
+      result.positions.has(position) == is_protected(position, protected, log.size)
+    }
+  }
+
+  var compactor = Compactor.new(log, protected, rules, reach)
+  for turn in turns {
+    invariant identical(compactor.original, log), identical(compactor.rules, rules)
+    invariant every position: Int {
+      compactor.protects(position) == is_protected(position, protected, log.size)
+    }
+
+    match turn {
+      :advance(steps) => compactor.advance(steps)
+      :protect(position) => {
+        compactor.protect(position) catch _ { continue }
+        protected.push(position)
+      }
+    }
+  }
+
+  compacted = compactor.into_result()
+  proof recording.stays_in_order(rules, log, compacted.ledger())
+  proof if are_truthful(rules, apply) {
+    readers_are_safe(log, protected, compacted, rules, apply, start)
+  }
+
+  compacted
+}
+
+pub fn compact_with_pauses_and_keys(
+  log: List<Op>,
+  edit protected: List<Int>,
+  keyed: KeyedRules<Op, Int>,
+  reach: Reach,
+  turns: [Turn],
+  apply: fn(State, Op) -> State,
+  start: State,
+) -> Compacted<Op> fails PositionOutOfRange {
+  claim if succeeds and are_truthful(keyed, apply) {
+    no_reader_can_tell(log, protected, result, apply, start)
+  }
+
+  claim if succeeds { result.log.size <= log.size and result.accounts_for(log) }
+  claim if succeeds {
+    result.records_moves_from(log, keyed) and result.respects_positions()
+  }
+
+  claim if succeeds { kept_are_in_order(result.fates) }
+  claim if succeeds {
+    every position: Int {
+      result.positions.has(position) == is_protected(position, protected, log.size)
+    }
+  }
+
+  var compactor = KeyedCompactor.new(log, protected, keyed.rules, keyed.keys, reach)
+  for turn in turns {
+    invariant identical(compactor.original, log), identical(compactor.rules, keyed)
+    invariant every position: Int {
+      compactor.protects(position) == is_protected(position, protected, log.size)
+    }
+
+    match turn {
+      :advance(steps) => compactor.advance(steps)
+      :protect(position) => {
+        compactor.protect(position) catch _ { continue }
+        protected.push(position)
+      }
+    }
   }
 
   compacted = compactor.into_result()

@@ -217,6 +217,7 @@ pub fn KeyedCompactor.into_result(take self) -> Compacted<Op> {
   claim result.accounts_for(@original)
   claim result.records_moves_from(@original, @rules), result.respects_positions()
   claim every position: Int { result.positions.has(position) == @protects(position) }
+  claim every position: Int { result.ledger().crosses(position) == @has_crossed(position) }
 
   spec before = self
   var stretches = take @stretches
@@ -224,6 +225,8 @@ pub fn KeyedCompactor.into_result(take self) -> Compacted<Op> {
   spec parts = stretches
   compacted = Pieces { original: @original, log_size: @log_size, stretches }.joined()
   proof joining_keeps_moves(compacted, parts, before.original, before.rules)
+  proof joining_keeps_crossings(compacted, parts)
+  prove every at, part in parts { identical(part.contents(), before.contents_at(at)) }
   compacted
 }
 

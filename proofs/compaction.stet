@@ -36,6 +36,12 @@ spec fn Compacted.is_made_from(self, original: [Op], end: Int, rules: any Declar
     and @respects_positions()
 }
 
+spec fn Compacted.crosses_as(self, stretches: [Stretch<Op>]) -> Bool {
+  every position: Int {
+    @ledger().crosses(position) == any part in stretches { part.contents().crosses(position) }
+  }
+}
+
 proof fn by_joining<Op: Owned>(
   compacted: Compacted<Op>,
   stretches: [Stretch<Op>],
@@ -138,6 +144,38 @@ proof fn stage_keeps_merged<Op: Owned>(
     stage_keeps_moves(joining, stretches, count - 1, original, rules)
     stage_keeps_merged(joining, stretches, count - 1, original, rules, reach)
     merged_part_grows(before, after, start, stretches[count - 1], rules, reach)
+  }
+}
+
+proof fn joining_keeps_crossings<Op: Owned>(compacted: Compacted<Op>, stretches: [Stretch<Op>]) {
+  require compacted.is_joined_from(stretches)
+  claim compacted.crosses_as(stretches)
+
+  prove every joining: Joining<Op> {
+    if joining.is_of(stretches) and joining.ends_in(compacted) { compacted.crosses_as(stretches) }
+  } by {
+    stage_keeps_crossings(joining, stretches, stretches.size)
+  }
+}
+
+proof fn stage_keeps_crossings<Op: Owned>(
+  joining: Joining<Op>,
+  stretches: [Stretch<Op>],
+  count: Int,
+) {
+  require joining.is_of(stretches), 0 <= count <= stretches.size
+  decreases count
+  claim joining.stages[count].crosses_as(stretches[..count])
+
+  if count > 0 {
+    stage_keeps_crossings(joining, stretches, count - 1)
+    (before, part) = (joining.stages[count - 1].ledger(), stretches[count - 1].contents())
+    prove every position: Int {
+      joining.stages[count].ledger().crosses(position)
+        == (before.crosses(position) or part.crosses(position))
+    } by {
+      stretch.ledger_crosses(part, position)
+    }
   }
 }
 

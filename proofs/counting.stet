@@ -2,7 +2,8 @@
 // compaction.stet only count those made through the `ask_` methods, since a claim can't name a
 // stored function. Here the rules are functions that it can name. This file is only for its proofs.
 import ../compaction {
-  Compacted, Compactor, KeyedCompactor, KeyedRules, Keys, PositionOutOfRange, Reach, Rules,
+  Compacted, Compactor, KeyedCompactor, KeyedRules, Keys, PositionCrossed, PositionOutOfRange,
+  Reach, Rules,
 }
 import ../meaning { can_cancel, can_trade, combination }
 
@@ -59,6 +60,16 @@ pub fn finish(take compactor: Compactor<Op>) -> (Bool, Compacted<Op>) {
   claim never uses commutes
 
   (compactor.is_done(), compactor.into_result())
+}
+
+// Nor does `protect`, whether or not it's refused.
+pub fn pause(edit compactor: Compactor<Op>, position: Int)
+    fails PositionOutOfRange | PositionCrossed {
+  claim never uses cancels
+  claim never uses combine
+  claim never uses commutes
+
+  compactor.protect(position)
 }
 
 fn touched(op: Op) -> Keys<Int> {
@@ -122,4 +133,14 @@ pub fn finish_with_keys(take compactor: KeyedCompactor<Op, Int>) -> (Bool, Compa
   claim never uses touched
 
   (compactor.is_done(), compactor.into_result())
+}
+
+pub fn pause_with_keys(edit compactor: KeyedCompactor<Op, Int>, position: Int)
+    fails PositionOutOfRange | PositionCrossed {
+  claim never uses cancels
+  claim never uses combine
+  claim never uses commutes
+  claim never uses touched
+
+  compactor.protect(position)
 }
