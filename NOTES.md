@@ -48,4 +48,4 @@ These hold with keys and without.
 - With keys, a pair's distance is one plus the entries now between them that are related to either.
 - A merge has crossed a position if an entry or a canceled group has originals on both sides of it.
   A pair that's only being tried hasn't, and is given up when a position is protected between them.
-- Adding a position needn't give the same log as giving it at the start would have.
+- Adding a position undoes no merge. It needn't give the same log as giving it at the start would have.

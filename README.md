@@ -82,6 +82,39 @@ compacted = compactor.into_result()
 `new` and `into_result` call no rules, but do go over the whole log. With no `reach`, an occasional
 step moves as many entries as lie between two protected positions.
 
+### If a reader pauses meanwhile
+`protect` adds one more position, which counts operations of the original log. Call it before the
+first step, between any two or after the last. It calls no rules, and finished work stays finished.
+With the rules of the first example:
+```stet
+import you/compaction { Compactor, PositionCrossed, Rules }
+
+fn main() {
+  log = List.filled(1000, Add { counter: "likes", amount: 1 })
+  var compactor = Compactor.new(log, [], Rules { cancels, combine, commutes })
+  compactor.advance(100)
+
+  for paused in [900, 3] {
+    compactor.protect(paused) catch PositionCrossed(_) {
+      Console.print("too late for {paused}")  // too late for 3
+    }
+  }
+
+  while not compactor.is_done() { compactor.advance(10_000) }
+  compacted = compactor.into_result()
+  Console.print("{compacted.log.map(add => add.amount)}")  // [900, 100]
+  Console.print("{compacted.positions[900]}")  // 1
+}
+```
+- **It can be too late.** Once operations from both sides of a position have merged, no place in the
+  shorter log has its state, and `protect` fails with `PositionCrossed`. That reader has to stay on the
+  original log until it gets to a position that's protected, or can be. The end always is.
+- A position outside the log fails with `PositionOutOfRange`.
+- Nothing changes if it fails, or if the position is the start, the end or already protected.
+- It may go over the whole log. With a million operations that takes up to 0.06 s, or 0.2 s with keys,
+  which is about as long as `new` and `into_result` take. bench/pausing.stet times a hundred pauses.
+
+### Times
 These times are from bench/main.stet, whose rules are cheap. A million operations take about 170 MB,
 or 390 MB if every position is protected.
 
@@ -149,6 +182,9 @@ fn main() {
 - `KeyedCompactor.new(log, protected, rules, keys, reach)` works in steps, as a `Compactor` does, and
   the key function counts as a rule. Even with a `reach`, an occasional step goes over as many entries
   as lie between two protected positions.
+- It has `protect` too. No merge is ever undone. But if the work has gone past the position and still
+  has to come back to something before it, which is common with a `reach`, then the entries between
+  there and where it had got are searched again.
 
 These are from bench/keyed.stet, whose rules are cheap and whose keys are numbers. Memory is the whole
 program's peak. In a random log, one operation in ten is a copy between two keys.
@@ -195,8 +231,14 @@ in compaction.stet and proved.stet, in the words that meaning.stet defines.
   could still merge, in their order in the log, by moving toward each other. With no `reach` given,
   every pair is within it.
 - `compact` and `advance` end if your rules do. `advance(n)` takes n steps, or fewer if it finishes.
-- A call fails exactly when a protected position is outside the log. The package's own code has no
-  index or sum that can panic.
+- `compact` and `new` fail exactly when a protected position is outside the log. The package's own code
+  has no index or sum that can panic.
+- All of that still holds if positions are added by `protect`, at any time and in any order. The
+  result lists those that weren't refused, along with those it would have listed anyway, and no others.
+- `protect` is refused exactly when the position is outside the log, or when the result, if taken
+  then, would have an entry or a canceled group with originals on both sides of it.
+- If it's refused, or the position was protected already, the compactor is exactly as it was. It
+  always ends, and never changes what `is_done` says.
 
 ### Where the proofs stop
 They're about calls that return, and take it on trust that your rules are truthful. They show that
@@ -210,14 +252,16 @@ or has a loop that isn't known to end.
 A claim can only count the calls of a function that it can name. So proofs/counting.stet shows these
 for one set of rules, which look their answers up in the operations:
 - `advance(n)` calls each rule at most n times, by any route.
-- `new`, `is_done` and `into_result` call no rules.
+- `new`, `protect`, `is_done` and `into_result` call no rules.
 - What the claims above take a rule to declare is just what it answers.
 
 ### Only tested
 - A step merges at most one pair, which is within reach, and meets where NOTES.md says. Each step is
   compared with a slow model, under random rules.
 - The size of the installments doesn't change the result.
-- A failure names the position that's out of range, and a rule's panic reaches the caller.
+- A failure names the position that was refused, and a rule's panic reaches the caller.
+- `protect` leaves the log and the record as they stand, and doesn't set the searches back. Its time
+  is only tested by a limit on a hundred pauses in a million operations.
 - Time is linear for a given reach. The test is a time limit on a million operations, in eight shapes.
 - A log with nothing to merge takes at most a step for each operation and three for each pair within
   reach, under random rules. Chains of merges whose pairs are close together take at most ten a pair.
@@ -237,12 +281,14 @@ that's stopped anywhere. The claims are in with_keys.stet and proved.stet.
   that are kept stay in their order.
 - `compact_with_keys` and `advance` end if your functions do. `advance(n)` takes n steps, or fewer if
   it finishes.
-- A call fails exactly when a protected position is outside the log.
+- `compact_with_keys` and `new` fail exactly when a protected position is outside the log.
+- All of that still holds if positions are added by `protect`. It's refused in just the same cases as
+  without keys, and the same is proved of what it leaves alone and what the result lists.
 
 The proofs stop where those without keys do, and are checked for keys that are numbers. For one set of
 rules and keys, proofs/counting.stet shows that `advance(n)` calls each of the four at most n times,
-that `new`, `is_done` and `into_result` call none, that no route takes an unrelated pair to a rule,
-and that "related" in the claims means what it does above.
+that `new`, `protect`, `is_done` and `into_result` call none, that no route takes an unrelated pair to
+a rule, and that "related" in the claims means what it does above.
 
 ### Only tested with keys
 - A finished run leaves no pair within reach that could meet and merge. So the proofs alone don't
@@ -250,7 +296,9 @@ and that "related" in the claims means what it does above.
 - A step merges at most one pair, which is within reach, and meets where NOTES.md says. This and the
   line above are compared with a slow model, under random rules and keys.
 - The size of the installments doesn't change the result.
-- A failure names the position that's out of range, and the key function's panic reaches the caller.
+- A failure names the position that was refused, and the key function's panic reaches the caller.
+- `protect` leaves the log and the record as they stand, and no merge is missed because of it. Where
+  nothing merges, it doesn't set the searches back. Its time is tested as it is without keys.
 - The package's own code doesn't panic. It would if it used an entry that had left the log.
 - The time that it takes. The tests limit the steps for small logs, and the time for a million
   operations in eight shapes.
