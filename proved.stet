@@ -177,7 +177,6 @@ pub fn compact_with_pauses(
 
   var compactor = Compactor.new(log, protected, rules, reach)
   for turn in turns {
-    invariant identical(compactor.original, log), identical(compactor.rules, rules)
     invariant every position: Int {
       compactor.protects(position) == is_protected(position, protected, log.size)
     }
@@ -227,7 +226,6 @@ pub fn compact_with_pauses_and_keys(
 
   var compactor = KeyedCompactor.new(log, protected, keyed.rules, keyed.keys, reach)
   for turn in turns {
-    invariant identical(compactor.original, log), identical(compactor.rules, keyed)
     invariant every position: Int {
       compactor.protects(position) == is_protected(position, protected, log.size)
     }

@@ -400,10 +400,7 @@ pub fn split_off_groups(edit groups: List<List<Int>>, position: Int) -> List<Lis
 
   var rest = List<List<Int>>()
   all = groups.take()
-  for at, group in take all {
-    invariant groups == groups_before((old groups)[..at], position)
-    invariant rest == groups_from((old groups)[..at], position)
-
+  for group in take all {
     if starts_before(group, position) { groups.push(group) } else { rest.push(group) }
   }
 

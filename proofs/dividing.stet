@@ -82,7 +82,6 @@ pub proof fn divides<Op: Owned>(
   claim untouched(original, position, end).becomes(rules, right_of(to, position, count))
 
   from = untouched(original, start, end)
-  prove is_divided(from.replaces, position, position - start)
   prove every history: History {
     if from.leads_to(rules, history.meetings, to) {
       sides_become(rules, from, position - start, to, count, position)
@@ -90,10 +89,6 @@ pub proof fn divides<Op: Owned>(
   } by {
     history_divides(rules, from, position - start, history.meetings, to, position)
   }
-
-  prove sides_become(rules, from, position - start, to, count, position)
-  prove identical(left_of(from, position, position - start), untouched(original, start, position))
-  prove identical(right_of(from, position, position - start), untouched(original, position, end))
 }
 
 pub proof fn sorting_keeps_sides(group: [Int], position: Int) {
@@ -151,6 +146,8 @@ proof fn history_divides<Op: Owned>(
       left_of(next, position, next_count),
       left_of(to, position, to_count),
     )
+
+    // The right side's moves join up in the same way.
     recording.in_turn(
       rules,
       right,
@@ -177,8 +174,6 @@ proof fn meeting_on_left<Op: Owned>(
 
   (left, right) = (left_of(from, position, count), right_of(from, position, count))
   pooling_keeps_sides(from.replaces[meeting.earlier], from.replaces[meeting.later], position)
-  prove next.log.size == next.replaces.size
-  prove is_divided(next.replaces, position, next_count)
   recording.by_meeting(rules, left, meeting)
   recording.by_nothing(rules, right)
   prove identical(left_of(next, position, next_count), left.after(rules, meeting))
@@ -202,8 +197,6 @@ proof fn meeting_on_right<Op: Owned>(
   (left, right) = (left_of(from, position, count), right_of(from, position, count))
   shifted = meeting.moved_by(-count)
   pooling_keeps_sides(from.replaces[meeting.earlier], from.replaces[meeting.later], position)
-  prove next.log.size == next.replaces.size
-  prove is_divided(next.replaces, position, count)
   recording.by_nothing(rules, left)
   recording.by_meeting(rules, right, shifted)
   prove identical(left_of(next, position, count), left)
@@ -229,10 +222,6 @@ proof fn meeting_crosses<Op: Owned>(
   claim if from.crosses(position) { next.crosses(position) }
 
   pooling_keeps_sides(first, second, position)
-  prove next.replaces.has(ascending(first + second)) or next.canceled.has(ascending(first + second))
-  prove every at, group in from.replaces {
-    at == meeting.earlier or at == meeting.later or next.replaces.has(group)
-  }
 }
 
 proof fn history_stays_crossed<Op: Owned>(

@@ -126,8 +126,6 @@ pub proof fn split_keeps_record<Op: Owned>(
   dividing.divides(rules, original, start, position, end, ledger)
   prove every at, entry in whole.entries {
     has_any_before(ledger.replaces[at], position) == has_any_before(entry.originals, position)
-  } by {
-    dividing.sorting_keeps_sides(entry.originals, position)
   }
 
   prove count == dividing.count_before(ledger.replaces, position)
@@ -139,7 +137,6 @@ pub proof fn split_keeps_record<Op: Owned>(
     whole.listings(index) == left.listings(index) + right.listings(index)
       and (if index < position { right.listings(index) } else { left.listings(index) }) == 0
   } by {
-    listings_divide(whole.canceled, position, index)
     unlisted(left, original, start, position, rules, index)
     unlisted(right, original, position, end, rules, index)
   }
@@ -158,7 +155,7 @@ pub proof fn split_keeps_progress<Op: Owned>(
   claim left.is_thorough(rules, reach), right.is_thorough(rules, reach)
   claim if whole.is_done() { left.is_done() and right.is_done() }
 
-  prove identical(whole.ops(), left.ops() + right.ops())
+  // A pair that could meet in either part could have met in the whole.
   prove every meeting: Meeting {
     if is_allowed(rules, left.ops(), meeting) { is_allowed(rules, whole.ops(), meeting) }
   }
@@ -178,12 +175,6 @@ pub proof fn ledger_crosses<Op: Owned>(contents: Contents<Op>, position: Int) {
   } by {
     dividing.sorting_keeps_sides(entry.originals, position)
   }
-
-  prove every at, group in contents.canceled {
-    straddles(contents.ledger().canceled[at], position) == straddles(group, position)
-  } by {
-    dividing.sorting_keeps_sides(group, position)
-  }
 }
 
 // A stretch can only cross a position that's inside it.
@@ -200,7 +191,6 @@ pub proof fn crosses_only_inside<Op: Owned>(
   claim if contents.crosses(position) { start < position < end }
 
   recording.stays_in_range(rules, original, start, end, contents.ledger())
-  ledger_crosses(contents, position)
 }
 
 proof fn unlisted<Op: Owned>(
@@ -216,15 +206,6 @@ proof fn unlisted<Op: Owned>(
   claim start <= index < end or contents.listings(index) == 0
 
   recording.stays_in_range(rules, original, start, end, contents.ledger())
-  if not (start <= index < end) {
-    prove every at, entry in contents.entries {
-      not contents.ledger().replaces[at].has(index) and entry.originals.count_of(index) == 0
-    }
-
-    prove every at, group in contents.canceled {
-      not contents.ledger().canceled[at].has(index) and group.count_of(index) == 0
-    }
-  }
 }
 
 proof fn groups_divide(groups: [List<Int>], position: Int) {
@@ -239,10 +220,4 @@ proof fn groups_divide(groups: [List<Int>], position: Int) {
     groups_divide(groups[..groups.size - 1], position)
     dividing.sorting_keeps_sides(last, position)
   }
-}
-
-proof fn listings_divide(groups: [List<Int>], position: Int, index: Int) {
-  claim times_listed(groups, index)
-    == times_listed(groups_before(groups, position), index)
-      + times_listed(groups_from(groups, position), index)
 }
