@@ -111,7 +111,7 @@ fn main() {
   original log until it gets to a position that's protected, or can be. The end always is.
 - A position outside the log fails with `PositionOutOfRange`.
 - Nothing changes if it fails, or if the position is the start, the end or already protected.
-- It may go over the whole log. With a million operations that takes up to 0.06 s, or 0.2 s with keys,
+- It may go over the whole log. With a million operations that takes under 0.1 s, or 0.2 s with keys,
   which is about as long as `new` and `into_result` take. bench/pausing.stet times a hundred pauses.
 
 ### Times
@@ -266,7 +266,8 @@ for one set of rules, which look their answers up in the operations:
 - A log with nothing to merge takes at most a step for each operation and three for each pair within
   reach, under random rules. Chains of merges whose pairs are close together take at most ten a pair.
 - An importer can prove a claim about operations that hold floats, Maps and recursive types, and
-  that its own simple rules keep its state.
+  that its own simple rules keep its state. slow/pausing_importers.sh tries claims that involve
+  `protect`, with keys and without.
 
 ## What's proved with keys
 These hold for any rules and any key function, for `compact_with_keys` and for a `KeyedCompactor`
