@@ -218,42 +218,43 @@ These hold for any rules, for `compact` and for a `Compactor` that's stopped any
 in compaction.stet and proved.stet, in the words that meaning.stet defines.
 - If the rules are truthful, replaying to a protected position or to the end gives the same state as
   before, and a reader that resumes from its new position ends in the same state.
-- Up to each protected position, the new log is made from the old one only by trades, cancellations
-  and combinations that the rules declare.
-- One series of such moves makes both the log and the record. So each entry and each canceled group
-  lists, in ascending order, the very originals that went into it.
+- Operations only trade places, cancel or combine when the rules say that they can.
+- Each entry and each canceled group lists, in ascending order, the very originals that went into it.
 - No original crosses a protected position. An entry is on the same side of it as all the originals
   that it replaces, and no canceled group has originals on both sides.
 - The log never grows.
 - Every original is listed exactly once, in `replaces` or in `canceled`, and its fate agrees. One
   that's kept is unchanged, and those that are kept stay in their order.
-- Once the work is done, no two operations within reach and between the same protected positions
-  could still merge, in their order in the log, by moving toward each other. With no `reach` given,
-  every pair is within it.
+- Once the work is done, no two operations could still move toward each other and merge, unless
+  they're out of reach or have a protected position between them. With no `reach`, none are out of it.
+  A shorter log may still exist, since a pair is only tried in its order, and nothing else moves.
 - `compact` and `advance` end if your rules do. `advance(n)` takes n steps, or fewer if it finishes.
-- `compact` and `new` fail exactly when a protected position is outside the log. The package's own code
-  has no index or sum that can panic.
-- All of that still holds if positions are added by `protect`, at any time and in any order. The
-  result lists those that weren't refused, along with those it would have listed anyway, and no others.
-- `protect` is refused exactly when the position is outside the log, or when the result, if taken
-  then, would have an entry or a canceled group with originals on both sides of it.
-- If it's refused, or the position was protected already, the compactor is exactly as it was. It
-  always ends, and never changes what `is_done` says.
+- `compact` and `new` fail exactly when a protected position is outside the log.
+- Without keys, no index or sum of the package's can panic. One count of protected positions is left
+  out of that proof, and is checked as it runs.
+
+All of that still holds if you add positions by `protect`, at any time and in any order. Also:
+- `protect` is refused exactly when the position is outside the log, or when operations from both
+  sides of it have already merged.
+- If it's refused, or the position was protected already, the compactor is exactly as it was.
+- It always ends, and never changes what `is_done` says.
+- `positions` lists the start, the end and each position that you gave or added, and no others.
 
 ### Where the proofs stop
-They're about calls that return, and take it on trust that your rules are truthful. They show that
-some series of declared moves explains the record, but not which of the allowed moves are chosen.
+These limits apply with keys too.
+- The proofs take it on trust that your rules are truthful, and say nothing of a call that panics.
+- They don't say which of the allowed merges are made, or that a pair out of reach is left alone.
+- They don't limit time or memory, for the whole work or for one step. REVIEWS.md has some slow logs.
+- They're checked for operations that are plain numbers, and for the demo's and the benchmark's. Other
+  types behave the same, since the code can only move an operation and show it to the rules.
+- If a claim of your own relies on them, they're proved again for your types. That may not go through
+  if a rule recurses, or has a loop that isn't known to end.
 
-They're checked for operations that are plain numbers, and for the demo's and the benchmark's. The
-code can do nothing with an operation but move it and show it to the rules. If a claim of your own
-relies on these, they're proved again for your types, and that may not go through if a rule recurses
-or has a loop that isn't known to end.
-
-A claim can only count the calls of a function that it can name. So proofs/counting.stet shows these
-for one set of rules, which look their answers up in the operations:
-- `advance(n)` calls each rule at most n times, by any route.
+A claim can only follow the calls of a function that it can name. So proofs/counting.stet proves these
+for one set of sample rules, which can give any answers:
+- `advance(n)` calls each rule at most n times.
 - `new`, `protect`, `is_done` and `into_result` call no rules.
-- What the claims above take a rule to declare is just what it answers.
+- Where a claim above speaks of what a rule says, that's what the rule really answers.
 
 ### Only tested
 - A step merges at most one pair, which is within reach, and meets where NOTES.md says. Each step is
@@ -262,7 +263,8 @@ for one set of rules, which look their answers up in the operations:
 - A failure names the position that was refused, and a rule's panic reaches the caller.
 - `protect` leaves the log and the record as they stand, and doesn't set the searches back. Its time
   is only tested by a limit on a hundred pauses in a million operations.
-- Time is linear for a given reach. The test is a time limit on a million operations, in eight shapes.
+- Time is linear for a given reach. The test is a time limit on a million operations, in eight shapes,
+  with a reach of 8.
 - A log with nothing to merge takes at most a step for each operation and three for each pair within
   reach, under random rules. Chains of merges whose pairs are close together take at most ten a pair.
 - An importer can prove a claim about operations that hold floats, Maps and recursive types, and
@@ -271,10 +273,12 @@ for one set of rules, which look their answers up in the operations:
 
 ## What's proved with keys
 These hold for any rules and any key function, for `compact_with_keys` and for a `KeyedCompactor`
-that's stopped anywhere. The claims are in with_keys.stet and proved.stet.
+that's stopped anywhere. The claims are in with_keys.stet and proved.stet, and are checked for keys
+that are numbers.
 - The three rules are never asked about unrelated operations.
-- The log and its record are made by one series of declared moves. Related operations only trade
-  places, cancel or combine if the rules say so, and unrelated ones never merge.
+- Related operations only trade places, cancel or combine if the rules say so, and unrelated ones
+  never merge.
+- Each entry and each canceled group lists the very originals that went into it.
 - If the rules and keys are truthful, a reader at a protected position or at the end sees the same
   state as before. The rules only have to be truthful about related operations.
 - The log never grows, and no original crosses a protected position.
@@ -283,13 +287,16 @@ that's stopped anywhere. The claims are in with_keys.stet and proved.stet.
 - `compact_with_keys` and `advance` end if your functions do. `advance(n)` takes n steps, or fewer if
   it finishes.
 - `compact_with_keys` and `new` fail exactly when a protected position is outside the log.
-- All of that still holds if positions are added by `protect`. It's refused in just the same cases as
-  without keys, and the same is proved of what it leaves alone and what the result lists.
 
-The proofs stop where those without keys do, and are checked for keys that are numbers. For one set of
-rules and keys, proofs/counting.stet shows that `advance(n)` calls each of the four at most n times,
-that `new`, `protect`, `is_done` and `into_result` call none, that no route takes an unrelated pair to
-a rule, and that "related" in the claims means what it does above.
+All of that still holds if you add positions by `protect`, and so do the four points about `protect`
+above. But keys change which merges have been made by a given step, so a position may be refused with
+keys and accepted without them, or the other way around.
+
+For one set of sample rules and keys, proofs/counting.stet also proves these:
+- `advance(n)` calls each rule, and the key function, at most n times.
+- `new`, `protect`, `is_done` and `into_result` call none of them.
+- "Related" in the claims means what it does under "Keys", and no unrelated pair gets to a rule by a
+  way that the claims above don't watch.
 
 ### Only tested with keys
 - A finished run leaves no pair within reach that could meet and merge. So the proofs alone don't
