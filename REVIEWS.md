@@ -60,3 +60,76 @@ each result replayed to the right state.
 - **With keys, `protect` can take longer than the README's 0.2 s** on a million operations. I saw 0.4
   to 0.6 s for a position far into the log, part of the way through the work. In one such case `new`
   and `into_result` together took half as long as it did.
+
+## 2027-01-07, a second review, at b6865e0
+I found no wrong answer, lost operation or panic. I found that some ordinary programs can't be released
+if they use the package, and three more kinds of log that take minutes with keys. The code hasn't
+changed since the review above, so its bugs and questions are still open.
+
+### What I tried
+All of it was through callers that aren't committed.
+- `stet release` of twenty programs that add the package, with various types of operation and key.
+  The README's examples, the demo, and rules that recurse or loop are all released.
+- Operations that are empty, Bools, NaN, trees or can't be copied. Keys that are tuples or lists.
+  A rule that calls `compact`, a rule that holds a million numbers, and several tasks at once.
+- Over 50,000 random sets of rules on patterned logs, each at two or three sizes, to see how the time
+  grows. Without keys, the steps grew linearly for every log with a reach of 8.
+- Nine benchmarks before and after the pausing ticket. The times and the sizes of the logs agree.
+- A reader that pauses after every installment of a million operations, with keys. It adds little time.
+
+### Bugs
+1. **A program can't be released if its operations are `Text` or lists.**
+   - Input: run `stet release` on this, in a new project that adds the package.
+     ```stet
+     import you/compaction { Rules, compact }
+
+     fn no(_earlier: Text, _later: Text) -> Bool { false }
+     fn combine(earlier: Text, later: Text) -> Text? { earlier + later }
+
+     fn main() {
+       log: List<Text> = ["a", "b"]
+       Console.print("{compact(log, [], Rules { cancels: no, combine, commutes: no }).log}")
+     }
+     ```
+   - Right: a release. The spec lets the user bring the type of operation. The README says that other
+     types behave the same, and only warns of proofs if a claim of your own relies on the package's.
+     This program has no claim.
+   - Seen: **`release: FAILED: 3 claims aren't proved`**, at lines 124, 127 and 372 of the package's
+     compaction.stet. `compact_with_keys` fails too, at compaction.stet:372 and with_keys.stet:72 and 78.
+   - `List<u8>`, a list of records and the tuple `(Text, Int)` fail in the same way. A record that
+     holds the text is released. The package failed like this before the pausing ticket too.
+   - `stet run` and `stet prove --thorough` both pass, so the user only finds out when it's time to
+     ship. The scripts that test importers use only those two commands.
+
+The rest call `compact_with_keys` with no protected position. Nothing merges or trades places except as
+a bug says. The rules are truthful, and each result replayed to the right state.
+
+2. **One operation with many keys takes cubic time, if it absorbs later ones.**
+   - Input: `insert` writes 2,000 rows, and touches their keys. `insert, set k` combine into an insert
+     with the new value. `tag k` touches the key k, and trades places with a later `set k`. The log is
+     the insert, and then `tag k, set k` for each row, with no reach.
+   - Right: a second or two. There are just 4,001 operations, and `compact` takes 0.16 s with the same
+     rules. The README calls many keys quadratic, and gives 2 s for 10,000 of them. Its cubic case
+     needs something that blocks a pair, and nothing does here.
+   - Seen: **76 s**. It takes 8 s with 1,000 rows, and 0.4 s with 2,000 and no tags.
+
+3. **Even with a reach of 8, absorbing operations that touch everything takes quadratic time.**
+   - Input: `sort` and `clear` touch everything, and `note` touches no key. A clear absorbs an earlier
+     sort, and trades places with an earlier note. The log is 200,000 times `sort, note`, and then one
+     `clear`, with a reach of 8.
+   - Right: about a second. The README says that a reach makes the time linear, and lists its quadratic
+     logs with keys as those "with no `reach`". With the same reach, `compact` takes 0.2 s.
+   - Seen: **201 s**, or 0.35 s without the clear. Half the log takes 49 s, and a quarter takes 12 s.
+
+4. **Even with a reach of 8, a key that many operations read can make the time quadratic.**
+   - Input: `load a b` copies b to a, and touches both. `set a` absorbs an earlier set of a or load into
+     it. For each k from 1 to n, the log has `load k 0, load n+k k, set k`. Then it has `set n+k` for
+     each k, in a random order. The reach is 8, and nothing touches everything.
+   - Right: a few seconds, for the same reason as in bug 3. With the last sets in ascending order, it
+     takes 1.7 s for a million operations and 3.7 s for two million, and leaves just as many entries.
+   - Seen: **40 s** for a million operations, and **165 s** for two million.
+
+### For the owner to decide
+- **With keys, a reach doesn't bound the time.** The README recommends one for a log "that you don't
+  trust", and its section on keys doesn't take that back. Bugs 3 and 4 show that a small one isn't
+  enough. Until they're fixed, such a log is safer without keys, or in steps with a deadline.
