@@ -1,0 +1,67 @@
+#!/bin/sh
+# Releases programs that use the package and have no claims of their own. A release may prove claims
+# that `stet run` and `stet prove` don't, so importers.sh can't stand in for this.
+set -e
+package=$PWD
+project=$(mktemp -d)
+trap 'rm -rf "$project"' EXIT
+cd "$project"
+stet new . tool empty
+stet add "$package" you/compaction
+
+cat > src/main.stet <<'END'
+import you/compaction {
+  Compacted, Compactor, KeyedCompactor, Keys, Rules, compact, compact_with_keys,
+}
+
+data Line { number: Int }
+
+fn no<Op>(_earlier: Op, _later: Op) -> Bool { false }
+fn join_texts(earlier: Text, later: Text) -> Text? { earlier + later }
+fn join_bytes(earlier: List<u8>, later: List<u8>) -> List<u8>? { earlier + later }
+fn join_lines(earlier: List<Line>, later: List<Line>) -> List<Line>? { earlier + later }
+fn keys(_op: Text) -> Keys<Text> { :only(["k"]) }
+
+fn absorb(earlier: (Text, Int), later: (Text, Int)) -> (Text, Int)? {
+  if earlier.0 == later.0 { later } else { none }
+}
+
+fn show(compacted: Compacted<Text>) { Console.print("{compacted.log} {compacted.replaces}") }
+
+fn main() {
+  texts: List<Text> = ["a", "b", "c"]
+  rules = Rules<Text> { cancels: no, combine: join_texts, commutes: no }
+  show(compact(texts, [2], rules))
+  show(compact_with_keys(texts, [2], rules, keys))
+
+  var plain = Compactor.new(texts, [], rules), keyed = KeyedCompactor.new(texts, [], rules, keys)
+  plain.protect(2)
+  keyed.protect(2)
+  while not plain.is_done() { plain.advance(1) }
+  while not keyed.is_done() { keyed.advance(1) }
+  show(plain.into_result())
+  show(keyed.into_result())
+
+  bytes: List<List<u8>> = [[1], [2, 3], [4]]
+  Console.print("{compact(bytes, [], Rules { cancels: no, combine: join_bytes, commutes: no }).log}")
+
+  lines: List<List<Line>> = [[Line { number: 1 }], [Line { number: 2 }]]
+  joined = compact(lines, [], Rules { cancels: no, combine: join_lines, commutes: no })
+  Console.print("{joined.log.map(op => op.map(line => line.number))}")
+
+  pairs: List<(Text, Int)> = [("a", 1), ("a", 2), ("b", 3)]
+  absorbed = compact(pairs, [], Rules { cancels: no, combine: absorb, commutes: no })
+  Console.print("{absorbed.log} {absorbed.replaces}")
+}
+END
+stet release
+out/main > printed
+diff - printed <<'END'
+["ab", "c"] [[0, 1], [2]]
+["ab", "c"] [[0, 1], [2]]
+["ab", "c"] [[0, 1], [2]]
+["ab", "c"] [[0, 1], [2]]
+[[1, 2, 3, 4]]
+[[1, 2]]
+[("a", 2), ("b", 3)] [[0, 1], [2]]
+END
