@@ -3,8 +3,6 @@
 
 pub module
 
-must only panic explicitly
-
 import ./keyed_stretch { KeyedStretch }
 import ./meaning {
   Declares, Ledger, Meeting, are_related, ascending, is_allowed, is_entry_for, is_settled, reduces,

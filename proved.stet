@@ -1,5 +1,10 @@
 // The package's promises from end to end, for any rules and any way of applying an operation. This
 // file is only here for its proofs.
+
+// This covers every module that's imported here. If one that users import said it, their releases
+// would have to prove our claims again, for types that those proofs have never been tried with.
+must only panic explicitly
+
 import ./compaction {
   Compacted, Compactor, Fate, KeyedCompactor, KeyedRules, PositionOutOfRange, Reach, Rules, compact,
   compact_with_keys, is_protected,
