@@ -104,9 +104,14 @@ pub fn compact<Op: Owned>(
   compactor.into_result()
 }
 
+// The original log, as the proofs use it. In a bare ProofOnly, an operation that's a text or a list
+// could be longer than any real one, so it couldn't be shown to a rule. In a record it can't be.
+data Given<Op: Owned> { log: List<Op> }
+
 // Does the work of `compact` in as many installments as the caller likes.
 pub type Compactor<Op: Owned> {
   pub readonly original: ProofOnly<List<Op>>,
+  given: ProofOnly<Given<Op>>,
   pub readonly rules: Rules<Op>,
   pub readonly reach: Reach,
   log_size: Size,
@@ -114,15 +119,16 @@ pub type Compactor<Op: Owned> {
   // The stretches before this one are done.
   current: Size = 0,
 }
+  claim identical(@original, @given.log)
   claim @current <= @stretches.size, @log_size == @original.size
   claim every at, part in @stretches {
     part.is_thorough(@rules, @reach) and (at >= @current or part.is_done())
   }
   claim covered_by(@stretches, @stretches.size) == @log_size
   claim every at, part in @stretches {
-    part.stands_for(@original, covered_by(@stretches, at), @rules)
+    part.stands_for(@given.log, covered_by(@stretches, at), @rules)
   }
-  claim every at, part in @stretches { part.accounts_for(@original, covered_by(@stretches, at)) }
+  claim every at, part in @stretches { part.accounts_for(@given.log, covered_by(@stretches, at)) }
 
 // The arguments are those of `compact`. This calls none of the rules.
 pub fn Compactor.new(
@@ -143,16 +149,17 @@ pub fn Compactor.new(
   }
 
   original: ProofOnly<List<Op>> = proof_only(log)
+  given: ProofOnly<Given<Op>> = proof_only(Given { log })
   log_size = log.size
   is_end = stretch_ends(protected, log_size)
   stretches = split(log, is_end)
   prove every at, part in stretches {
-    part.stands_for(original, covered_by(stretches, at), rules)
+    part.stands_for(given.log, covered_by(stretches, at), rules)
   } by {
     recording.by_nothing(rules, part.ledger())
   }
 
-  Compactor { original, rules, reach, log_size, stretches }
+  Compactor { original, given, rules, reach, log_size, stretches }
 }
 
 // Whether there's nothing left to merge.
@@ -206,7 +213,7 @@ pub fn Compactor.protect(edit self, position: Int) fails PositionOutOfRange | Po
   } by {
     stretch.crosses_only_inside(
       part.contents(),
-      @original,
+      @given.log,
       covered_by(before, at),
       part.end,
       @rules,
@@ -223,7 +230,7 @@ pub fn Compactor.protect(edit self, position: Int) fails PositionOutOfRange | Po
     before[at].contents(),
     left.contents(),
     right.contents(),
-    @original,
+    @given.log,
     covered_by(before, at),
     position,
     right.end,
@@ -235,20 +242,19 @@ pub fn Compactor.protect(edit self, position: Int) fails PositionOutOfRange | Po
 // Returns the log as it stands, and calls none of the rules. If the compactor isn't done, the
 // result is just as correct, but may be longer.
 pub fn Compactor.into_result(take self) -> Compacted<Op> {
-  claim result.is_reduction_of(@original, @rules), result.log.size <= @original.size
-  claim result.accounts_for(@original)
-  claim result.records_moves_from(@original, @rules), result.respects_positions()
+  claim result.is_reduction_of(@given.log, @rules), result.log.size <= @original.size
+  claim result.accounts_for(@given.log)
+  claim result.records_moves_from(@given.log, @rules), result.respects_positions()
   claim if @is_done() { result.is_fully_merged(@rules, @reach) }
   claim every position: Int { result.positions.has(position) == @protects(position) }
   claim every position: Int { result.ledger().crosses(position) == @has_crossed(position) }
 
   spec before = self
-  compacted =
-    Pieces { original: @original, log_size: @log_size, stretches: take @stretches }.joined()
-  proof joining_keeps_moves(compacted, before.stretches, before.original, before.rules)
+  compacted = Pieces { given: @given, log_size: @log_size, stretches: take @stretches }.joined()
+  proof joining_keeps_moves(compacted, before.stretches, before.given.log, before.rules)
   proof joining_keeps_crossings(compacted, before.stretches)
   proof if before.is_done() {
-    joining_keeps_merged(compacted, before.stretches, before.original, before.rules, before.reach)
+    joining_keeps_merged(compacted, before.stretches, before.given.log, before.rules, before.reach)
   }
 
   compacted
@@ -267,7 +273,7 @@ fn Compactor.step(edit self) {
   part.step(@rules, @reach)
   proof recording.in_turn(
     @rules,
-    untouched(@original, start, part.end),
+    untouched(@given.log, start, part.end),
     before.ledger(),
     part.ledger(),
   )
@@ -362,23 +368,19 @@ fn split_stretch<Op: Owned>(edit stretches: List<Stretch<Op>>, at: Size, positio
 }
 
 // The stretches of a whole log, wherever the work on them has stopped.
-type Pieces<Op: Owned> {
-  original: ProofOnly<List<Op>>,
-  log_size: Size,
-  stretches: List<Stretch<Op>>,
-}
-  claim covered_by(@stretches, @stretches.size) == @log_size, @log_size == @original.size
-  claim every at, part in @stretches { part.accounts_for(@original, covered_by(@stretches, at)) }
+type Pieces<Op: Owned> { given: ProofOnly<Given<Op>>, log_size: Size, stretches: List<Stretch<Op>> }
+  claim covered_by(@stretches, @stretches.size) == @log_size, @log_size == @given.log.size
+  claim every at, part in @stretches { part.accounts_for(@given.log, covered_by(@stretches, at)) }
   claim every at, part in @stretches { covered_by(@stretches, at) < part.end }
 
 fn Pieces.joined(take self) -> Compacted<Op> {
-  claim result.is_joined_from(@stretches), result.accounts_for(@original)
+  claim result.is_joined_from(@stretches), result.accounts_for(@given.log)
   claim every position: Int {
     result.positions.has(position) == has_end(@stretches, position)
   }
 
   spec stretches = @stretches
-  spec original = @original
+  spec original = @given.log
   var compacted = Compacted<Op> {
     log: [],
     positions: Map.of_pairs([(0, 0)]),

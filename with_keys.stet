@@ -60,6 +60,7 @@ pub fn compact_with_keys<Op: Owned, K: Key + Copy + Owned>(
 // function counts as a rule.
 pub type KeyedCompactor<Op: Owned, K: Key + Copy + Owned> {
   pub readonly original: ProofOnly<List<Op>>,
+  given: ProofOnly<Given<Op>>,
   pub readonly rules: KeyedRules<Op, K>,
   pub readonly reach: Reach,
   log_size: Size,
@@ -69,6 +70,7 @@ pub type KeyedCompactor<Op: Owned, K: Key + Copy + Owned> {
   // Only the current stretch is indexed. While it's here, an empty one holds its place in the list.
   open: KeyedStretch<Op, K>? = none,
 }
+  claim identical(@original, @given.log)
   claim @current <= @stretches.size, @open is none or @current < @stretches.size
   claim covered_by(@stretches, @stretches.size) == @log_size, @log_size == @original.size
   claim every part in @stretches { part.is_unstarted() }
@@ -82,7 +84,7 @@ pub type KeyedCompactor<Op: Owned, K: Key + Copy + Owned> {
       part.contents()
     }
 
-    stands_for(contents, @original, covered_by(@stretches, at), part.end, @rules)
+    stands_for(contents, @given.log, covered_by(@stretches, at), part.end, @rules)
   }
 
 // The arguments are those of `compact_with_keys`. This calls none of the rules.
@@ -107,16 +109,17 @@ pub fn KeyedCompactor.new(
   }
 
   original: ProofOnly<List<Op>> = proof_only(log)
+  given: ProofOnly<Given<Op>> = proof_only(Given { log })
   log_size = log.size
   stretches = split(log, stretch_ends(protected, log_size))
   keyed = KeyedRules { rules, keys }
   prove every at, part in stretches {
-    stands_for(part.contents(), original, covered_by(stretches, at), part.end, keyed)
+    stands_for(part.contents(), given.log, covered_by(stretches, at), part.end, keyed)
   } by {
     recording.by_nothing(keyed, part.ledger())
   }
 
-  KeyedCompactor { original, rules: keyed, reach, log_size, stretches }
+  KeyedCompactor { original, given, rules: keyed, reach, log_size, stretches }
 }
 
 // Whether there's nothing left to merge.
@@ -174,7 +177,7 @@ pub fn KeyedCompactor.protect(edit self, position: Int) fails PositionOutOfRange
   } by {
     stretch.crosses_only_inside(
       @contents_at(at),
-      @original,
+      @given.log,
       covered_by(@stretches, at),
       part.end,
       @rules,
@@ -186,8 +189,8 @@ pub fn KeyedCompactor.protect(edit self, position: Int) fails PositionOutOfRange
   spec before = @stretches
   spec whole = @contents_at(at)
   spec start = covered_by(@stretches, at)
-  prove stands_for(whole, @original, start, before[at].end, @rules)
-  proof sides_stand_for(whole, @original, start, position, before[at].end, @rules)
+  prove stands_for(whole, @given.log, start, before[at].end, @rules)
+  proof sides_stand_for(whole, @given.log, start, position, before[at].end, @rules)
 
   if at == @current and edit @open is some(part) {
     if part.has_crossed(position) { fail PositionCrossed { position } }
@@ -213,9 +216,9 @@ pub fn KeyedCompactor.protect(edit self, position: Int) fails PositionOutOfRange
 // Returns the log as it stands, and calls none of the rules. If the compactor isn't done, the
 // result is just as correct, but may be longer.
 pub fn KeyedCompactor.into_result(take self) -> Compacted<Op> {
-  claim result.is_reduction_of(@original, @rules), result.log.size <= @original.size
-  claim result.accounts_for(@original)
-  claim result.records_moves_from(@original, @rules), result.respects_positions()
+  claim result.is_reduction_of(@given.log, @rules), result.log.size <= @original.size
+  claim result.accounts_for(@given.log)
+  claim result.records_moves_from(@given.log, @rules), result.respects_positions()
   claim every position: Int { result.positions.has(position) == @protects(position) }
   claim every position: Int { result.ledger().crosses(position) == @has_crossed(position) }
 
@@ -223,8 +226,8 @@ pub fn KeyedCompactor.into_result(take self) -> Compacted<Op> {
   var stretches = take @stretches
   if take @open is some(part) { stretches[@current] = part.into_stretch() }
   spec parts = stretches
-  compacted = Pieces { original: @original, log_size: @log_size, stretches }.joined()
-  proof joining_keeps_moves(compacted, parts, before.original, before.rules)
+  compacted = Pieces { given: @given, log_size: @log_size, stretches }.joined()
+  proof joining_keeps_moves(compacted, parts, before.given.log, before.rules)
   proof joining_keeps_crossings(compacted, parts)
   prove every at, part in parts { identical(part.contents(), before.contents_at(at)) }
   compacted
@@ -247,7 +250,7 @@ fn KeyedCompactor.step(edit self) {
     proof still_stands_for(
       before,
       part.contents(),
-      @original,
+      @given.log,
       covered_by(@stretches, @current),
       part.end,
       @rules,

@@ -137,6 +137,7 @@ pub proof fn split_keeps_record<Op: Owned>(
     whole.listings(index) == left.listings(index) + right.listings(index)
       and (if index < position { right.listings(index) } else { left.listings(index) }) == 0
   } by {
+    listings_divide(whole, left, right, position, index)
     unlisted(left, original, start, position, rules, index)
     unlisted(right, original, position, end, rules, index)
   }
@@ -191,6 +192,17 @@ pub proof fn crosses_only_inside<Op: Owned>(
   claim if contents.crosses(position) { start < position < end }
 
   recording.stays_in_range(rules, original, start, end, contents.ledger())
+}
+
+proof fn listings_divide<Op: Owned>(
+  whole: Contents<Op>,
+  left: Contents<Op>,
+  right: Contents<Op>,
+  position: Int,
+  index: Int,
+) {
+  require whole.is_split_into(left, right, position)
+  claim whole.listings(index) == left.listings(index) + right.listings(index)
 }
 
 proof fn unlisted<Op: Owned>(
