@@ -1,0 +1,92 @@
+// Compacts a journal of a given shape by its keys, at once and then in steps, checks that each
+// gives just the right answer, and prints the time of the first. Usage: journal SHAPE COUNT [REACH]
+import compaction { Compacted, KeyedCompactor, Keys, Reach, Rules, any_distance, compact_with_keys }
+import random
+
+type Op =
+  | set(Int)
+  | load(Int, Int)  // Copies the second to the first.
+
+type Shape =
+  | loads  // Many read one key, and are freed to merge in a random order.
+  | reversed_loads
+
+fn keys(op: Op) -> Keys<Int> {
+  match op {
+    :set(key) => :only([key])
+    :load(key, source) => :only([key, source])
+  }
+}
+
+fn cancels(_earlier: Op, _later: Op) -> Bool { false }
+
+fn combine(earlier: Op, later: Op) -> Op? {
+  match (earlier, later) {
+    (:set(written) | :load(written, _), :set(key)) if written == key => later
+    else => none
+  }
+}
+
+fn commutes(_earlier: Op, _later: Op) -> Bool { false }
+
+data Case { log: List<Op>, answer: List<Survivor> }
+data Survivor { op: Op, replaces: List<Int> }
+
+fn Case.is_answered_by(self, compacted: Compacted<Op>) -> Bool {
+  compacted.log == @answer.map(each => each.op)
+    and compacted.replaces == @answer.map(each => each.replaces)
+}
+
+fn case_of(shape: Shape, count: Size) -> Case {
+  var rng = random.new(1)
+  match shape {
+    :loads => {
+      var last_sets = List.filled_by(count, at => at + 1)
+      rng.shuffle(edit last_sets)
+      loads(last_sets)
+    }
+    :reversed_loads => loads(List.filled_by(count, at => count - at))
+  }
+}
+
+fn loads(last_sets: [Int]) -> Case {
+  count = last_sets.size
+  var log = List<Op>(), answer = List<Survivor>()
+  for key in 1..=count {
+    answer.push(Survivor { op: :set(key), replaces: [log.size, log.size + 2] })
+    answer.push(Survivor { op: :set(count + key), replaces: [log.size + 1] })
+    log.append([:load(key, 0), :load(count + key, key), :set(key)])
+  }
+
+  for key in last_sets {
+    answer[2 * key - 1].replaces.push(log.size)
+    log.push(:set(count + key))
+  }
+
+  Case { log, answer }
+}
+
+fn arguments(args: [Str]) -> (Shape, Size, Reach)? {
+  reach = if args.get(2) is some(word) { try word.to_int() } else { any_distance }
+  count = try (try args.get(1)).to_int()
+  (try Shape.from_name(try args.get(0)), try Size.of(count), try Reach.of(reach))
+}
+
+fn main() -> u8 {
+  words = Env.args().map(arg => "{arg}")
+  (shape, count, reach) = arguments(words.map(word => word[..])) else {
+    Log.line("usage: journal SHAPE COUNT [REACH]")
+    return 2
+  }
+
+  case = case_of(shape, count)
+  rules = Rules { cancels, combine, commutes }
+  start = Clock.monotonic()
+  compacted = compact_with_keys(case.log, [], rules, keys, reach)
+  elapsed = Clock.monotonic() - start
+  Console.print("{shape.name}: {case.log.size} to {compacted.log.size} in {elapsed.ms()} ms")
+
+  var compactor = KeyedCompactor.new(case.log, [], rules, keys, reach)
+  while not compactor.is_done() { compactor.advance(1000) }
+  if case.is_answered_by(compacted) and compactor.into_result() == compacted { 0 } else { 1 }
+}
