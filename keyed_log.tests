@@ -32,3 +32,20 @@ test "the index finds what a walk over the whole log would" (seed: u64) {
 
   expect log.into_entries().map(entry => entry.op) == rows.map(row => row.op)
 }
+
+// If an edit took longer as the log grew, this would take minutes.
+test "entries come and go quickly anywhere, however many are related" {
+  set_time_limit(60s)
+  keys = each(Keys<Int>.only([0]), Keys<Int>.everything)
+  var rng = random.new(1), log = KeyedLog<Int, Int>.new(), ids = List<Id>()
+  for op in 0..250_000 {
+    ids.push(log.insert(ids.get(rng.below(op + 1)), Entry { op, originals: [op] }, keys))
+  }
+
+  rng.shuffle(edit ids)
+  for id in ids {
+    direction = if id % 2 == 0 { Direction.backward } else { Direction.forward }
+    expect log.next_related(id, id, direction) == log.order.chain.neighbor(id, direction)
+    _ = log.remove(id)
+  }
+}
