@@ -172,8 +172,6 @@ pub fn KeyedLog.touches_everything(self, id: Id) -> Bool {
   (@keys.get(id) else unknown_id()) is :everything
 }
 
-pub fn KeyedLog.count_touching_everything(self) -> Size { @everything.size() }
-
 pub fn KeyedLog.is_before(self, id: Id, position: Int) -> Bool {
   claim @entries.get(@order.chain.rank(id)) is some(entry)
     and result == has_any_before(entry.originals, position)

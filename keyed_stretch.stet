@@ -295,7 +295,7 @@ fn KeyedStretch.meet(
 
   first_between = @log.order.chain.neighbor(earlier, :forward)
   following = @log.order.chain.neighbor(later, :forward)
-  touching_everything = @log.count_touching_everything()
+  var lost_everything = [earlier, later].count(id => @log.touches_everything(id))
   if @agenda.has_cut_short {
     distance.before_merge(edit @agenda, @log, earlier, later, reach)
   }
@@ -305,6 +305,7 @@ fn KeyedStretch.meet(
 
   @search = none
   if @replace_pair(earlier, point, later, merged, rules) is some(id) {
+    if @log.touches_everything(id) { lost_everything -= 1 }
     @agenda.schedule(Task { id, direction: :forward })
     task = Task { id, direction: :backward }
     @agenda.schedule(task)
@@ -316,8 +317,7 @@ fn KeyedStretch.meet(
     }
   }
 
-  has_lost_one = @log.count_touching_everything() < touching_everything
-  if @agenda.has_cut_short and has_lost_one and following is some(first) {
+  if @agenda.has_cut_short and lost_everything > 0 and following is some(first) {
     distance.after_losing_everything(edit @agenda, @log, first, reach)
   }
 }
