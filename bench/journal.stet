@@ -4,17 +4,22 @@ import compaction { Compacted, KeyedCompactor, Keys, Reach, Rules, any_distance,
 import random
 
 type Op =
-  | set(Int)
+  | set(Int)        // A key below 0 is in table B, and the others are in table A.
   | load(Int, Int)  // Copies the second to the first.
+  | snapshot
+  | truncate  // Empties table A.
 
 type Shape =
   | loads  // Many read one key, and are freed to merge in a random order.
   | reversed_loads
+  | truncate          // It passes all of table B, and absorbs all of table A.
+  | blocked_truncate  // The same, but a snapshot keeps it from table A.
 
 fn keys(op: Op) -> Keys<Int> {
   match op {
     :set(key) => :only([key])
     :load(key, source) => :only([key, source])
+    :snapshot | :truncate => :everything
   }
 }
 
@@ -23,11 +28,14 @@ fn cancels(_earlier: Op, _later: Op) -> Bool { false }
 fn combine(earlier: Op, later: Op) -> Op? {
   match (earlier, later) {
     (:set(written) | :load(written, _), :set(key)) if written == key => later
+    (:set(key), :truncate) if key >= 0 => later
     else => none
   }
 }
 
-fn commutes(_earlier: Op, _later: Op) -> Bool { false }
+fn commutes(earlier: Op, later: Op) -> Bool {
+  earlier is :set(key) and key < 0 and later is :truncate
+}
 
 data Case { log: List<Op>, answer: List<Survivor> }
 data Survivor { op: Op, replaces: List<Int> }
@@ -46,7 +54,23 @@ fn case_of(shape: Shape, count: Size) -> Case {
       loads(last_sets)
     }
     :reversed_loads => loads(List.filled_by(count, at => count - at))
+    :truncate => {
+      log = sets(1, count) + sets(-count, count) + [:truncate]
+      absorbed = List.filled_by(count, at => at) + [2 * count]
+      answer = [Survivor { op: :truncate, replaces: absorbed }] + kept(log, count, 2 * count)
+      Case { log, answer }
+    }
+    :blocked_truncate => {
+      log = sets(1, count) + [:snapshot] + sets(-count, count) + [:truncate]
+      Case { log, answer: kept(log, 0, log.size) }
+    }
   }
+}
+
+fn sets(first: Int, count: Size) -> List<Op> { List.filled_by(count, at => Op.set(first + at)) }
+
+fn kept(log: [Op], from: Int, to: Int) -> List<Survivor> {
+  List.filled_by(to - from, at => Survivor { op: log[from + at], replaces: [from + at] })
 }
 
 fn loads(last_sets: [Int]) -> Case {

@@ -7,3 +7,5 @@ compacts() { timeout 30 tmp/journal "$@"; }
 
 compacts reversed_loads 2 8
 compacts loads 250000 8
+compacts truncate 100000
+compacts blocked_truncate 100000
