@@ -81,12 +81,12 @@ pub fn Agenda.block(edit self, task: Task, blocker: Id) {
   @status(blocker).blocks.push(task)
 }
 
-// Whether the pair is known to be unable to meet. If each such pair walked to its blockers again,
-// they'd take cubic time.
-pub fn Agenda.keeps_apart(self, earlier: Id, later: Id, order: Order) -> Bool {
-  @side(Task { id: earlier, direction: :forward }).blocker is some(first)
-    and @side(Task { id: later, direction: :backward }).blocker is some(second)
-    and not order.is_before(second, first)
+pub fn Agenda.blocker(self, task: Task) -> Id? { @side(task).blocker }
+
+// Whether this entry is known to be blocked before it gets past the other. If each pair that can't
+// meet walked to its blockers again, they'd take cubic time.
+pub fn Agenda.cannot_pass(self, id: Id, other: Id, order: Order) -> Bool {
+  @blocker(Task { id, direction: :forward }) is some(first) and not order.is_before(other, first)
 }
 
 fn Agenda.status(self, id: Id) -> edit Status {

@@ -12,6 +12,8 @@ pub data Approach {
   // How far the one that's moving has got.
   reached: Id,
   blocker: Id? = none,
+  // Whether the blocker is only remembered, and the later one hasn't yet been back to it.
+  is_trial: Bool = false,
 }
 
 pub type Progress =
@@ -21,6 +23,12 @@ pub type Progress =
 
 pub fn Approach.new(earlier: Id, later: Id) -> Approach {
   Approach { earlier, later, reached: later }
+}
+
+// First sees whether the earlier one can pass an entry that the later one is known not to. If it
+// can't, that saves the later one a walk which may be long, and which it has made before.
+pub fn Approach.trial(earlier: Id, later: Id, blocker: Id) -> Approach {
+  Approach { earlier, later, reached: earlier, blocker, is_trial: true }
 }
 
 // Calls `commutes` at most once.
@@ -49,8 +57,14 @@ pub fn Approach.step<Op: Owned, K: Key + Copy + Owned>(
   }
 
   if @blocker is some(blocker) {
-    next = log.next_related(@earlier, @reached, :forward) else return :meets_after(blocker)
-    if log.order.is_before(blocker, next) { return :meets_after(blocker) }
+    passed: Progress = if @is_trial {
+      :under_way(Approach(@earlier, @later))
+    } else {
+      :meets_after(blocker)
+    }
+
+    next = log.next_related(@earlier, @reached, :forward) else return passed
+    if log.order.is_before(blocker, next) or not log.order.is_before(next, @later) { return passed }
     if not rules.rules.ask_commutes(log.op(@earlier), log.op(next)) {
       return :blocked(next, blocker)
     }
@@ -79,9 +93,10 @@ pub spec fn Approach.is_sound<Op: Owned, K: Key + Copy + Owned>(
   log.is_keyed_by(rules)
     and log.relates(@earlier, @later)
     and if @blocker is some(blocker) {
-      @can_close_in(log, rules, ids.rank(@reached), ids.rank(blocker) + 1)
+      right = if @is_trial { ids.rank(@later) } else { ids.rank(blocker) + 1 }
+      @can_close_in(log, rules, ids.rank(@reached), right)
     } else {
-      @can_close_in(log, rules, ids.rank(@earlier), ids.rank(@reached))
+      not @is_trial and @can_close_in(log, rules, ids.rank(@earlier), ids.rank(@reached))
     }
 }
 
@@ -104,6 +119,8 @@ pub spec fn Approach.can_close_in<Op: Owned, K: Key + Copy + Owned>(
 pub spec fn Approach.trades_left(self, ids: Chain) -> Int {
   if @blocker is none {
     ids.ids.size + 2 + ids.rank(@reached)
+  } else if @is_trial {
+    3 * ids.ids.size + 2 - ids.rank(@reached)
   } else {
     ids.ids.size - ids.rank(@reached)
   }

@@ -9,13 +9,15 @@ fn combine(_earlier: Text, _later: Text) -> Text? { none }
 fn commutes(_earlier: Text, later: Text) -> Bool { later.has('!') }
 
 // Brings the first and the last together. Each operation's id is its index.
-fn outcome(ops: [Str]) -> Progress {
+fn outcome(ops: [Str], known_blocker: Id? = none) -> Progress {
   var log = KeyedLog<Text, u8>.new()
   for index, op in ops {
     _ = log.insert(log.order.chain.last, Entry { op, originals: [index] }, keys(op))
   }
 
-  var progress = Progress.under_way(Approach(0, ops.size - 1))
+  last = ops.size - 1
+  start = if known_blocker is some(id) { Approach.trial(0, last, id) } else { Approach(0, last) }
+  var progress = Progress.under_way(start)
   while progress is :under_way(approach) {
     progress = approach.step(log, KeyedRules { rules: Rules { cancels, combine, commutes }, keys })
   }
@@ -37,4 +39,10 @@ test "they're kept apart only if the earlier one's blocker comes no later than t
   expect outcome(["ab", "a", "c", "bc"]) == :blocked(1, 2)
   expect outcome(["ab", "b", "bc"]) == :blocked(1, 1)
   expect outcome(["ab", "c", "a", "bc"]) == :meets_after(1)
+}
+
+test "a remembered blocker can keep a pair apart, but doesn't decide where it meets" {
+  expect outcome(["ab", "a", "c", "bc"], known_blocker: 2) == :blocked(1, 2)
+  expect outcome(["a", "b", "b", "ab"], known_blocker: 1) == :meets_after(2)
+  expect outcome(["a", "b", "ab", "ab"], known_blocker: 1) == :blocked(2, 2)
 }

@@ -231,12 +231,17 @@ fn KeyedStretch.try_next(edit self, search: Search, rules: KeyedRules<Op, K>, re
 
   (earlier, later) = if direction is :backward { (other, id) } else { (id, other) }
   if rules.rules.merge(@log.op(earlier), @log.op(later)) is none { return }
-  if @agenda.keeps_apart(earlier, later, @log.order) { return }
-  if distance.is_within(@log, earlier, later, reach) {
-    @approach = Approach(earlier, later)
+  (forward, backward) =
+    (Task { id: earlier, direction: :forward }, Task { id: later, direction: :backward })
+  known = @agenda.blocker(backward)
+  if known is some(blocker) and @agenda.cannot_pass(earlier, blocker, @log.order) { return }
+  if not distance.is_within(@log, earlier, later, reach) {
+    @agenda.cut_short(forward)
+    @agenda.cut_short(backward)
+  } else if known is some(blocker) and @agenda.blocker(forward) is none {
+    @approach = Approach.trial(earlier, later, blocker)
   } else {
-    @agenda.cut_short(Task { id: earlier, direction: :forward })
-    @agenda.cut_short(Task { id: later, direction: :backward })
+    @approach = Approach(earlier, later)
   }
 }
 
@@ -265,6 +270,9 @@ fn KeyedStretch.bring_closer(
   Approach { earlier, later, .. } = approach
   @approach = none
   match approach.step(@log, rules) {
+    :under_way(Approach { blocker: some(second), .. })
+      if @agenda.cannot_pass(earlier, second, @log.order) =>
+        @agenda.block(Task { id: later, direction: :backward }, second)
     :under_way(closer) => @approach = closer
     :blocked(first, second) => {
       @agenda.block(Task { id: earlier, direction: :forward }, first)
