@@ -9,3 +9,6 @@ compacts reversed_loads 2 8
 compacts loads 250000 8
 compacts truncate 100000
 compacts blocked_truncate 100000
+compacts opening_clear 1000000
+compacts emptied 100000
+compacts paused 100000
