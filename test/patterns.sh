@@ -1,0 +1,5 @@
+#!/bin/sh
+# Checks how the work grows with keys, for logs and rules that are drawn at random.
+set -e
+stet build bench/patterns.stet -o tmp/patterns
+timeout 300 tmp/patterns 1 600
