@@ -2,7 +2,7 @@
 //
 // Each operation in turn enters the log, and searches the related ones before it for a partner.
 // A combined operation searches on both sides, and so may free more merges by its new keys.
-import ./agenda { Agenda, Task }
+import ./agenda { Agenda, Reason, Task }
 import ./approach { Approach }
 import ./chain { Id }
 import ./distance
@@ -32,8 +32,9 @@ pub type KeyedStretch<Op: Owned, K: Key + Copy + Owned> {
   approach: Approach? = none,
 }
 
-// The entries as far as `reached` have been tried.
-data Search { task: Task, reached: Id, reach_left: Int }
+// The entries as far as `reached` have been tried. `trades` counts the steps of the latest
+// approach.
+data Search { task: Task, reason: Reason, reached: Id, tried: Int = 0, trades: Int = 0 }
 
 pub fn KeyedStretch.new(take part: Stretch<Op>) -> KeyedStretch<Op, K> {
   claim identical(result.contents(), part.contents()), result.end == part.end, result.is_unstarted()
@@ -72,10 +73,10 @@ pub fn KeyedStretch.step(edit self, rules: KeyedRules<Op, K>, reach: Reach) {
   } else if @search is some(search) {
     @try_next(search, rules, reach)
   } else if @agenda.has_urgent() or @ahead.is_empty() {
-    if @agenda.pop() is some(task) { @start_search(task, reach) }
+    if @agenda.pop() is some((task, reason)) { @search = Search { task, reason, reached: task.id } }
   } else if @ahead.pop_front() is some(entry) {
     id = @enter(@log.order.chain.last, entry, rules)
-    @start_search(Task { id, direction: :backward }, reach)
+    @search = Search { task: Task { id, direction: :backward }, reason: :first, reached: id }
     prove identical(@contents(), (old self).contents())
   }
 }
@@ -197,10 +198,6 @@ fn KeyedStretch.enter(
   id
 }
 
-fn KeyedStretch.start_search(edit self, task: Task, reach: Reach) {
-  @search = Search { task, reached: task.id, reach_left: reach }
-}
-
 // The search goes on past a blocker, since an entry beyond that may be able to come to this one.
 fn KeyedStretch.try_next(edit self, search: Search, rules: KeyedRules<Op, K>, reach: Reach) {
   require @search == search, @approach is none
@@ -225,9 +222,14 @@ fn KeyedStretch.try_next(edit self, search: Search, rules: KeyedRules<Op, K>, re
 
   Task { id, direction } = search.task
   @search = none
+  if search.reason.earns { @agenda.earn() }
   other = @log.next_related(id, search.reached, direction) else return
-  if search.reach_left <= 0 { return @agenda.cut_short(search.task) }
-  @search = Search { ..search, reached: other, reach_left: search.reach_left - 1 }
+  if search.tried >= reach { return @agenda.cut_short(search.task) }
+  if not search.reason.earns and not @agenda.pays_to_go_on(search.tried, search.reason) {
+    return @agenda.postpone(search.task)
+  }
+
+  @search = Search { ..search, reached: other, tried: search.tried + 1, trades: 0 }
 
   (earlier, later) = if direction is :backward { (other, id) } else { (id, other) }
   if rules.rules.merge(@log.op(earlier), @log.op(later)) is none { return }
@@ -273,7 +275,7 @@ fn KeyedStretch.bring_closer(
     :under_way(Approach { blocker: some(second), .. })
       if @agenda.cannot_pass(earlier, second, @log.order) =>
         @agenda.block(Task { id: later, direction: :backward }, second)
-    :under_way(closer) => @approach = closer
+    :under_way(closer) => if @pays_for_trade() { @approach = closer }
     :blocked(first, second) => {
       @agenda.block(Task { id: earlier, direction: :forward }, first)
       @agenda.block(Task { id: later, direction: :backward }, second)
@@ -284,6 +286,19 @@ fn KeyedStretch.bring_closer(
       @meet(earlier, point, later, merged, rules, reach)
     }
   }
+}
+
+// Whether an approach may go on. If not, the search that found the pair is postponed.
+fn KeyedStretch.pays_for_trade(edit self) -> Bool {
+  var search = @search.take() else return true
+  if not @agenda.pays_to_go_on(search.trades, search.reason) {
+    @agenda.postpone(search.task)
+    return false
+  }
+
+  search.trades += 1
+  @search = search
+  true
 }
 
 // Merges the pair, and schedules the searches for any merges that this frees.
@@ -302,6 +317,7 @@ fn KeyedStretch.meet(
   }
 
   first_between = @log.order.chain.neighbor(earlier, :forward)
+  last_between = @log.order.chain.neighbor(later, :backward)
   following = @log.order.chain.neighbor(later, :forward)
   var lost_everything = [earlier, later].count(id => @log.touches_everything(id))
   if @agenda.has_cut_short {
@@ -311,17 +327,20 @@ fn KeyedStretch.meet(
   @agenda.remove_entry(earlier)
   @agenda.remove_entry(later)
 
-  @search = none
+  was_forward = @search.take()?.task.direction == :forward
   if @replace_pair(earlier, point, later, merged, rules) is some(id) {
     if @log.touches_everything(id) { lost_everything -= 1 }
-    @agenda.schedule(Task { id, direction: :forward })
-    task = Task { id, direction: :backward }
-    @agenda.schedule(task)
+    (forward, backward) = (Task { id, direction: :forward }, Task { id, direction: :backward })
+    @agenda.schedule(forward)
+    @agenda.schedule(backward)
 
-    // It looks first beyond those that the earlier one passed. If one that absorbs many went back
-    // over them after each, it would take quadratic time.
-    if point != earlier and first_between is some(reached) {
-      @search = Search { task, reached, reach_left: reach }
+    // It looks first beyond those that its partner passed. If one that absorbs many went over them
+    // again after each, it would take quadratic time.
+    if was_forward and @agenda.has_ever_postponed() {
+      reached = if last_between is some(passed) and passed != point { passed } else { id }
+      @search = Search { task: forward, reason: :again, reached }
+    } else if point != earlier and first_between is some(reached) {
+      @search = Search { task: backward, reason: :again, reached }
     }
   }
 
@@ -475,7 +494,7 @@ pub spec fn KeyedStretch.work_left(self) -> Work {
   Work {
     entries: @contents().entries.size,
     rechecks: @ahead.size,
-    searches: @agenda.size(),
+    searches: @agenda.weight() + if @search is some(search) { search.reason.weight() } else { 0 },
     pairs: if @search is some(search) {
       if search.task.direction is :backward {
         ids.rank(search.reached) + 2

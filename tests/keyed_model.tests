@@ -241,6 +241,61 @@ test "nor is one missed at any one step, whichever position is protected then" (
   }
 }
 
+// Work is only postponed where a few operations are related to far more than the rest. So here each
+// sort of operation has many copies, which behave alike and have keys of their own. The first few
+// sorts touch everything instead, and sort 0 absorbs the last, which overdraws the allowance.
+fn wide_case(seed: u64) -> Case {
+  var rng = random.new(seed)
+  (sorts, wide_sorts, copies) = (7, 3, 20)
+  (merging_odds, commuting_share) = (4 + rng.below(12), rng.below(4))
+  answers = List.filled_by(sorts * sorts, _ => (rng.below(merging_odds), rng.below(sorts)))
+  commuting = List.filled_by(sorts * sorts, _ => rng.below(4) < commuting_share)
+  kinds = sorts * copies
+  sorts_of = List.filled_by(kinds * kinds, pair => pair / kinds % sorts * sorts + pair % sorts)
+  world = World {
+    keys: List.filled_by(kinds, kind => match kind % sorts {
+      0..=2 => Keys<Int>.everything
+      3..=5 => Keys<Int>.only([kind / sorts])
+      else => Keys<Int>.only([])
+    }),
+    merging: List.filled_by(kinds * kinds, pair => match answers[sorts_of[pair]] {
+      _ if sorts_of[pair] == sorts - 1 => Answer.combines(0)
+      (0, _) => Answer.cancels
+      (1 | 2, sort) => Answer.combines(pair % kinds / sorts * sorts + sort)
+      else => Answer.neither
+    }),
+    commuting: sorts_of.map(pair => commuting[pair]),
+  }
+
+  var drawn = List<Int>()
+  for _ in 0..4 + rng.below(3) {
+    sort = wide_sorts + rng.below(sorts - wide_sorts)
+    drawn.append(List.filled_by(copies, number => number * sorts + sort))
+    drawn.append(List.filled_by(rng.below(3), _ => rng.below(wide_sorts)))
+    if rng.below(3) == 0 {
+      drawn.append(List.filled(copies, sorts - 1) + [rng.below(sorts)])
+    }
+  }
+
+  log = List.filled_by(drawn.size, index => Op { kind: drawn[index], made_from: [index] })
+  reach = if rng.below(2) == 0 { any_distance } else { 1 + rng.below(80) }
+  Case { world, log, protected: [], reach }
+}
+
+test "no merge is missed because work was postponed, with pauses or without" (seed: u64) {
+  case = wide_case(seed)
+  expect case.merges(outcome_of(case.compacted())).is_empty()
+
+  var rng = random.new(~seed)
+  var compactor = KeyedCompactor.new(case.log, [], case.rules(), keys(case.world, _), case.reach)
+  while not compactor.is_done() {
+    compactor.advance(rng.below(2000))
+    compactor.protect(rng.below(case.log.size + 1)) catch PositionCrossed(_) {}
+  }
+
+  expect case.merges(outcome_of(compactor.into_result())).is_empty()
+}
+
 // Random cases seldom have this. 7 cancels 1, which lets 3 go back past 2 and absorb 0. Only then
 // are 2 and 6 within reach.
 test "a pair comes within reach when one that touches everything moves out from between them" {
