@@ -7,6 +7,8 @@ type Op =
   | set(Int)        // A key below 0 is in table B, and the others are in table A.
   | load(Int, Int)  // Copies the second to the first.
   | delete(Int)
+  | note
+  | sort
   | clear
   | snapshot
   | truncate  // Empties table A.
@@ -15,6 +17,7 @@ type Shape =
   | opening_clear  // Then ten operations for each key, at random, of which one in ten is a delete.
   | emptied        // A clear, and then each key is set, and then each is deleted.
   | paused         // The same, but a position is protected half way through the deletes.
+  | sorts          // Each is followed by a note, and a clear absorbs them all.
   | loads          // Many read one key, and are freed to merge in a random order.
   | reversed_loads
   | truncate          // It passes all of table B, and absorbs all of table A.
@@ -24,7 +27,8 @@ fn keys(op: Op) -> Keys<Int> {
   match op {
     :set(key) | :delete(key) => :only([key])
     :load(key, source) => :only([key, source])
-    :clear | :snapshot | :truncate => :everything
+    :note => :only([])
+    :sort | :clear | :snapshot | :truncate => :everything
   }
 }
 
@@ -34,7 +38,7 @@ fn combine(earlier: Op, later: Op) -> Op? {
   match (earlier, later) {
     (:set(written) | :delete(written) | :load(written, _), :set(key) | :delete(key))
       if written == key => later
-    (:set(_) | :delete(_), :clear) => later
+    (:set(_) | :delete(_) | :sort, :clear) => later
     (:clear, :delete(_)) => earlier
     (:set(key), :truncate) if key >= 0 => later
     else => none
@@ -42,7 +46,11 @@ fn combine(earlier: Op, later: Op) -> Op? {
 }
 
 fn commutes(earlier: Op, later: Op) -> Bool {
-  earlier is :set(key) and key < 0 and later is :truncate
+  match (earlier, later) {
+    (:set(key), :truncate) => key < 0
+    (:note, :clear) => true
+    else => false
+  }
 }
 
 // Each protected position is listed with its new place.
@@ -71,6 +79,12 @@ fn case_of(shape: Shape, count: Size) -> Case {
       case.log.append(deletes(1 + half, count - half))
       case.answer.append(kept(case.log, position, case.log.size))
       case
+    }
+    :sorts => {
+      log = List.filled_by(2 * count, at => if at % 2 == 0 { Op.sort } else { Op.note }) + [:clear]
+      clear = Survivor { op: :clear, replaces: List.filled_by(count + 1, at => 2 * at) }
+      notes = List.filled_by(count, at => Survivor { op: :note, replaces: [2 * at + 1] })
+      Case { log, answer: [clear] + notes }
     }
     :loads => {
       var last_sets = List.filled_by(count, at => at + 1)

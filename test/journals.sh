@@ -12,3 +12,4 @@ compacts blocked_truncate 100000
 compacts opening_clear 1000000
 compacts emptied 100000
 compacts paused 100000
+compacts sorts 200000 8
