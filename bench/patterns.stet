@@ -1,12 +1,12 @@
 // Draws long logs that repeat a few patterns, and rules for them at random, and fails if the work
-// on one grows faster than it should with keys. Usage: patterns FIRST_SEED LAST_SEED
-import compaction { KeyedCompactor, Keys, Rules }
+// on one grows faster than it should with keys. Usage: patterns CHECK FIRST_SEED LAST_SEED
+import compaction { KeyedCompactor, Keys, Reach, Rules, any_distance }
 import random
 
 // Operations of different kinds may have the same number, and so the same key.
 data Op { kind: Int, number: Int }
 
-type Touches = no_key | first_key | second_key | both_keys | everything
+type Touches = no_key | first_key | second_key | both_keys | shared_key | everything
 type Answer = cancels | combines(Int) | neither
 
 // `touches` has an item for each kind, and the others have one for each pair of kinds.
@@ -18,6 +18,7 @@ fn keys(world: World, op: Op) -> Keys<Int> {
     :first_key => :only([2 * op.number])
     :second_key => :only([2 * op.number + 1])
     :both_keys => :only([2 * op.number, 2 * op.number + 1])
+    :shared_key => :only([2 * op.number, -1])
     :everything => :everything
   }
 }
@@ -90,14 +91,14 @@ fn log_of(parts: [Part], count: Size) -> List<Op> {
   log
 }
 
-fn World.compactor(self, log: List<Op>) -> KeyedCompactor<Op, Int> {
+fn World.compactor(self, log: List<Op>, reach: Reach) -> KeyedCompactor<Op, Int> {
   rules = Rules {
     cancels: cancels(self, _, _),
     combine: combine(self, _, _),
     commutes: commutes(self, _, _),
   }
 
-  KeyedCompactor.new(log, [], rules, keys(self, _))
+  KeyedCompactor.new(log, [], rules, keys(self, _), reach)
 }
 
 // Few operations touch everything, and few share a key, so the steps should be linear with no
@@ -106,21 +107,47 @@ fn takes_few_steps(seed: u64) -> Bool {
   var rng = random.new(seed)
   world = random_world(edit rng)
   log = log_of(random_parts(edit rng, wide_kinds), 4000)
-  var compactor = world.compactor(log)
+  var compactor = world.compactor(log, any_distance)
   compactor.advance(200 * log.size)
   compactor.is_done()
 }
 
+// With a reach, any number may touch everything or share a key. This goes by the clock, so that it
+// sees the work inside a step. One slow run may be the machine's fault, so it takes three to fail.
+fn takes_linear_time(seed: u64) -> Bool {
+  var rng = random.new(~seed), world = random_world(edit rng)
+  if rng.below(2) == 0 { world.touches[kinds - 1] = :shared_key }
+  parts = random_parts(edit rng, 0)
+  [500, 1000, 2000].any(count => {
+    world.time_for(log_of(parts, 16 * count)) < world.time_for(log_of(parts, count)) * 64 + 10ms
+  })
+}
+
+fn World.time_for(self, log: List<Op>) -> Duration {
+  var compactor = @compactor(log, 8)
+  start = Clock.monotonic()
+  while not compactor.is_done() { compactor.advance(1000) }
+  Clock.monotonic() - start
+}
+
+type Check = steps | time
+
+fn arguments(args: [Text]) -> (Check, u64, u64)? {
+  [check, first, last] = args else return none
+  (try Check.from_name(check), try first.to_u64(), try last.to_u64())
+}
+
 fn main() -> u8 {
-  [first, last] = Env.args().filter_map(arg => arg.to_u64()) else {
-    Log.line("usage: patterns FIRST_SEED LAST_SEED")
+  (check, first, last) = arguments(Env.args().map(arg => "{arg}")) else {
+    Log.line("usage: patterns steps|time FIRST_SEED LAST_SEED")
     return 2
   }
 
   var status: u8 = 0
   for seed in first..=last {
-    if not takes_few_steps(seed) {
-      Console.print("seed {seed} takes too many steps")
+    is_quick = if check is :steps { takes_few_steps(seed) } else { takes_linear_time(seed) }
+    if not is_quick {
+      Console.print("seed {seed} fails the check of its {check.name}")
       status = 1
     }
   }
