@@ -47,6 +47,8 @@ pub type Agenda {
   postponed: Deque<Task> = Deque(),
   turns_given: Int = 0,
   turns_taken: Int = 0,
+  // The entries where a sweep has been postponed, which is until there's no task left.
+  pub readonly sweeps: Set<Id> = Set(),
   allowance: i128 = 0,
   // Whether the reach has ever mattered.
   pub readonly has_cut_short: Bool = false,
@@ -60,6 +62,7 @@ pub fn Agenda.add_entry(edit self, id: Id) {
 
 // Forgets an entry that has merged. Those that it blocked will search again.
 pub fn Agenda.remove_entry(edit self, id: Id) {
+  if not @sweeps.is_empty() { _ = @sweeps.swap_remove(id) }
   var is_paid_for = true
   for done, task in replace(edit @status(id), Status {}).blocks {
     is_paid_for = is_paid_for and @pays_to_go_on(done, :again)
@@ -110,14 +113,22 @@ pub fn Agenda.defer_if_cut_short(edit self, task: Task) {
   if replace(edit @side(task).is_cut_short, false) { @defer(task) }
 }
 
-pub fn Agenda.is_due(self, id: Id) -> Bool { @status(id).sides.any(side => side.is_due) }
+pub fn Agenda.postpone_sweep(edit self, first: Id) { _ = @sweeps.add(first) }
+
+pub fn Agenda.clear_sweeps(edit self) { @sweeps = Set() }
+
+pub fn Agenda.is_due(self, id: Id) -> Bool {
+  @status(id).sides.any(side => side.is_due) or @sweeps.has(id)
+}
 
 // Whether there's a task to do before another entry enters the log.
 pub fn Agenda.has_urgent(self) -> Bool { not @urgent.is_empty() or @can_catch_up() }
 
-pub fn Agenda.is_empty(self) -> Bool {
-  @urgent.is_empty() and @deferred.is_empty() and @postponed.is_empty()
+pub fn Agenda.has_task(self) -> Bool {
+  not (@urgent.is_empty() and @deferred.is_empty() and @postponed.is_empty())
 }
+
+pub fn Agenda.is_empty(self) -> Bool { not @has_task() and @sweeps.is_empty() }
 
 // Takes one task off the agenda, and returns it if it's still due.
 pub fn Agenda.pop(edit self) -> (Task, Reason)? {

@@ -1,5 +1,5 @@
 // How far apart a pair is when there are keys, and which pairs a merge brings closer together.
-import ./agenda { Agenda, Task }
+import ./agenda { Agenda, Reason, Task }
 import ./chain { Direction, Id }
 import ./keyed_log { KeyedLog }
 import ./stretch { Reach }
@@ -36,6 +36,11 @@ pub fn before_merge<Op: Owned, K: Key + Copy + Owned>(
   reach: Reach,
 ) {
   for leaving in [earlier, later] {
+    // A sweep that was to start here starts at the next entry instead.
+    if waiting.sweeps.has(leaving) and log.order.chain.neighbor(leaving, :forward) is some(next) {
+      waiting.postpone_sweep(next)
+    }
+
     for direction in Direction.all {
       for id in log.nearest_by_key(leaving, direction.opposite(), reach) {
         waiting.defer_if_cut_short(Task { id, direction })
@@ -56,18 +61,33 @@ pub fn before_merge<Op: Owned, K: Key + Copy + Owned>(
 
 // A merge just before `first` has left fewer entries that touch everything. That brings closer
 // every pair that's on both sides of it, but not enough if `reach` such entries are still between
-// them.
-pub fn after_losing_everything<Op: Owned, K: Key + Copy + Owned>(
+// them. This schedules their searches, as far as the next sweep that has been postponed.
+pub fn sweep<Op: Owned, K: Key + Copy + Owned>(
   edit waiting: Agenda,
   log: KeyedLog<Op, K>,
   first: Id,
   reach: Reach,
+  reason: Reason,
 ) {
   var id = first, left: Int = reach
-  for _ in 0..log.order.chain.id_limit() {
+  for done in 0..log.order.chain.id_limit() {
+    if not waiting.pays_to_go_on(done, reason) { return waiting.postpone_sweep(id) }
     waiting.defer(Task { id, direction: :backward })
     if log.touches_everything(id) { left -= 1 }
     if left <= 0 { return }
     id = log.order.chain.neighbor(id, :forward) else return
+    if waiting.sweeps.has(id) { return }
   }
+}
+
+// Each stops where the next starts, so together they go over the log once at most.
+pub fn do_postponed_sweeps<Op: Owned, K: Key + Copy + Owned>(
+  edit waiting: Agenda,
+  log: KeyedLog<Op, K>,
+  reach: Reach,
+) {
+  claim waiting.sweeps.is_empty()
+
+  for first in waiting.sweeps.keys() { sweep(edit waiting, log, first, reach, :last_resort) }
+  waiting.clear_sweeps()
 }

@@ -72,12 +72,14 @@ pub fn KeyedStretch.step(edit self, rules: KeyedRules<Op, K>, reach: Reach) {
     @bring_closer(approach, rules, reach)
   } else if @search is some(search) {
     @try_next(search, rules, reach)
-  } else if @agenda.has_urgent() or @ahead.is_empty() {
+  } else if @agenda.has_urgent() or (@ahead.is_empty() and @agenda.has_task()) {
     if @agenda.pop() is some((task, reason)) { @search = Search { task, reason, reached: task.id } }
   } else if @ahead.pop_front() is some(entry) {
     id = @enter(@log.order.chain.last, entry, rules)
     @search = Search { task: Task { id, direction: :backward }, reason: :first, reached: id }
     prove identical(@contents(), (old self).contents())
+  } else {
+    distance.do_postponed_sweeps(edit @agenda, @log, reach)
   }
 }
 
@@ -345,7 +347,7 @@ fn KeyedStretch.meet(
   }
 
   if @agenda.has_cut_short and lost_everything > 0 and following is some(first) {
-    distance.after_losing_everything(edit @agenda, @log, first, reach)
+    distance.sweep(edit @agenda, @log, first, reach, :again)
   }
 }
 
@@ -488,12 +490,12 @@ spec fn KeyedStretch.may_meet(
     )
 }
 
-// Here `rechecks` counts the entries that have yet to enter the log.
+// Here `rechecks` counts the entries that have yet to enter the log, and one for any sweeps.
 pub spec fn KeyedStretch.work_left(self) -> Work {
   ids = @log.order.chain
   Work {
     entries: @contents().entries.size,
-    rechecks: @ahead.size,
+    rechecks: @ahead.size + if @agenda.sweeps.is_empty() { 0 } else { 1 },
     searches: @agenda.weight() + if @search is some(search) { search.reason.weight() } else { 0 },
     pairs: if @search is some(search) {
       if search.task.direction is :backward {

@@ -114,6 +114,7 @@ fn takes_few_steps(seed: u64) -> Bool {
 
 // With a reach, any number may touch everything or share a key. This goes by the clock, so that it
 // sees the work inside a step. One slow run may be the machine's fault, so it takes three to fail.
+// A few seeds in a thousand, such as 392, draw a kind of log that README.md says is still slow.
 fn takes_linear_time(seed: u64) -> Bool {
   var rng = random.new(~seed), world = random_world(edit rng)
   if rng.below(2) == 0 { world.touches[kinds - 1] = :shared_key }

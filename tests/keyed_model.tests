@@ -282,8 +282,35 @@ fn wide_case(seed: u64) -> Case {
   Case { world, log, protected: [], reach }
 }
 
+// Kind 0 touches everything, and absorbs the one before it. Each such merge brings a few of the
+// last run within reach of their partners, which then leave room for another.
+fn closing_case(seed: u64) -> Case {
+  var rng = random.new(seed)
+  kinds = 80
+  world = World {
+    keys: List.filled_by(kinds, kind => if kind == 0 {
+      Keys<Int>.everything
+    } else {
+      :only([kind])
+    }),
+    merging: List.filled_by(kinds * kinds, pair => if pair / kinds == pair % kinds {
+      Answer.combines(pair % kinds)
+    } else {
+      Answer.neither
+    }),
+    commuting: List.filled_by(kinds * kinds, pair => pair % kinds == 0),
+  }
+
+  var last_run = List.filled_by(kinds - 1, at => at + 1)
+  var drawn = last_run.flat_map(kind => [0, kind])
+  rng.shuffle(edit last_run)
+  drawn.append(last_run)
+  log = List.filled_by(drawn.size, index => Op { kind: drawn[index], made_from: [index] })
+  Case { world, log, protected: [], reach: 2 + rng.below(3) }
+}
+
 test "no merge is missed because work was postponed, with pauses or without" (seed: u64) {
-  case = wide_case(seed)
+  case = if each(true, false) { wide_case(seed) } else { closing_case(seed) }
   expect case.merges(outcome_of(case.compacted())).is_empty()
 
   var rng = random.new(~seed)
