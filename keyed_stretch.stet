@@ -382,6 +382,14 @@ fn KeyedStretch.replace_pair(
     }
   }
 
+  claim if is_safe and result is some(made) {
+    every id: Id {
+      if ids.rank(point) < ids.rank(id) < ids.rank(later) {
+        0 <= @log.order.chain.rank(made) < @log.order.chain.rank(id)
+      }
+    }
+  }
+
   previous = if point == earlier { @log.order.chain.neighbor(earlier, :backward) } else { point }
   spec meeting = @meeting(earlier, point, later)
   second = @log.remove(later)
