@@ -29,8 +29,6 @@ data Side {
   // Whether it may have a partner that was out of reach.
   is_cut_short: Bool = false,
   is_due: Bool = false,
-  // If it's postponed, the turn that it was given.
-  turn: Int = 0,
 }
 
 data Status { sides: [Side; 2] = [Side {}, Side {}], blocks: List<Task> = [] }
@@ -43,10 +41,9 @@ pub type Agenda {
   // Searches that may now reach further. Most find nothing, and many merges would ask for the same
   // ones, so they wait until there's nothing else to do.
   deferred: Deque<Task> = Deque(),
-  // Each has the turn after the one before it. One whose side has another turn is out of date.
+  // A task that's here more than once waits for its last turn, so that others can go before it.
   postponed: Deque<Task> = Deque(),
-  turns_given: Int = 0,
-  turns_taken: Int = 0,
+  turns_left: Map<Task, Int> = Map(),
   // The entries where a sweep has been postponed, which is until there's no task left.
   pub readonly sweeps: Set<Id> = Set(),
   allowance: i128 = 0,
@@ -86,12 +83,11 @@ pub fn Agenda.pays_to_go_on(edit self, done: Int, reason: Reason) -> Bool {
   true
 }
 
-pub fn Agenda.has_ever_postponed(self) -> Bool { @turns_given > 0 }
+pub fn Agenda.has_ever_postponed(self) -> Bool { not @turns_left.is_empty() }
 
 pub fn Agenda.postpone(edit self, task: Task) {
-  @turns_given += 1
   @side(task).is_due = true
-  @side(task).turn = @turns_given
+  @turns_left.get_or_insert(task, 0) += 1
   @postponed.push_back(task)
 }
 
@@ -137,8 +133,9 @@ pub fn Agenda.pop(edit self) -> (Task, Reason)? {
 
   reason: Reason = if @can_catch_up() { :catching_up } else { :last_resort }
   task = try @postponed.pop_front()
-  @turns_taken += 1
-  if @side(task).turn == @turns_taken { @if_due(task, reason) } else { none }
+  edit left = @turns_left.get_or_insert(task, 0)
+  left -= 1
+  if left == 0 { @if_due(task, reason) } else { none }
 }
 
 fn Agenda.if_due(edit self, task: Task, reason: Reason) -> (Task, Reason)? {

@@ -93,7 +93,7 @@ fn Lane.block(self, block: Size) -> edit List<Id> {
 }
 
 // The place that divides the ids which lie beyond `from` from the rest.
-fn Lane.boundary(self, from: Id, direction: Direction, order: Order) -> Place {
+inline fn Lane.boundary(self, from: Id, direction: Direction, order: Order) -> Place {
   spec limit = order.chain.rank(from) + if direction is :forward { 1 } else { 0 }
 
   claim result.block <= @earlier.size, result.at <= @block(result.block).size
