@@ -1,11 +1,7 @@
 # Notes
 
 ## Open questions about the spec
-- **Is it right to refuse a position that a merge has already crossed?** The ticket lets me protect
-  any position at any time, and only names those outside the log as refused. But once `add a 1, add a
-  2` has become `add a 3`, no place in the log has the state at position 1, so accepting it would break
-  rules 1 and 2. It's refused, with `PositionCrossed`. Undoing the merge instead would make every
-  program keep its originals, and would reopen finished work.
+None.
 
 ## Rules that must always hold
 These hold with keys and without.
@@ -26,6 +22,10 @@ These hold with keys and without.
 10. If a position is refused, the work goes on as if I had never asked.
 11. A program that never adds a position pays nothing for being able to. Its operations needn't be
     copyable, and it gets the same answers in the same time.
+12. A position that a merge has already crossed is refused, and no merge is undone.
+13. If my program has no claims of its own, the package's claims don't keep it from being released,
+    whatever type my operations and keys have.
+14. Wherever README.md says that a reach makes the time linear, it does. No merge is given up for speed.
 
 ## Other rules that a user would notice
 - Bounded steps are a budget that the caller sets and can resume.
@@ -48,4 +48,4 @@ These hold with keys and without.
 - With keys, a pair's distance is one plus the entries now between them that are related to either.
 - A merge has crossed a position if an entry or a canceled group has originals on both sides of it.
   A pair that's only being tried hasn't, and is given up when a position is protected between them.
-- Adding a position undoes no merge. It needn't give the same log as giving it at the start would have.
+- Adding a position needn't give the same log as giving it at the start would have.

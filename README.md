@@ -68,8 +68,9 @@ Originals are named by their index in the log that you gave.
 By default, an operation is tried with all those before it, back to the last protected position. That
 takes quadratic time if many survive for a while, even if none can trade places. It can take cubic
 time or more if each merge clears the way for the next, and the pairs are far apart. So for a long
-log, or one that you don't trust, pass a `reach`, which is how many places apart a pair may be. Time
-is then linear in the log's size, and pairs that stay further apart aren't merged.
+log, or one that you don't trust, pass a `reach`, which is how many places apart a pair may be. Pairs
+that stay further apart aren't merged. Without keys, time is then linear in the log's size. With keys
+it isn't always: see "When a reach bounds the time with keys".
 
 A `Compactor` takes the same arguments, and works in steps. A step calls each rule at most once. You
 can stop after any step, and get a log that's correct but may be longer.
@@ -111,8 +112,8 @@ fn main() {
   original log until it gets to a position that's protected, or can be. The end always is.
 - A position outside the log fails with `PositionOutOfRange`.
 - Nothing changes if it fails, or if the position is the start, the end or already protected.
-- It may go over the whole log. With a million operations that takes under 0.1 s, or 0.2 s with keys,
-  which is about as long as `new` and `into_result` take. bench/pausing.stet times a hundred pauses.
+- It may go over the whole log. With a million operations that takes under 0.1 s. With keys it can
+  take 0.3 s, and 0.6 s has been seen. bench/pausing.stet times a hundred pauses.
 
 ### Times
 These times are from bench/main.stet, whose rules are cheap. A million operations take about 170 MB,
@@ -183,8 +184,8 @@ fn main() {
   the key function counts as a rule. Even with a `reach`, an occasional step goes over as many entries
   as lie between two protected positions.
 - It has `protect` too. No merge is ever undone. But if the work has gone past the position and still
-  has to come back to something before it, which is common with a `reach`, then the entries between
-  there and where it had got are searched again.
+  has to come back to something before it, then the entries between there and where it had got are
+  searched again. That's common with a `reach`, or if an operation with many related ones has merged.
 
 These are from bench/keyed.stet, whose rules are cheap and whose keys are numbers. Memory is the whole
 program's peak. In a random log, one operation in ten is a copy between two keys.
@@ -202,16 +203,45 @@ program's peak. In a random log, one operation in ten is a copy between two keys
 | 1,000,000 on one key, which never merge | 100 | 7 s | 430 MB |
 | 10,000 of those | any | 7 s | 15 MB |
 
-### Which logs are still slow
+These are from bench/journal.stet.
+
+| Log | Reach | Time |
+|-|-|-|
+| A clear that absorbs later deletes, and then 1,000,000 operations on 100,000 keys | any | 2.5 s |
+| 200,000 sorts with a note after each, and then a clear that absorbs the sorts | 8 | 0.6 s |
+| 1,000,000, of which a quarter read one key and merge in a random order | 8 | 2.5 s |
+| 200,000 sets, and a truncate that a snapshot keeps from half of them | any | 0.2 s |
+
+### When a reach bounds the time with keys
+For a given `reach`, twice the log takes about twice as long if both of these hold:
+- Each operation lists only a few keys, or touches everything. That goes for combined ones too.
+- Only a few merges have an operation that touches everything, as one of the pair or as what they
+  become. Each that does may cost a pass over the log.
+
+Any number of operations may share a key, or touch everything and never merge. Most logs with many
+merges of the second kind are quick too, but some aren't. So if you don't trust a log and can't be
+sure of both points, compact it without keys, or in steps with a deadline.
+
+### Which logs are still slow with keys
 An operation is tried with every related one within reach, so with no `reach` these take quadratic time:
-- Many operations on one key survive, even if they only read it. Each pair then costs about ten times
-  as much as it does without keys.
-- Many survive that touch everything. A thousand snapshots among 100,000 operations take 6 s.
-- An operation lists thousands of keys, since each step of its search goes over them all. One with
-  10,000 keys that are all in use takes 2 s.
+- Many operations on one key survive for a while, even if they only read it. Each pair then costs
+  about ten times as much as it does without keys.
+- Many operations touch everything, even if none survives. A thousand snapshots among 100,000
+  operations take 6 s. Ten thousand pairs that cancel, among a million operations, take 20 s.
 
 When an entry merges, those that it kept from a partner search again. So if most of a log is related,
-and what blocks it keeps merging, the time can be cubic.
+and what blocks it keeps merging, the time can be cubic with no `reach`.
+
+These can take quadratic time or more, even with a `reach`:
+- An operation lists thousands of keys, since each step of its search goes over them all, and so does
+  each of its merges. One with 10,000 keys that are all in use takes 2 s. So does one with 2,000 keys
+  that absorbs a later operation on each.
+- Operations that touch everything merge in a long chain, where each merge frees a few pairs among
+  many and those free the next. 60,000 operations of that kind take 4 s with a reach of 8, and twice
+  as many take 20 s.
+- The reach is itself large. Measuring a pair's distance and finding what a merge brings closer both
+  take time in proportion to it, so it can be far slower than none. A clear that absorbs 10,000 sets
+  with notes between them takes 5 s with a reach of 20,000. With no reach it absorbs 20,000 in 0.03 s.
 
 ## What's proved without keys
 These hold for any rules, for `compact` and for a `Compactor` that's stopped anywhere. The claims are
@@ -244,11 +274,12 @@ All of that still holds if you add positions by `protect`, at any time and in an
 These limits apply with keys too.
 - The proofs take it on trust that your rules are truthful, and say nothing of a call that panics.
 - They don't say which of the allowed merges are made, or that a pair out of reach is left alone.
-- They don't limit time or memory, for the whole work or for one step. REVIEWS.md has some slow logs.
-- They're checked for operations that are plain numbers, and for the demo's and the benchmark's. Other
+- They don't limit time or memory, for the whole work or for one step. Some slow logs are named above.
+- They're checked for operations that are plain numbers, and for the demo's and the benchmarks'. Other
   types behave the same, since the code can only move an operation and show it to the rules.
-- If a claim of your own relies on them, they're proved again for your types. That may not go through
-  if a rule recurses, or has a loop that isn't known to end.
+- Your release doesn't prove them again, unless a claim of your own relies on them or you say
+  `must not panic`. Then they're proved for your types, which may not go through if a rule recurses,
+  or has a loop that isn't known to end.
 
 A claim can only follow the calls of a function that it can name. So proofs/counting.stet proves these
 for one set of sample rules, which can give any answers:
@@ -269,7 +300,9 @@ for one set of sample rules, which can give any answers:
   reach, under random rules. Chains of merges whose pairs are close together take at most ten a pair.
 - An importer can prove a claim about operations that hold floats, Maps and recursive types, and
   that its own simple rules keep its state. slow/pausing_importers.sh tries claims that involve
-  `protect`, with keys and without.
+  `protect`, with keys and without, and slow/text_importers.sh tries bare text, lists and tuples.
+- A program with no claims of its own is released, for a dozen types of operation, with keys and
+  without.
 
 ## What's proved with keys
 These hold for any rules and any key function, for `compact_with_keys` and for a `KeyedCompactor`
@@ -308,6 +341,7 @@ For one set of sample rules and keys, proofs/counting.stet also proves these:
 - `protect` leaves the log and the record as they stand, and no merge is missed because of it. Where
   nothing merges, it doesn't set the searches back. Its time is tested as it is without keys.
 - The package's own code doesn't panic. It would if it used an entry that had left the log.
-- The time that it takes. The tests limit the steps for small logs, and the time for a million
-  operations in eight shapes.
+- The time that it takes, and when a reach bounds it. The tests limit the time for the benchmarks'
+  long logs. For logs and rules that are drawn at random, they limit the steps if nothing merges or
+  few operations touch everything, and see how the time grows with a reach of 8.
 - An importer can prove that its own simple rules and text keys keep its state.
