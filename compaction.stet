@@ -139,7 +139,10 @@ pub fn Compactor.new(
 ) -> Compactor<Op> fails PositionOutOfRange {
   claim fails == any position in protected { position < 0 or position > log.size }
   claim if succeeds {
-    identical(result.original, log) and identical(result.rules, rules) and result.reach == reach
+    identical(result.original, log)
+      and identical(result.given.log, log)
+      and identical(result.rules, rules)
+      and result.reach == reach
   }
 
   claim if succeeds {
@@ -202,7 +205,8 @@ pub fn Compactor.protect(edit self, position: Int) fails PositionOutOfRange | Po
     }
   }
 
-  claim identical(@original, old @original), identical(@rules, old @rules), @reach == old @reach
+  claim identical(@original, old @original), identical(@given, old @given)
+  claim identical(@rules, old @rules), @reach == old @reach
   claim @is_done() == (old self).is_done()
   claim terminates
 
@@ -573,6 +577,7 @@ pub spec fn Compactor.has_crossed(self, position: Int) -> Bool {
 // Whether the two were made from the same arguments.
 pub spec fn Compactor.has_same_job(self, other: Compactor<Op>) -> Bool {
   identical(@original, other.original)
+    and identical(@given, other.given)
     and identical(@rules, other.rules)
     and @reach == other.reach
     and @stretches.size == other.stretches.size

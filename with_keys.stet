@@ -98,6 +98,7 @@ pub fn KeyedCompactor.new(
   claim fails == any position in protected { position < 0 or position > log.size }
   claim if succeeds {
     identical(result.original, log)
+      and identical(result.given.log, log)
       and identical(result.rules, KeyedRules { rules, keys })
       and result.reach == reach
   }
@@ -167,7 +168,8 @@ pub fn KeyedCompactor.protect(edit self, position: Int) fails PositionOutOfRange
     }
   }
 
-  claim identical(@original, old @original), identical(@rules, old @rules), @reach == old @reach
+  claim identical(@original, old @original), identical(@given, old @given)
+  claim identical(@rules, old @rules), @reach == old @reach
   claim @is_done() == (old self).is_done()
   claim terminates
 
@@ -282,6 +284,7 @@ spec fn KeyedCompactor.contents_at(self, at: Int) -> Contents<Op> {
 // Whether the two were made from the same arguments.
 pub spec fn KeyedCompactor.has_same_job(self, other: KeyedCompactor<Op, K>) -> Bool {
   identical(@original, other.original)
+    and identical(@given, other.given)
     and identical(@rules, other.rules)
     and @reach == other.reach
     and @stretches.size == other.stretches.size
