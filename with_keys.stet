@@ -53,7 +53,10 @@ pub fn compact_with_keys<Op: Owned, K: Key + Copy + Owned>(
     compactor.step()
   }
 
-  compactor.into_result()
+  spec finished = compactor
+  compacted = compactor.into_result()
+  proof same_arguments(compacted, finished.given.log, finished.rules, old log, keyed)
+  compacted
 }
 
 // Does the work of `compact_with_keys` in as many installments as the caller likes. The key

@@ -280,6 +280,20 @@ proof fn listed_are_in_range<Op: Owned>(compacted: Compacted<Op>, count: Int) {
   }
 }
 
+// Without this, the prover looks for a history instead of using the one that it has.
+proof fn same_arguments<Op: Owned, K: Key + Copy + Owned>(
+  compacted: Compacted<Op>,
+  stored_log: [Op],
+  stored_rules: KeyedRules<Op, K>,
+  log: [Op],
+  rules: KeyedRules<Op, K>,
+) {
+  require identical(stored_log, log), identical(stored_rules, rules)
+  require compacted.is_reduction_of(stored_log, stored_rules)
+  require compacted.records_moves_from(stored_log, stored_rules)
+  claim compacted.is_reduction_of(log, rules), compacted.records_moves_from(log, rules)
+}
+
 proof fn still_stands_for<Op: Owned, K: Key + Copy + Owned>(
   before: Contents<Op>,
   after: Contents<Op>,
