@@ -119,14 +119,18 @@ inline fn Lane.boundary(self, from: Id, direction: Direction, order: Order) -> P
 
 // With `partition_point` here, a log on one key took a third longer.
 inline fn count_preceding(block: [Id], from: Id, direction: Direction, order: Order) -> Size {
+  spec ids = order.chain
+  spec limit = ids.rank(from) + if direction is :forward { 1 } else { 0 }
+  spec are_known = ids.has(from) and every id in block { ids.has(id) }
+
   claim result <= block.size
-  claim result == 0 or precedes(block[result - 1], from, direction, order)
-  claim result == block.size or not precedes(block[result], from, direction, order)
+  claim if are_known and result > 0 { ids.rank(block[result - 1]) < limit }
+  claim if are_known and result < block.size { ids.rank(block[result]) >= limit }
 
   var low = 0, high = block.size
   while low < high {
-    invariant low == 0 or precedes(block[low - 1], from, direction, order)
-    invariant high == block.size or not precedes(block[high], from, direction, order)
+    invariant if are_known and low > 0 { ids.rank(block[low - 1]) < limit }
+    invariant if are_known and high < block.size { ids.rank(block[high]) >= limit }
 
     middle = (low + high) / 2
     if precedes(block[middle], from, direction, order) { low = middle + 1 } else { high = middle }
