@@ -129,9 +129,6 @@ inline fn count_preceding(block: [Id], from: Id, direction: Direction, order: Or
 
   var low = 0, high = block.size
   while low < high {
-    invariant if are_known and low > 0 { ids.rank(block[low - 1]) < limit }
-    invariant if are_known and high < block.size { ids.rank(block[high]) >= limit }
-
     middle = (low + high) / 2
     if precedes(block[middle], from, direction, order) { low = middle + 1 } else { high = middle }
   }

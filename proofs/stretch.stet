@@ -194,6 +194,7 @@ pub proof fn crosses_only_inside<Op: Owned>(
   recording.stays_in_range(rules, original, start, end, contents.ledger())
 }
 
+// Our own proofs do without this, but those for operations that are text run out of search.
 proof fn listings_divide<Op: Owned>(
   whole: Contents<Op>,
   left: Contents<Op>,
