@@ -213,14 +213,15 @@ These are from bench/journal.stet.
 | 200,000 sets, and a truncate that a snapshot keeps from half of them | any | 0.2 s |
 
 ### When a reach bounds the time with keys
-For a given `reach`, twice the log takes about twice as long if both of these hold:
+For a `reach` that's much smaller than the log, twice the log takes about twice as long if both of
+these hold:
 - Each operation lists only a few keys, or touches everything. That goes for combined ones too.
 - Only a few merges have an operation that touches everything, as one of the pair or as what they
   become. Each that does may cost a pass over the log.
 
-Any number of operations may share a key, or touch everything and never merge. Most logs with many
-merges of the second kind are quick too, but some aren't. So if you don't trust a log and can't be
-sure of both points, compact it without keys, or in steps with a deadline.
+Any number of operations may share a key, or touch everything and never merge. Most logs in which
+many such operations do merge are quick too, but some aren't. So if you don't trust a log and can't be
+sure of both points, give it a reach and no keys, or compact it in steps with a deadline.
 
 ### Which logs are still slow with keys
 An operation is tried with every related one within reach, so with no `reach` these take quadratic time:
@@ -240,8 +241,8 @@ These can take quadratic time or more, even with a `reach`:
   many and those free the next. 60,000 operations of that kind take 4 s with a reach of 8, and twice
   as many take 20 s.
 - The reach is itself large. Measuring a pair's distance and finding what a merge brings closer both
-  take time in proportion to it, so it can be far slower than none. A clear that absorbs 10,000 sets
-  with notes between them takes 5 s with a reach of 20,000. With no reach it absorbs 20,000 in 0.03 s.
+  take time in proportion to it, so it can be far slower than none. A clear that absorbs 20,000 sets
+  with notes between them takes 5 s with a reach of 20,000, and 0.03 s with none.
 
 ## What's proved without keys
 These hold for any rules, for `compact` and for a `Compactor` that's stopped anywhere. The claims are
@@ -301,8 +302,8 @@ for one set of sample rules, which can give any answers:
 - An importer can prove a claim about operations that hold floats, Maps and recursive types, and
   that its own simple rules keep its state. slow/pausing_importers.sh tries claims that involve
   `protect`, with keys and without, and slow/text_importers.sh tries bare text, lists and tuples.
-- A program with no claims of its own is released, for a dozen types of operation, with keys and
-  without.
+- A program with no claims of its own can be released. test/releases.sh tries many types of
+  operation and of key.
 
 ## What's proved with keys
 These hold for any rules and any key function, for `compact_with_keys` and for a `KeyedCompactor`
