@@ -61,7 +61,7 @@ Originals are named by their index in the log that you gave.
 | `log` | The shorter log |
 | `positions` | The new place of each protected position, and of the start and the end |
 | `replaces` | For each entry of `log`, the originals that it replaces |
-| `canceled` | Groups of originals that together came to nothing |
+| `canceled` | Groups of originals that together came to nothing. The order of the groups isn't promised |
 | `fates` | For each original, `:kept(at)`, `:combined(at)` or `:canceled`, where `at` indexes `log` |
 
 ## Bounding the work
