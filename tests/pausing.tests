@@ -1,66 +1,15 @@
 // Protecting a position while the work is under way. Each test runs with keys and without.
-import compaction {
-  Compacted, Compactor, KeyedCompactor, Keys, PositionCrossed, PositionOutOfRange, Rules,
-}
+import compaction { Keys, PositionCrossed, PositionOutOfRange, Rules }
 import ./counters { Op, keys, log_of, trading_rules }
+import ./jobs { Job, finished, so_far, start_each_way }
 
 const counting = "add a 1, add a 2, add a 3, add a 4"
 
 // No short log here takes more steps than this.
 const most_steps = 40
 
-type Job = keyless(Compactor<Op>) | keyed(KeyedCompactor<Op, Text>)
-
-fn start(log: List<Op>, protected: [Int] = []) -> Job {
-  start_with(log, protected, trading_rules(), keys)
-}
-
-fn start_with(
-  log: List<Op>,
-  protected: [Int],
-  rules: Rules<Op>,
-  take keys_of: fn(Op) -> Keys<Text>,
-) -> Job {
-  if each(false, true) {
-    :keyed(KeyedCompactor.new(log, protected, rules, keys_of))
-  } else {
-    :keyless(Compactor.new(log, protected, rules))
-  }
-}
-
-fn Job.is_done(self) -> Bool {
-  match self {
-    :keyless(job) => job.is_done()
-    :keyed(job) => job.is_done()
-  }
-}
-
-fn Job.advance(edit self, steps: Size) {
-  match edit self {
-    :keyless(job) => job.advance(steps)
-    :keyed(job) => job.advance(steps)
-  }
-}
-
-fn Job.protect(edit self, position: Int) {
-  match edit self {
-    :keyless(job) => job.protect(position)
-    :keyed(job) => job.protect(position)
-  }
-}
-
-fn Job.into_result(take self) -> Compacted<Op> {
-  match take self {
-    :keyless(job) => job.into_result()
-    :keyed(job) => job.into_result()
-  }
-}
-
-fn so_far(job: Job) -> Compacted<Op> { (copy job).into_result() }
-
-fn finished(take job: Job) -> Compacted<Op> {
-  while not job.is_done() { job.advance(1000) }
-  job.into_result()
+fn start(log: List<Op>, protected: [Int] = []) -> Job<Op> {
+  start_each_way(log, protected, trading_rules(), keys)
 }
 
 test "a position can be protected before the first step" {
@@ -177,7 +126,7 @@ fn forbidden_keys(_op: Op) -> Keys<Text> { panic("the keys were asked for") }
 
 test "protecting a position asks no rule, and no keys" {
   rules = Rules { cancels: forbidden_test, combine: forbidden_combine, commutes: forbidden_test }
-  var job = start_with(log_of(counting), [], rules, forbidden_keys)
+  var job = start_each_way(log_of(counting), [], rules, forbidden_keys)
   job.protect(2)
   result = job.into_result()
   expect result.log == log_of(counting) and result.positions[2] == 2
