@@ -11,10 +11,14 @@ pub data Approach {
   later: Id,
   // How far the one that's moving has got.
   reached: Id,
-  blocker: Id? = none,
-  // Whether the blocker is only remembered, and the later one hasn't yet been back to it.
-  is_trial: Bool = false,
+  phase: Phase,
 }
+
+// The phases come in this order. Each id is a blocker, which the later one can't pass.
+pub type Phase =
+  | trial(Id)  // The earlier one tries to pass a blocker that's only remembered.
+  | going_back
+  | coming_forward(Id)  // The later one has come back as far as the blocker.
 
 pub type Progress =
   | under_way(Approach)
@@ -22,13 +26,21 @@ pub type Progress =
   | blocked(Id, Id)  // What the earlier one can't pass, and what the later one can't.
 
 pub fn Approach.new(earlier: Id, later: Id) -> Approach {
-  Approach { earlier, later, reached: later }
+  Approach { earlier, later, reached: later, phase: :going_back }
 }
 
 // First sees whether the earlier one can pass an entry that the later one is known not to. If it
 // can't, that saves the later one a walk which may be long, and which it has made before.
 pub fn Approach.trial(earlier: Id, later: Id, blocker: Id) -> Approach {
-  Approach { earlier, later, reached: earlier, blocker, is_trial: true }
+  Approach { earlier, later, reached: earlier, phase: :trial(blocker) }
+}
+
+// What the later one is known not to pass.
+pub fn Approach.blocker(self) -> Id? {
+  match @phase {
+    :trial(blocker) | :coming_forward(blocker) => blocker
+    :going_back => none
+  }
 }
 
 // Calls `commutes` at most once.
@@ -56,28 +68,41 @@ pub fn Approach.step<Op: Owned, K: Key + Copy + Owned>(
     unrelated_can_trade(log, rules, @later)
   }
 
-  if @blocker is some(blocker) {
-    passed: Progress = if @is_trial {
-      :under_way(Approach(@earlier, @later))
-    } else {
-      :meets_after(blocker)
-    }
-
-    next = log.next_related(@earlier, @reached, :forward) else return passed
-    if log.order.is_before(blocker, next) or not log.order.is_before(next, @later) { return passed }
-    if not rules.rules.ask_commutes(log.op(@earlier), log.op(next)) {
-      return :blocked(next, blocker)
-    }
-
-    return :under_way(Approach { ..self, reached: next })
+  match @phase {
+    :trial(blocker) =>
+      @step_forward(blocker, log, rules) else :under_way(Approach(@earlier, @later))
+    :going_back => @step_back(log, rules)
+    :coming_forward(blocker) => @step_forward(blocker, log, rules) else :meets_after(blocker)
   }
+}
 
+// Returns none once the earlier one has passed the blocker.
+fn Approach.step_forward<Op: Owned, K: Key + Copy + Owned>(
+  self,
+  blocker: Id,
+  log: KeyedLog<Op, K>,
+  rules: KeyedRules<Op, K>,
+) -> Progress? {
+  next = try log.next_related(@earlier, @reached, :forward)
+  if log.order.is_before(blocker, next) or not log.order.is_before(next, @later) { return none }
+  if rules.rules.ask_commutes(log.op(@earlier), log.op(next)) {
+    :under_way(Approach { ..self, reached: next })
+  } else {
+    :blocked(next, blocker)
+  }
+}
+
+fn Approach.step_back<Op: Owned, K: Key + Copy + Owned>(
+  self,
+  log: KeyedLog<Op, K>,
+  rules: KeyedRules<Op, K>,
+) -> Progress {
   next = log.next_related(@later, @reached, :backward) else return :meets_after(@earlier)
   if not log.order.is_before(@earlier, next) { return :meets_after(@earlier) }
   if rules.rules.ask_commutes(log.op(next), log.op(@later)) {
     :under_way(Approach { ..self, reached: next })
   } else {
-    :under_way(Approach { ..self, reached: @earlier, blocker: next })
+    :under_way(Approach { ..self, reached: @earlier, phase: :coming_forward(next) })
   }
 }
 
@@ -90,14 +115,11 @@ pub spec fn Approach.is_sound<Op: Owned, K: Key + Copy + Owned>(
   rules: KeyedRules<Op, K>,
 ) -> Bool {
   ids = log.order.chain
-  log.is_keyed_by(rules)
-    and log.relates(@earlier, @later)
-    and if @blocker is some(blocker) {
-      right = if @is_trial { ids.rank(@later) } else { ids.rank(blocker) + 1 }
-      @can_close_in(log, rules, ids.rank(@reached), right)
-    } else {
-      not @is_trial and @can_close_in(log, rules, ids.rank(@earlier), ids.rank(@reached))
-    }
+  log.is_keyed_by(rules) and log.relates(@earlier, @later) and match @phase {
+    :trial(_) => @can_close_in(log, rules, ids.rank(@reached), ids.rank(@later))
+    :going_back => @can_close_in(log, rules, ids.rank(@earlier), ids.rank(@reached))
+    :coming_forward(blocker) => @can_close_in(log, rules, ids.rank(@reached), ids.rank(blocker) + 1)
+  }
 }
 
 // Whether the earlier one can move forward to the index `left`, and the later one back to `right`.
@@ -116,13 +138,12 @@ pub spec fn Approach.can_close_in<Op: Owned, K: Key + Copy + Owned>(
     and every i in right..later { can_trade(rules, log.entries[i].op, log.entries[later].op) }
 }
 
+// A phase crosses the log at most once, and each counts for more than all those after it.
 pub spec fn Approach.trades_left(self, ids: Chain) -> Int {
-  if @blocker is none {
-    ids.ids.size + 2 + ids.rank(@reached)
-  } else if @is_trial {
-    3 * ids.ids.size + 2 - ids.rank(@reached)
-  } else {
-    ids.ids.size - ids.rank(@reached)
+  match @phase {
+    :trial(_) => 3 * ids.ids.size + 2 - ids.rank(@reached)
+    :going_back => ids.ids.size + 2 + ids.rank(@reached)
+    :coming_forward(_) => ids.ids.size - ids.rank(@reached)
   }
 }
 

@@ -274,8 +274,8 @@ fn KeyedStretch.bring_closer(
   Approach { earlier, later, .. } = approach
   @approach = none
   match approach.step(@log, rules) {
-    :under_way(Approach { blocker: some(second), .. })
-      if @agenda.cannot_pass(earlier, second, @log.order) =>
+    :under_way(closer)
+      if closer.blocker() is some(second) and @agenda.cannot_pass(earlier, second, @log.order) =>
         @agenda.block(Task { id: later, direction: :backward }, second)
     :under_way(closer) => if @pays_for_trade() { @approach = closer }
     :blocked(first, second) => {
