@@ -1,5 +1,12 @@
 // Keeps track of which entries have to search again, because a merge may have freed a pair.
 //
+// A search waits in one of three queues:
+// - `schedule` is for one that a merge has unblocked. It's made before another entry enters the
+//   log.
+// - `retry_when_idle` is for one that may now reach further. Most find nothing, and many merges
+//   would ask for the same ones, so they wait until every entry has entered.
+// - `postpone` is for one that costs too much just now.
+//
 // An entry that's related to many others may merge again and again, and to go over them all each
 // time would take quadratic time. So long jobs are paid for from an allowance, which is earned by
 // the searches that can't be avoided. While it's overdrawn they're postponed, and one that many
@@ -15,13 +22,18 @@ const short_job = 16
 // An entry's search for a partner, on one side of it.
 pub data Task { id: Id, direction: Direction }
 
-// Why a search is made. One that earns doesn't pay, except to bring a pair together.
-pub table Reason | earns: Bool | may_wait: Bool {
-  first          | true        | true   // The entry is new.
-  again          | false       | true   // A merge has asked for it.
-  catching_up    | false       | false  // It was postponed, and the allowance has recovered.
-  last_resort    | true        | false  // It was postponed, and there's nothing else to do.
-}
+// Why a search is made, which decides how it's paid for.
+pub type Reason =
+  | new_entry
+  | after_merge
+  | catching_up  // It was postponed, and the allowance has recovered.
+  | last_resort  // It was postponed, and there's nothing else to do.
+
+// Such a search earns allowance, and only pays to bring a pair together.
+fn Reason.is_unavoidable(self) -> Bool { self is :new_entry | :last_resort }
+
+// Such a search runs to its end whatever that costs, or it could be postponed forever.
+fn Reason.was_postponed(self) -> Bool { self is :catching_up | :last_resort }
 
 data Side {
   // An entry that this one can't pass, and that has kept it from a partner.
@@ -38,12 +50,12 @@ pub type Agenda {
   statuses: List<Status> = [],
   // The last is done first. One that's no longer due is skipped when its turn comes.
   urgent: List<Task> = [],
-  // Searches that may now reach further. Most find nothing, and many merges would ask for the same
-  // ones, so they wait until there's nothing else to do.
-  deferred: Deque<Task> = Deque(),
-  // A task that's here more than once waits for its last turn, so that others can go before it.
+  retries: Deque<Task> = Deque(),
   postponed: Deque<Task> = Deque(),
+  // How many times each task is in `postponed`. It waits for its last turn, so that others can go
+  // before it.
   turns_left: Map<Task, Int> = Map(),
+  pub readonly has_ever_postponed: Bool = false,
   // The entries where a sweep has been postponed, which is until there's no task left.
   pub readonly sweeps: Set<Id> = Set(),
   allowance: i128 = 0,
@@ -62,7 +74,7 @@ pub fn Agenda.remove_entry(edit self, id: Id) {
   if not @sweeps.is_empty() { _ = @sweeps.swap_remove(id) }
   var is_paid_for = true
   for done, task in replace(edit @status(id), Status {}).blocks {
-    is_paid_for = is_paid_for and @pays_to_go_on(done, :again)
+    is_paid_for = is_paid_for and @pays_to_go_on(done, :after_merge)
     if @side(task).blocker == id {
       @side(task).blocker = none
       if is_paid_for { @schedule(task) } else { @postpone(task) }
@@ -72,23 +84,29 @@ pub fn Agenda.remove_entry(edit self, id: Id) {
 
 // A step of a search pays for both of a pair to pass each other, so nothing is postponed in a log
 // where nothing merges.
-pub fn Agenda.earn(edit self) { @allowance += 2 }
+pub fn Agenda.earn_for_step(edit self, reason: Reason) {
+  if reason.is_unavoidable() { @allowance += 2 }
+}
+
+// Whether a search that has tried this many entries may try another.
+pub fn Agenda.pays_to_search(edit self, tried: Int, reason: Reason) -> Bool {
+  reason.is_unavoidable() or @pays_to_go_on(tried, reason)
+}
 
 // Whether a job that has gone over this many entries may go on to another. Once it has been let
 // past the length of a short one, it may overdraw the allowance to finish.
 pub fn Agenda.pays_to_go_on(edit self, done: Int, reason: Reason) -> Bool {
   if done < short_job { return true }
-  if done == short_job and reason.may_wait and @allowance < 0 { return false }
+  if done == short_job and not reason.was_postponed() and @allowance < 0 { return false }
   @allowance -= 1
   true
 }
-
-pub fn Agenda.has_ever_postponed(self) -> Bool { not @turns_left.is_empty() }
 
 pub fn Agenda.postpone(edit self, task: Task) {
   @side(task).is_due = true
   @turns_left.get_or_insert(task, 0) += 1
   @postponed.push_back(task)
+  @has_ever_postponed = true
 }
 
 pub fn Agenda.schedule(edit self, task: Task) {
@@ -101,12 +119,12 @@ pub fn Agenda.cut_short(edit self, task: Task) {
   @has_cut_short = true
 }
 
-pub fn Agenda.defer(edit self, task: Task) {
-  if not replace(edit @side(task).is_due, true) { @deferred.push_back(task) }
+pub fn Agenda.retry_when_idle(edit self, task: Task) {
+  if not replace(edit @side(task).is_due, true) { @retries.push_back(task) }
 }
 
-pub fn Agenda.defer_if_cut_short(edit self, task: Task) {
-  if replace(edit @side(task).is_cut_short, false) { @defer(task) }
+pub fn Agenda.retry_if_cut_short(edit self, task: Task) {
+  if replace(edit @side(task).is_cut_short, false) { @retry_when_idle(task) }
 }
 
 pub fn Agenda.postpone_sweep(edit self, first: Id) { _ = @sweeps.add(first) }
@@ -121,21 +139,25 @@ pub fn Agenda.is_due(self, id: Id) -> Bool {
 pub fn Agenda.has_urgent(self) -> Bool { not @urgent.is_empty() or @can_catch_up() }
 
 pub fn Agenda.has_task(self) -> Bool {
-  not (@urgent.is_empty() and @deferred.is_empty() and @postponed.is_empty())
+  not (@urgent.is_empty() and @retries.is_empty() and @postponed.is_empty())
 }
 
 pub fn Agenda.is_empty(self) -> Bool { not @has_task() and @sweeps.is_empty() }
 
 // Takes one task off the agenda, and returns it if it's still due.
 pub fn Agenda.pop(edit self) -> (Task, Reason)? {
-  if @urgent.pop() is some(urgent) { return @if_due(urgent, :again) }
-  if not @can_catch_up() and @deferred.pop_front() is some(task) { return @if_due(task, :again) }
+  if @urgent.pop() is some(urgent) { return @if_due(urgent, :after_merge) }
+  if not @can_catch_up() and @retries.pop_front() is some(task) {
+    return @if_due(task, :after_merge)
+  }
 
   reason: Reason = if @can_catch_up() { :catching_up } else { :last_resort }
   task = try @postponed.pop_front()
   edit left = @turns_left.get_or_insert(task, 0)
   left -= 1
-  if left == 0 { @if_due(task, reason) } else { none }
+  if left != 0 { return none }
+  _ = @turns_left.swap_remove(task)
+  @if_due(task, reason)
 }
 
 fn Agenda.if_due(edit self, task: Task, reason: Reason) -> (Task, Reason)? {
@@ -166,8 +188,8 @@ fn Agenda.status(self, id: Id) -> edit Status {
 fn Agenda.side(self, task: Task) -> edit Side { @status(task.id).sides[Int(task.direction)] }
 
 // A task counts for less as it goes from waiting, to a search that may be postponed, to postponed.
-pub spec fn Agenda.weight(self) -> Int { 3 * (@urgent.size + @deferred.size) + @postponed.size }
+pub spec fn Agenda.weight(self) -> Int { 3 * (@urgent.size + @retries.size) + @postponed.size }
 
 pub spec fn Reason.weight(self) -> Int {
-  if @may_wait { 2 } else { 0 }
+  if @was_postponed() { 0 } else { 2 }
 }

@@ -3,8 +3,8 @@ fn forward(id: Id) -> Task { Task { id, direction: :forward } }
 fn overdrawn(entries: Size) -> Agenda {
   var agenda = Agenda()
   agenda.add_entry(entries - 1)
-  expect agenda.pays_to_go_on(short_job, :again)
-  expect not agenda.pays_to_go_on(short_job, :again)
+  expect agenda.pays_to_go_on(short_job, :after_merge)
+  expect not agenda.pays_to_go_on(short_job, :after_merge)
   agenda
 }
 
@@ -25,14 +25,14 @@ test "all that an entry blocked will search again, but only a few at once if it'
 
   popped = drain(edit agenda)
   expect popped.map(each => each.0).sorted() == List.filled_by(40, at => at + 1)
-  expect popped.count(each => each.1 == :again) == short_job
+  expect popped.count(each => each.1 == :after_merge) == short_job
 }
 
 test "a postponed search is urgent once the allowance has recovered" {
   var agenda = overdrawn(1)
   agenda.postpone(forward(0))
   expect not agenda.has_urgent()
-  agenda.earn()
+  agenda.earn_for_step(:new_entry)
   expect agenda.has_urgent() and drain(edit agenda) == [(0, :catching_up)]
 }
 
@@ -42,4 +42,12 @@ test "an entry that gets the id of one that merged doesn't get its turn" {
   agenda.remove_entry(0)
   agenda.postpone(forward(0))
   expect drain(edit agenda) == [(1, :last_resort), (0, :last_resort)]
+}
+
+test "it remembers that it has postponed a search, even once that has been made" {
+  var agenda = overdrawn(1)
+  expect not agenda.has_ever_postponed
+  agenda.postpone(forward(0))
+  expect drain(edit agenda) == [(0, :last_resort)]
+  expect agenda.has_ever_postponed and agenda.turns_left.is_empty()
 }

@@ -43,7 +43,7 @@ pub fn before_merge<Op: Owned, K: Key + Copy + Owned>(
 
     for direction in Direction.all {
       for id in log.nearest_by_key(leaving, direction.opposite(), reach) {
-        waiting.defer_if_cut_short(Task { id, direction })
+        waiting.retry_if_cut_short(Task { id, direction })
       }
     }
   }
@@ -55,7 +55,7 @@ pub fn before_merge<Op: Owned, K: Key + Copy + Owned>(
   for _ in 0..reach {
     id = log.order.chain.neighbor(id, :forward) else return
     if id == later { return }
-    for direction in Direction.all { waiting.defer(Task { id, direction }) }
+    for direction in Direction.all { waiting.retry_when_idle(Task { id, direction }) }
   }
 }
 
@@ -72,7 +72,7 @@ pub fn sweep<Op: Owned, K: Key + Copy + Owned>(
   var id = first, left: Int = reach
   for done in 0..log.order.chain.id_limit() {
     if not waiting.pays_to_go_on(done, reason) { return waiting.postpone_sweep(id) }
-    waiting.defer(Task { id, direction: :backward })
+    waiting.retry_when_idle(Task { id, direction: :backward })
     if log.touches_everything(id) { left -= 1 }
     if left <= 0 { return }
     id = log.order.chain.neighbor(id, :forward) else return

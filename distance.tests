@@ -14,7 +14,7 @@ test "postponed sweeps schedule all that they would have, whichever entries leav
   var expected = Set<Id>()
   for _ in 0..4 {
     first = rng.below(size)
-    sweep(edit waiting, log, first, reach, :again)
+    sweep(edit waiting, log, first, reach, :after_merge)
     for id in first..size {
       passed = List.filled_by(id - first, at => first + at)
       if passed.count(other => log.touches_everything(other)) < reach { _ = expected.add(id) }

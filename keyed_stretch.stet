@@ -76,7 +76,7 @@ pub fn KeyedStretch.step(edit self, rules: KeyedRules<Op, K>, reach: Reach) {
     if @agenda.pop() is some((task, reason)) { @search = Search { task, reason, reached: task.id } }
   } else if @ahead.pop_front() is some(entry) {
     id = @enter(@log.order.chain.last, entry, rules)
-    @search = Search { task: Task { id, direction: :backward }, reason: :first, reached: id }
+    @search = Search { task: Task { id, direction: :backward }, reason: :new_entry, reached: id }
     prove identical(@contents(), (old self).contents())
   } else {
     distance.do_postponed_sweeps(edit @agenda, @log, reach)
@@ -224,10 +224,10 @@ fn KeyedStretch.try_next(edit self, search: Search, rules: KeyedRules<Op, K>, re
 
   Task { id, direction } = search.task
   @search = none
-  if search.reason.earns { @agenda.earn() }
+  @agenda.earn_for_step(search.reason)
   other = @log.next_related(id, search.reached, direction) else return
   if search.tried >= reach { return @agenda.cut_short(search.task) }
-  if not search.reason.earns and not @agenda.pays_to_go_on(search.tried, search.reason) {
+  if not @agenda.pays_to_search(search.tried, search.reason) {
     return @agenda.postpone(search.task)
   }
 
@@ -336,18 +336,21 @@ fn KeyedStretch.meet(
     @agenda.schedule(forward)
     @agenda.schedule(backward)
 
-    // It looks first beyond those that its partner passed. If one that absorbs many went over them
-    // again after each, it would take quadratic time.
-    if was_forward and @agenda.has_ever_postponed() {
+    // Before those, it looks beyond the entries that its partner passed. If one that absorbs many
+    // went over them again after each, it would take quadratic time.
+    //
+    // Going on forward changes which merges are made, since earlier partners otherwise come first.
+    // So that's kept for a log that has shown itself to be costly, by having a search postponed.
+    if was_forward and @agenda.has_ever_postponed {
       reached = if last_between is some(passed) and passed != point { passed } else { id }
-      @search = Search { task: forward, reason: :again, reached }
+      @search = Search { task: forward, reason: :after_merge, reached }
     } else if point != earlier and first_between is some(reached) {
-      @search = Search { task: backward, reason: :again, reached }
+      @search = Search { task: backward, reason: :after_merge, reached }
     }
   }
 
   if @agenda.has_cut_short and lost_everything > 0 and following is some(first) {
-    distance.sweep(edit @agenda, @log, first, reach, :again)
+    distance.sweep(edit @agenda, @log, first, reach, :after_merge)
   }
 }
 
