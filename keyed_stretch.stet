@@ -222,19 +222,36 @@ fn KeyedStretch.try_next(edit self, search: Search, rules: KeyedRules<Op, K>, re
     if (old self).is_sound(rules) { are_related(rules, one, other) }
   }
 
-  Task { id, direction } = search.task
   @search = none
-  @agenda.earn_for_step(search.reason)
-  other = @log.next_related(id, search.reached, direction) else return
-  if search.tried >= reach { return @agenda.cut_short(search.task) }
-  if not @agenda.pays_to_search(search.tried, search.reason) {
-    return @agenda.postpone(search.task)
-  }
-
+  other = @next_to_try(search, reach) else return
   @search = Search { ..search, reached: other, tried: search.tried + 1, trades: 0 }
 
+  Task { id, direction } = search.task
   (earlier, later) = if direction is :backward { (other, id) } else { (id, other) }
   if rules.rules.merge(@log.op(earlier), @log.op(later)) is none { return }
+  @start_approach(earlier, later, reach)
+}
+
+// The next related entry, or none if the search is over, is out of reach or has been postponed.
+fn KeyedStretch.next_to_try(edit self, search: Search, reach: Reach) -> Id? {
+  Search { task, reason, reached, tried, .. } = search
+  @agenda.earn_for_step(reason)
+  other = try @log.next_related(task.id, reached, task.direction)
+  if tried >= reach {
+    @agenda.cut_short(task)
+    return none
+  }
+
+  if not @agenda.pays_to_search(tried, reason) {
+    @agenda.postpone(task)
+    return none
+  }
+
+  other
+}
+
+// Begins to bring a pair together, unless it's known to be blocked or is out of reach.
+fn KeyedStretch.start_approach(edit self, earlier: Id, later: Id, reach: Reach) {
   (forward, backward) =
     (Task { id: earlier, direction: :forward }, Task { id: later, direction: :backward })
   known = @agenda.blocker(backward)
