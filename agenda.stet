@@ -187,9 +187,10 @@ fn Agenda.status(self, id: Id) -> edit Status {
 
 fn Agenda.side(self, task: Task) -> edit Side { @status(task.id).sides[Int(task.direction)] }
 
-// A task counts for less as it goes from waiting, to a search that may be postponed, to postponed.
-pub spec fn Agenda.weight(self) -> Int { 3 * (@urgent.size + @retries.size) + @postponed.size }
+// The claims in keyed_stretch.stet use these, which are never compiled.
 
-pub spec fn Reason.weight(self) -> Int {
-  if @was_postponed() { 0 } else { 2 }
-}
+pub spec fn Agenda.queued_count(self) -> Int { @urgent.size + @retries.size }
+
+pub spec fn Agenda.postponed_count(self) -> Int { @postponed.size }
+
+pub spec fn Reason.may_be_postponed(self) -> Bool { not @was_postponed() }

@@ -3,7 +3,7 @@
 
 pub module
 
-import ./keyed_stretch { KeyedStretch }
+import ./keyed_stretch { KeyedStretch, KeyedWork }
 import ./meaning {
   Declares, Ledger, Meeting, are_related, ascending, is_allowed, is_entry_for, is_settled, reduces,
   times_listed, untouched,

@@ -13,7 +13,7 @@ import ./meaning {
 import ./proofs/recording
 import ./rules { KeyedRules, Merged, Rules }
 import ./stretch {
-  Contents, Entry, Reach, Stretch, Work, joined, merge_keeps_accounts, spans, split_off_ahead,
+  Contents, Entry, Reach, Stretch, joined, merge_keeps_accounts, spans, split_off_ahead,
   split_off_groups,
 }
 
@@ -518,13 +518,29 @@ spec fn KeyedStretch.may_meet(
     )
 }
 
-// Here `rechecks` counts the entries that have yet to enter the log, and one for any sweeps.
-pub spec fn KeyedStretch.work_left(self) -> Work {
+// Each step lowers one of these and leaves those before it alone, so the steps come to an end.
+pub spec data KeyedWork {
+  entries: Int = 0,
+  unentered: Int = 0,
+  sweeps: Int = 0,
+  // A search only goes down these three. It's queued, then it runs and may be postponed, and if it
+  // is, its next run is its last.
+  queued: Int = 0,
+  postponable: Int = 0,
+  postponed: Int = 0,
+  pairs: Int = 0,
+  trades: Int = 0,
+}
+
+pub spec fn KeyedStretch.work_left(self) -> KeyedWork {
   ids = @log.order.chain
-  Work {
+  KeyedWork {
     entries: @contents().entries.size,
-    rechecks: @ahead.size + if @agenda.sweeps.is_empty() { 0 } else { 1 },
-    searches: @agenda.weight() + if @search is some(search) { search.reason.weight() } else { 0 },
+    unentered: @ahead.size,
+    sweeps: if @agenda.sweeps.is_empty() { 0 } else { 1 },
+    queued: @agenda.queued_count(),
+    postponable: if @search is some(search) and search.reason.may_be_postponed() { 1 } else { 0 },
+    postponed: @agenda.postponed_count(),
     pairs: if @search is some(search) {
       if search.task.direction is :backward {
         ids.rank(search.reached) + 2
@@ -536,4 +552,15 @@ pub spec fn KeyedStretch.work_left(self) -> Work {
     },
     trades: if @approach is some(approach) { approach.trades_left(ids) } else { 0 },
   }
+}
+
+pub spec fn KeyedWork.is_less_than(self, other: KeyedWork) -> Bool {
+  if @entries != other.entries { return @entries < other.entries }
+  if @unentered != other.unentered { return @unentered < other.unentered }
+  if @sweeps != other.sweeps { return @sweeps < other.sweeps }
+  if @queued != other.queued { return @queued < other.queued }
+  if @postponable != other.postponable { return @postponable < other.postponable }
+  if @postponed != other.postponed { return @postponed < other.postponed }
+  if @pairs != other.pairs { return @pairs < other.pairs }
+  @trades < other.trades
 }

@@ -48,7 +48,17 @@ pub fn compact_with_keys<Op: Owned, K: Key + Copy + Owned>(
     spec stages = compactor.stages_left()
 
     invariant compactor.has_same_job(begun)
-    decreases (stages, work.entries, work.rechecks, work.searches, work.pairs, work.trades)
+    decreases (
+      stages,
+      work.entries,
+      work.unentered,
+      work.sweeps,
+      work.queued,
+      work.postponable,
+      work.postponed,
+      work.pairs,
+      work.trades,
+    )
 
     compactor.step()
   }
@@ -305,9 +315,8 @@ spec fn KeyedCompactor.stages_left(self) -> Int {
   2 * (@stretches.size - @current) - if @open is none { 0 } else { 1 }
 }
 
-spec fn KeyedCompactor.work_left(self) -> Work {
-  if @open is some(part) { return part.work_left() }
-  Work { entries: 0, rechecks: 0, searches: 0, pairs: 0, trades: 0 }
+spec fn KeyedCompactor.work_left(self) -> KeyedWork {
+  if @open is some(part) { part.work_left() } else { KeyedWork {} }
 }
 
 // Whether the contents are what the rules can make of the originals from `start` to `end`.
