@@ -1,5 +1,5 @@
 import ./rules { Keys }
-import ./stretch { Entry }
+import ./stretch_contents { Entry }
 
 // An operation's keys are its letters, and one with a "!" lets those before it trade places with
 // it.

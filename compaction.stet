@@ -10,14 +10,15 @@ import ./meaning {
 }
 import ./proofs/recording
 import ./rules as declared
-import ./stretch { Contents, Entry, Stretch, Work }
+import ./stretch { Stretch, Work }
+import ./stretch_contents { Contents, Entry }
 
 part with_keys, proofs/compaction
 
 pub type Rules<Op: Owned> = declared.Rules<Op>
 
 // How many places apart two operations may be, and still be tried as a pair. Neighbors are 1 apart.
-pub type Reach = stretch.Reach
+pub type Reach = declared.Reach
 
 pub const any_distance: Reach = Int.max_value()
 
@@ -215,7 +216,7 @@ pub fn Compactor.protect(edit self, position: Int) fails PositionOutOfRange | Po
   prove every at, part in before {
     if part.contents().crosses(position) { covered_by(before, at) < position < part.end }
   } by {
-    stretch.crosses_only_inside(
+    stretch_contents.crosses_only_inside(
       part.contents(),
       @given.log,
       covered_by(before, at),
@@ -230,7 +231,7 @@ pub fn Compactor.protect(edit self, position: Int) fails PositionOutOfRange | Po
   spec left = @stretches[at]
   spec right = @stretches[at + 1]
   proof stretch.split_keeps_progress(before[at], left, right, @rules, @reach)
-  proof stretch.split_keeps_record(
+  proof stretch_contents.split_keeps_record(
     before[at].contents(),
     left.contents(),
     right.contents(),

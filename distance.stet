@@ -2,7 +2,7 @@
 import ./agenda { Agenda, Reason, Task }
 import ./chain { Direction, Id }
 import ./keyed_log { KeyedLog }
-import ./stretch { Reach }
+import ./rules { Reach }
 
 // The distance is one plus the number of entries between the two that are related to either.
 pub fn is_within<Op: Owned, K: Key + Copy + Owned>(

@@ -1,6 +1,6 @@
 import random
 import ./rules { Keys }
-import ./stretch { Entry }
+import ./stretch_contents { Entry }
 
 // Each entry's id is its index at the start.
 test "postponed sweeps schedule all that they would have, whichever entries leave" (seed: u64) {

@@ -4,8 +4,8 @@ import ./chain { Direction, Id, store, unknown_id }
 import ./lane { Lane, follows_without }
 import ./meaning { has_any_before, keys_of, overlap, straddles }
 import ./order { Order }
-import ./rules { KeyedRules, Keys }
-import ./stretch { Entry, Reach, spans, starts_before }
+import ./rules { KeyedRules, Keys, Reach }
+import ./stretch_contents { Entry, spans, starts_before }
 
 pub type KeyedLog<Op: Owned, K: Key + Copy + Owned> {
   pub readonly order: Order = Order(),

@@ -11,10 +11,10 @@ import ./meaning {
   Meeting, are_related, ascending, has_any_before, is_allowed, remainder, can_cancel,
 }
 import ./proofs/recording
-import ./rules { KeyedRules, Merged, Rules }
-import ./stretch {
-  Contents, Entry, Reach, Stretch, joined, merge_keeps_accounts, spans, split_off_ahead,
-  split_off_groups,
+import ./rules { KeyedRules, Merged, Reach, Rules }
+import ./stretch { Stretch }
+import ./stretch_contents {
+  Contents, Entry, joined, merge_keeps_accounts, spans, split_off_ahead, split_off_groups,
 }
 
 part proofs/keyed_stretch

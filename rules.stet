@@ -1,4 +1,4 @@
-// What the user declares about their operations.
+// What the user declares about their operations, and how far to look for a pair.
 
 // Each function is given two operations in the order that they have in the log, and speaks of
 // running them one right after the other. Answering false or none is always safe.
@@ -10,6 +10,9 @@ pub data Rules<Op: Owned> {
   // Whether the two do the same in the opposite order.
   commutes: fn(Op, Op) -> Bool,
 }
+
+// How many places apart two operations may be, and still be tried as a pair. Neighbors are 1 apart.
+pub type Reach = Int where it >= 1
 
 pub type Merged<Op: Owned> = nothing | one(Op)
 

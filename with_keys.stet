@@ -190,7 +190,7 @@ pub fn KeyedCompactor.protect(edit self, position: Int) fails PositionOutOfRange
   prove every at, part in @stretches {
     if @contents_at(at).crosses(position) { covered_by(@stretches, at) < position < part.end }
   } by {
-    stretch.crosses_only_inside(
+    stretch_contents.crosses_only_inside(
       @contents_at(at),
       @given.log,
       covered_by(@stretches, at),

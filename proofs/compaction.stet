@@ -174,7 +174,7 @@ proof fn stage_keeps_crossings<Op: Owned>(
       joining.stages[count].ledger().crosses(position)
         == (before.crosses(position) or part.crosses(position))
     } by {
-      stretch.ledger_crosses(part, position)
+      stretch_contents.ledger_crosses(part, position)
     }
   }
 }
@@ -335,6 +335,6 @@ proof fn sides_stand_for<Op: Owned, K: Key + Copy + Owned>(
       }
     }
   } by {
-    stretch.split_keeps_record(whole, left, right, original, start, position, end, rules)
+    stretch_contents.split_keeps_record(whole, left, right, original, start, position, end, rules)
   }
 }
