@@ -13,7 +13,7 @@ import ./rules as declared
 import ./stretch { Stretch, Work }
 import ./stretch_contents { Contents, Entry }
 
-part with_keys, proofs/compaction
+part with_keys, splitting, joining, proofs/with_keys, proofs/splitting, proofs/joining
 
 pub type Rules<Op: Owned> = declared.Rules<Op>
 
@@ -285,204 +285,6 @@ fn Compactor.step(edit self) {
   if part.is_done() { @current += 1 }
 }
 
-// For each position from 0 to log_size, whether a stretch has to end there.
-fn stretch_ends(protected: [Int], log_size: Size) -> List<Bool> fails PositionOutOfRange {
-  claim fails == any position in protected { position < 0 or position > log_size }
-  claim if succeeds { result.size == log_size + 1 }
-  claim if succeeds {
-    every position in 1..=log_size {
-      result[position] == is_protected(position, protected, log_size)
-    }
-  }
-
-  var is_end = List.filled(log_size + 1, false)
-  is_end[log_size] = true
-  for position in protected {
-    if not (0 <= position <= log_size) { fail PositionOutOfRange { position, log_size } }
-    is_end[position] = true
-  }
-
-  is_end
-}
-
-// Each stretch is compacted by itself, which is why nothing can cross a protected position.
-fn split<Op: Owned>(take log: List<Op>, is_end: [Bool]) -> List<Stretch<Op>> {
-  require is_end.size == log.size + 1, is_end[log.size]
-  claim covered_by(result, result.size) == log.size
-  claim every at, part in result { part.is_untouched(log, covered_by(result, at)) }
-  claim every position in 1..=log.size { has_end(result, position) == is_end[position] }
-
-  var stretches = List<Stretch<Op>>(), entries = List<Entry<Op>>()
-  for index, op in take log {
-    invariant covered_by(stretches, stretches.size) == index - entries.size
-    invariant every at, entry in entries { entry.originals == [index - entries.size + at] }
-    invariant every other: Int {
-      entries.sum(entry => entry.originals.count_of(other))
-        == if index - entries.size <= other < index { 1 } else { 0 }
-    }
-
-    invariant every at, entry in entries {
-      identical(entry.op, (old log)[index - entries.size + at])
-    }
-
-    invariant every at, part in stretches {
-      part.is_untouched(old log, covered_by(stretches, at)) and part.end <= index
-    }
-
-    entries.push(Entry { op, originals: [index] })
-    if is_end[index + 1] {
-      stretches.push(Stretch.new(replace(edit entries, []), index + 1))
-    }
-  }
-
-  stretches
-}
-
-// The index of the stretch that a position is inside, or none if it's protected already.
-fn stretch_around<Op: Owned>(stretches: [Stretch<Op>], position: Int, log_size: Size) -> Size?
-    fails PositionOutOfRange {
-  claim fails == (position < 0 or position > log_size)
-  claim if succeeds and covered_by(stretches, stretches.size) == log_size {
-    (result is none) == has_end(stretches, position)
-  }
-
-  claim if succeeds and result is some(at) {
-    at < stretches.size and covered_by(stretches, at) < position < stretches[at].end
-  }
-
-  if not (0 <= position <= log_size) { fail PositionOutOfRange { position, log_size } }
-  if position == 0 or stretches.any(part => part.end == position) { return none }
-  stretches.find_where(part => part.end > position)
-}
-
-fn split_stretch<Op: Owned>(edit stretches: List<Stretch<Op>>, at: Size, position: Size)
-    fails PositionCrossed {
-  require at < stretches.size, stretches[at].is_in_range()
-  claim fails == (old stretches)[at].contents().crosses(position)
-  claim if fails { identical(stretches, old stretches) }
-  claim if succeeds {
-    is_split(stretches, old stretches, at, position)
-      and (old stretches)[at].shares_progress_with(stretches[at], stretches[at + 1])
-      and (old stretches)[at].contents()
-        .is_split_into(stretches[at].contents(), stretches[at + 1].contents(), position)
-  }
-
-  if stretches[at].has_crossed(position) { fail PositionCrossed { position } }
-  rest = stretches[at].split_off(position)
-  stretches.insert(at + 1, rest)
-}
-
-// The stretches of a whole log, wherever the work on them has stopped.
-type Pieces<Op: Owned> { given: ProofOnly<Given<Op>>, log_size: Size, stretches: List<Stretch<Op>> }
-  claim covered_by(@stretches, @stretches.size) == @log_size, @log_size == @given.log.size
-  claim every at, part in @stretches { part.accounts_for(@given.log, covered_by(@stretches, at)) }
-  claim every at, part in @stretches { covered_by(@stretches, at) < part.end }
-
-fn Pieces.joined(take self) -> Compacted<Op> {
-  claim result.is_joined_from(@stretches), result.accounts_for(@given.log)
-  claim every position: Int {
-    result.positions.has(position) == has_end(@stretches, position)
-  }
-
-  spec stretches = @stretches
-  spec original = @given.log
-  var compacted = Compacted<Op> {
-    log: [],
-    positions: Map.of_pairs([(0, 0)]),
-    replaces: [],
-    canceled: [],
-    fates: [],
-  }
-
-  spec var joining = Joining<Op> { stages: [compacted] }
-  for at, part in take @stretches {
-    invariant compacted.lists_each_once(covered_by(stretches, at)), compacted.matches(original)
-    invariant joining.is_of(stretches[..at]), identical(joining.stages[at], compacted)
-    invariant every position: Int {
-      compacted.positions.has(position) == has_end(stretches[..at], position)
-    }
-
-    spec before = compacted
-    compacted.append(part)
-    proof matches_grow(before, compacted, original, stretches[at])
-    spec joining = Joining { stages: joining.stages + [compacted] }
-  }
-
-  proof listed_are_in_range(compacted, original.size)
-
-  // allow(slow-guard): it's one pass over the record, and Stretch.is_in_range says why it's plain.
-  compacted.fates = fates_of(compacted.replaces, @log_size)
-  proof by_joining(compacted, stretches, joining)
-  compacted
-}
-
-fn Compacted.append(edit self, take part: Stretch<Op>) {
-  claim identical(@ledger(), (old self).ledger().followed_by(part.ledger()))
-  claim every index: Int {
-    @listings(index) == (old self).listings(index) + part.contents().listings(index)
-  }
-
-  claim every position: Int {
-    @positions.get(position)
-      == if position == part.end { some(@log.size) } else { (old @positions).get(position) }
-  }
-
-  end = part.end
-  (entries, canceled) = part.into_parts()
-  spec all = entries
-  for at, entry in take entries {
-    invariant identical(@log, old @log + all[..at].map(each => each.op))
-    invariant @replaces == old @replaces + all[..at].map(each => ascending(each.originals))
-    invariant every index: Int {
-      times_listed(@replaces, index)
-        == times_listed(old @replaces, index)
-          + all[..at].sum(each => each.originals.count_of(index))
-    }
-
-    @log.push(entry.op)
-    @replaces.push(entry.originals.sorted())
-    proof recording.one_order(all[at].originals, @replaces[@replaces.size - 1])
-  }
-
-  for at, group in canceled {
-    invariant @canceled == old @canceled + canceled[..at].map(each => ascending(each))
-    invariant every index: Int {
-      times_listed(@canceled, index)
-        == times_listed(old @canceled, index) + times_listed(canceled[..at], index)
-    }
-
-    @canceled.push(group.sorted())
-  }
-
-  @positions[end] = @log.size
-}
-
-fn fates_of(replaces: [List<Int>], count: Size) -> List<Fate> {
-  require every group in replaces {
-    every index in group { 0 <= index < count }
-  }
-
-  claim result.size == count
-  claim every index, fate in result { is_fate(fate, index, replaces) }
-
-  var fates = List.filled(count, Fate.canceled)
-  for at, originals in replaces {
-    for done, original in originals {
-      invariant every index, fate in fates {
-        if originals[..done].has(index) {
-          fate is not :canceled and is_fate(fate, index, replaces[..at + 1])
-        } else {
-          is_fate(fate, index, replaces[..at])
-        }
-      }
-
-      fates[original] = if originals.size == 1 { :kept(at) } else { :combined(at) }
-    }
-  }
-
-  fates
-}
-
 // The claims above are written in terms of these definitions, which are never compiled.
 
 pub spec fn is_protected(position: Int, protected: [Int], log_size: Int) -> Bool {
@@ -520,13 +322,6 @@ pub spec fn Compacted.respects_positions(self) -> Bool {
 
 pub spec fn Compacted.ledger(self) -> Ledger<Op> {
   Ledger { log: @log, replaces: @replaces, canceled: @canceled }
-}
-
-// Whether this is the stretches one after another, with a position at the end of each.
-spec fn Compacted.is_joined_from(self, stretches: [Stretch<Op>]) -> Bool {
-  opaque
-
-  any joining: Joining<Op> { joining.is_of(stretches) and joining.ends_in(self) }
 }
 
 // Whether each original is listed exactly once, and its fate says where.
@@ -594,28 +389,4 @@ pub spec fn Compactor.is_further_than(self, other: Compactor<Op>) -> Bool {
 spec fn Compactor.work_left(self) -> Work {
   if @current < @stretches.size { return @stretches[@current].work_left() }
   Work { entries: 0, rechecks: 0, searches: 0, pairs: 0, trades: 0 }
-}
-
-// How many originals the first `count` stretches stand for.
-spec fn covered_by<Op: Owned>(stretches: [Stretch<Op>], count: Int) -> Int {
-  if 0 < count <= stretches.size { stretches[count - 1].end } else { 0 }
-}
-
-// Whether two stretches that meet at the position have taken the place of the one at `at`.
-spec fn is_split<Op: Owned>(
-  after: [Stretch<Op>],
-  before: [Stretch<Op>],
-  at: Int,
-  position: Int,
-) -> Bool {
-  0 <= at < before.size
-    and after.size == before.size + 1
-    and identical(after[..at], before[..at])
-    and identical(after[at + 2..], before[at + 1..])
-    and after[at].end == position
-    and after[at + 1].end == before[at].end
-}
-
-spec fn has_end<Op: Owned>(stretches: [Stretch<Op>], position: Int) -> Bool {
-  position == 0 or any part in stretches { part.end == position }
 }
