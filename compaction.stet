@@ -91,7 +91,7 @@ pub fn compact<Op: Owned>(
     spec work = compactor.work_left()
 
     decreases (
-      compactor.stretches.size - compactor.current,
+      compactor.split.stretches.size - compactor.split.current,
       work.entries,
       work.rechecks,
       work.searches,
@@ -105,31 +105,22 @@ pub fn compact<Op: Owned>(
   compactor.into_result()
 }
 
-// The original log, as the proofs use it. In a bare ProofOnly, an operation that's a text or a list
-// could be longer than any real one, so it couldn't be shown to a rule. In a record it can't be.
-data Given<Op: Owned> { log: List<Op> }
-
 // Does the work of `compact` in as many installments as the caller likes.
 pub type Compactor<Op: Owned> {
+  // This is for an importer's claims. Ours use the one in `split`, whose type says why.
   pub readonly original: ProofOnly<List<Op>>,
-  given: ProofOnly<Given<Op>>,
   pub readonly rules: Rules<Op>,
   pub readonly reach: Reach,
-  log_size: Size,
-  stretches: List<Stretch<Op>>,
-  // The stretches before this one are done.
-  current: Size = 0,
+  split: SplitLog<Op>,
 }
-  claim identical(@original, @given.log)
-  claim @current <= @stretches.size, @log_size == @original.size
-  claim every at, part in @stretches {
-    part.is_thorough(@rules, @reach) and (at >= @current or part.is_done())
+  claim identical(@original, @split.original.log)
+  claim every at, part in @split.stretches {
+    part.is_thorough(@rules, @reach) and (at >= @split.current or part.is_done())
   }
-  claim covered_by(@stretches, @stretches.size) == @log_size
-  claim every at, part in @stretches {
-    part.stands_for(@given.log, covered_by(@stretches, at), @rules)
+  claim every at, part in @split.stretches {
+    part.stands_for(@split.original.log, covered_by(@split.stretches, at), @rules)
   }
-  claim every at, part in @stretches { part.accounts_for(@given.log, covered_by(@stretches, at)) }
+  claim @split.accounts_for_all()
 
 // The arguments are those of `compact`. This calls none of the rules.
 pub fn Compactor.new(
@@ -141,7 +132,7 @@ pub fn Compactor.new(
   claim fails == any position in protected { position < 0 or position > log.size }
   claim if succeeds {
     identical(result.original, log)
-      and identical(result.given.log, log)
+      and identical(result.split.original.log, log)
       and identical(result.rules, rules)
       and result.reach == reach
   }
@@ -152,22 +143,13 @@ pub fn Compactor.new(
     }
   }
 
-  original: ProofOnly<List<Op>> = proof_only(log)
-  given: ProofOnly<Given<Op>> = proof_only(Given { log })
-  log_size = log.size
-  is_end = stretch_ends(protected, log_size)
-  stretches = split(log, is_end)
-  prove every at, part in stretches {
-    part.stands_for(given.log, covered_by(stretches, at), rules)
-  } by {
-    recording.by_nothing(rules, part.ledger())
-  }
-
-  Compactor { original, given, rules, reach, log_size, stretches }
+  split = SplitLog.new(log, protected)
+  proof starts_with_no_moves(split, rules)
+  Compactor { original: proof_only(split.original.log), rules, reach, split }
 }
 
 // Whether there's nothing left to merge.
-pub fn Compactor.is_done(self) -> Bool { @current == @stretches.size }
+pub fn Compactor.is_done(self) -> Bool { @split.is_done() }
 
 // Takes that many steps, or fewer if it's done sooner. A step calls each rule at most once.
 pub fn Compactor.advance(edit self, steps: Size) {
@@ -206,60 +188,47 @@ pub fn Compactor.protect(edit self, position: Int) fails PositionOutOfRange | Po
     }
   }
 
-  claim identical(@original, old @original), identical(@given, old @given)
+  claim identical(@original, old @original), identical(@split.original, old @split.original)
   claim identical(@rules, old @rules), @reach == old @reach
   claim @is_done() == (old self).is_done()
   claim terminates
 
-  spec before = @stretches
-  proof ends_rise(before)
-  prove every at, part in before {
-    if part.contents().crosses(position) { covered_by(before, at) < position < part.end }
-  } by {
-    stretch_contents.crosses_only_inside(
-      part.contents(),
-      @given.log,
-      covered_by(before, at),
-      part.end,
-      @rules,
-      position,
-    )
-  }
-
-  at = stretch_around(@stretches, position, @log_size) else return
-  split_stretch(edit @stretches, at, position)
-  spec left = @stretches[at]
-  spec right = @stretches[at + 1]
+  spec before = @split.stretches
+  proof only_one_can_cross(@split, before.map(part => part.contents()), @rules, position)
+  at = @split.stretch_around(position) else return
+  @split.divide(at, position)
+  spec left = @split.stretches[at]
+  spec right = @split.stretches[at + 1]
   proof stretch.split_keeps_progress(before[at], left, right, @rules, @reach)
   proof stretch_contents.split_keeps_record(
     before[at].contents(),
     left.contents(),
     right.contents(),
-    @given.log,
+    @split.original.log,
     covered_by(before, at),
     position,
     right.end,
     @rules,
   )
-  if at < @current { @current += 1 }
 }
 
 // Returns the log as it stands, and calls none of the rules. If the compactor isn't done, the
 // result is just as correct, but may be longer.
 pub fn Compactor.into_result(take self) -> Compacted<Op> {
-  claim result.is_reduction_of(@given.log, @rules), result.log.size <= @original.size
-  claim result.accounts_for(@given.log)
-  claim result.records_moves_from(@given.log, @rules), result.respects_positions()
+  claim result.is_reduction_of(@split.original.log, @rules), result.log.size <= @original.size
+  claim result.accounts_for(@split.original.log)
+  claim result.records_moves_from(@split.original.log, @rules), result.respects_positions()
   claim if @is_done() { result.is_fully_merged(@rules, @reach) }
   claim every position: Int { result.positions.has(position) == @protects(position) }
   claim every position: Int { result.ledger().crosses(position) == @has_crossed(position) }
 
   spec before = self
-  compacted = Pieces { given: @given, log_size: @log_size, stretches: take @stretches }.joined()
-  proof joining_keeps_moves(compacted, before.stretches, before.given.log, before.rules)
-  proof joining_keeps_crossings(compacted, before.stretches)
+  spec parts = @split.stretches
+  spec original = @split.original.log
+  compacted = Pieces { split: take @split }.joined()
+  proof joining_keeps_moves(compacted, parts, original, before.rules)
   proof if before.is_done() {
-    joining_keeps_merged(compacted, before.stretches, before.given.log, before.rules, before.reach)
+    joining_keeps_merged(compacted, parts, original, before.rules, before.reach)
   }
 
   compacted
@@ -272,17 +241,24 @@ fn Compactor.step(edit self) {
     Rules.ask_combine.calls.size <= 1,
     Rules.ask_commutes.calls.size <= 1
 
-  spec start = covered_by(@stretches, @current)
-  edit part = @stretches[@current]
+  spec original = @split.original.log
+  spec start = covered_by(@split.stretches, @split.current)
+  edit part = @split.stretches[@split.current]
   spec before = part
+
+  // The proof takes several times as long unless it's told this before the step and after it.
+  prove before.stands_for(original, start, @rules) and before.accounts_for(original, start)
   part.step(@rules, @reach)
   proof recording.in_turn(
     @rules,
-    untouched(@given.log, start, part.end),
+    untouched(original, start, part.end),
     before.ledger(),
     part.ledger(),
   )
-  if part.is_done() { @current += 1 }
+
+  // The step has kept it true.
+  prove part.stands_for(original, start, @rules) and part.accounts_for(original, start)
+  if part.is_done() { @split.current += 1 }
 }
 
 // The claims above are written in terms of these definitions, which are never compiled.
@@ -363,30 +339,28 @@ pub spec fn Compacted.is_fully_merged(self, rules: any Declares<Op>, reach: Int)
   }
 }
 
-pub spec fn Compactor.protects(self, position: Int) -> Bool { has_end(@stretches, position) }
+pub spec fn Compactor.protects(self, position: Int) -> Bool { has_end(@split.stretches, position) }
 
 // Whether an entry or a canceled group has originals on both sides of the position by now.
 pub spec fn Compactor.has_crossed(self, position: Int) -> Bool {
-  any part in @stretches { part.contents().crosses(position) }
+  any part in @split.stretches { part.contents().crosses(position) }
 }
 
 // Whether the two were made from the same arguments.
 pub spec fn Compactor.has_same_job(self, other: Compactor<Op>) -> Bool {
   identical(@original, other.original)
-    and identical(@given, other.given)
     and identical(@rules, other.rules)
     and @reach == other.reach
-    and @stretches.size == other.stretches.size
-    and every at, part in @stretches { part.end == other.stretches[at].end }
+    and @split.is_split_as(other.split)
 }
 
 // No compactor can go further and further forever, which is why `compact` ends.
 pub spec fn Compactor.is_further_than(self, other: Compactor<Op>) -> Bool {
-  @current > other.current
-    or (@current == other.current and @work_left().is_less_than(other.work_left()))
+  @split.current > other.split.current
+    or (@split.current == other.split.current and @work_left().is_less_than(other.work_left()))
 }
 
 spec fn Compactor.work_left(self) -> Work {
-  if @current < @stretches.size { return @stretches[@current].work_left() }
+  if @split.current < @split.stretches.size { return @split.stretches[@split.current].work_left() }
   Work { entries: 0, rechecks: 0, searches: 0, pairs: 0, trades: 0 }
 }

@@ -1,20 +1,23 @@
 // Joins the stretches into a result, wherever the work on them has stopped.
 part of compaction
 
-// The stretches of a whole log, wherever the work on them has stopped.
-type Pieces<Op: Owned> { given: ProofOnly<Given<Op>>, log_size: Size, stretches: List<Stretch<Op>> }
-  claim covered_by(@stretches, @stretches.size) == @log_size, @log_size == @given.log.size
-  claim every at, part in @stretches { part.accounts_for(@given.log, covered_by(@stretches, at)) }
-  claim every at, part in @stretches { covered_by(@stretches, at) < part.end }
+// A split log that's ready to be joined. A `proved require` on `joined` would say the same, but
+// then every importer would have to prove our claims again.
+type Pieces<Op: Owned> { split: SplitLog<Op> }
+  claim @split.accounts_for_all()
 
 fn Pieces.joined(take self) -> Compacted<Op> {
-  claim result.is_joined_from(@stretches), result.accounts_for(@given.log)
+  spec stretches = (old @split).stretches
+  spec original = (old @split).original.log
+
+  claim result.is_joined_from(stretches), result.accounts_for(original)
   claim every position: Int {
-    result.positions.has(position) == has_end(@stretches, position)
+    result.positions.has(position) == has_end(stretches, position)
   }
 
-  spec stretches = @stretches
-  spec original = @given.log
+  claim result.crosses_as(stretches)
+
+  SplitLog { log_size, stretches: parts, .. } = take @split
   var compacted = Compacted<Op> {
     log: [],
     positions: Map.of_pairs([(0, 0)]),
@@ -24,7 +27,7 @@ fn Pieces.joined(take self) -> Compacted<Op> {
   }
 
   spec var joining = Joining<Op> { stages: [compacted] }
-  for at, part in take @stretches {
+  for at, part in take parts {
     invariant compacted.lists_each_once(covered_by(stretches, at)), compacted.matches(original)
     invariant joining.is_of(stretches[..at]), identical(joining.stages[at], compacted)
     invariant every position: Int {
@@ -40,8 +43,9 @@ fn Pieces.joined(take self) -> Compacted<Op> {
   proof listed_are_in_range(compacted, original.size)
 
   // allow(slow-guard): it's one pass over the record, and Stretch.is_in_range says why it's plain.
-  compacted.fates = fates_of(compacted.replaces, @log_size)
+  compacted.fates = fates_of(compacted.replaces, log_size)
   proof by_joining(compacted, stretches, joining)
+  proof joining_keeps_crossings(compacted, stretches)
   compacted
 }
 

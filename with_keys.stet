@@ -65,39 +65,35 @@ pub fn compact_with_keys<Op: Owned, K: Key + Copy + Owned>(
 
   spec finished = compactor
   compacted = compactor.into_result()
-  proof same_arguments(compacted, finished.given.log, finished.rules, old log, keyed)
+  proof same_arguments(compacted, finished.split.original.log, finished.rules, old log, keyed)
   compacted
 }
 
 // Does the work of `compact_with_keys` in as many installments as the caller likes. The key
 // function counts as a rule.
 pub type KeyedCompactor<Op: Owned, K: Key + Copy + Owned> {
+  // This is for an importer's claims. Ours use the one in `split`, whose type says why.
   pub readonly original: ProofOnly<List<Op>>,
-  given: ProofOnly<Given<Op>>,
   pub readonly rules: KeyedRules<Op, K>,
   pub readonly reach: Reach,
-  log_size: Size,
-  stretches: List<Stretch<Op>>,
-  // The stretches before this one are done.
-  current: Size = 0,
+  split: SplitLog<Op>,
   // Only the current stretch is indexed. While it's here, an empty one holds its place in the list.
   open: KeyedStretch<Op, K>? = none,
 }
-  claim identical(@original, @given.log)
-  claim @current <= @stretches.size, @open is none or @current < @stretches.size
-  claim covered_by(@stretches, @stretches.size) == @log_size, @log_size == @original.size
-  claim every part in @stretches { part.is_unstarted() }
+  claim identical(@original, @split.original.log)
+  claim @open is none or @split.current < @split.stretches.size
+  claim every part in @split.stretches { part.is_unstarted() }
   claim if @open is some(part) {
-    part.is_sound(@rules) and part.end == @stretches[@current].end
+    part.is_sound(@rules) and part.end == @split.stretches[@split.current].end
   }
-  claim every at, part in @stretches {
-    contents = if at == @current and @open is some(open) {
+  claim every at, part in @split.stretches {
+    contents = if at == @split.current and @open is some(open) {
       open.contents()
     } else {
       part.contents()
     }
 
-    stands_for(contents, @given.log, covered_by(@stretches, at), part.end, @rules)
+    stands_for(contents, @split.original.log, covered_by(@split.stretches, at), part.end, @rules)
   }
 
 // The arguments are those of `compact_with_keys`. This calls none of the rules.
@@ -111,7 +107,7 @@ pub fn KeyedCompactor.new(
   claim fails == any position in protected { position < 0 or position > log.size }
   claim if succeeds {
     identical(result.original, log)
-      and identical(result.given.log, log)
+      and identical(result.split.original.log, log)
       and identical(result.rules, KeyedRules { rules, keys })
       and result.reach == reach
   }
@@ -122,22 +118,14 @@ pub fn KeyedCompactor.new(
     }
   }
 
-  original: ProofOnly<List<Op>> = proof_only(log)
-  given: ProofOnly<Given<Op>> = proof_only(Given { log })
-  log_size = log.size
-  stretches = split(log, stretch_ends(protected, log_size))
+  split = SplitLog.new(log, protected)
   keyed = KeyedRules { rules, keys }
-  prove every at, part in stretches {
-    stands_for(part.contents(), given.log, covered_by(stretches, at), part.end, keyed)
-  } by {
-    recording.by_nothing(keyed, part.ledger())
-  }
-
-  KeyedCompactor { original, given, rules: keyed, reach, log_size, stretches }
+  proof starts_with_no_moves(split, keyed)
+  KeyedCompactor { original: proof_only(split.original.log), rules: keyed, reach, split }
 }
 
 // Whether there's nothing left to merge.
-pub fn KeyedCompactor.is_done(self) -> Bool { @current == @stretches.size }
+pub fn KeyedCompactor.is_done(self) -> Bool { @split.is_done() }
 
 // Takes that many steps, or fewer if it's done sooner. A step calls each rule at most once.
 pub fn KeyedCompactor.advance(edit self, steps: Size) {
@@ -181,69 +169,55 @@ pub fn KeyedCompactor.protect(edit self, position: Int) fails PositionOutOfRange
     }
   }
 
-  claim identical(@original, old @original), identical(@given, old @given)
+  claim identical(@original, old @original), identical(@split.original, old @split.original)
   claim identical(@rules, old @rules), @reach == old @reach
   claim @is_done() == (old self).is_done()
   claim terminates
 
-  proof ends_rise(@stretches)
-  prove every at, part in @stretches {
-    if @contents_at(at).crosses(position) { covered_by(@stretches, at) < position < part.end }
-  } by {
-    stretch_contents.crosses_only_inside(
-      @contents_at(at),
-      @given.log,
-      covered_by(@stretches, at),
-      part.end,
-      @rules,
-      position,
-    )
-  }
-
-  at = stretch_around(@stretches, position, @log_size) else return
-  spec before = @stretches
+  spec held = range_list(0, @split.stretches.size).map(at => @contents_at(at))
+  proof only_one_can_cross(@split, held, @rules, position)
+  at = @split.stretch_around(position) else return
+  spec before = @split.stretches
   spec whole = @contents_at(at)
-  spec start = covered_by(@stretches, at)
-  prove stands_for(whole, @given.log, start, before[at].end, @rules)
-  proof sides_stand_for(whole, @given.log, start, position, before[at].end, @rules)
+  spec start = covered_by(@split.stretches, at)
+  prove stands_for(whole, @split.original.log, start, before[at].end, @rules)
+  proof sides_stand_for(whole, @split.original.log, start, position, before[at].end, @rules)
 
-  if at == @current and edit @open is some(part) {
+  if at == @split.current and edit @open is some(part) {
     if part.has_crossed(position) { fail PositionCrossed { position } }
 
     // Only one side can keep the index, and it goes to the first that has work left.
     if part.has_left_behind(position) {
-      @stretches.insert(at, part.split_off_finished(position))
-      @current += 1
-      prove whole.is_split_into(@stretches[at].contents(), part.contents(), position)
+      @split.stretches.insert(at, part.split_off_finished(position))
+      @split.current += 1
+      prove whole.is_split_into(@split.stretches[at].contents(), part.contents(), position)
     } else {
-      @stretches[at] = part.split_off(position)
-      @stretches.insert(at, Stretch<Op>.new([], position))
-      prove whole.is_split_into(part.contents(), @stretches[at + 1].contents(), position)
+      @split.stretches[at] = part.split_off(position)
+      @split.stretches.insert(at, Stretch<Op>.new([], position))
+      prove whole.is_split_into(part.contents(), @split.stretches[at + 1].contents(), position)
     }
   } else {
-    split_stretch(edit @stretches, at, position)
-    if at < @current { @current += 1 }
+    @split.divide(at, position)
   }
 
-  prove is_split(@stretches, before, at, position)
+  prove is_split(@split.stretches, before, at, position)
 }
 
 // Returns the log as it stands, and calls none of the rules. If the compactor isn't done, the
 // result is just as correct, but may be longer.
 pub fn KeyedCompactor.into_result(take self) -> Compacted<Op> {
-  claim result.is_reduction_of(@given.log, @rules), result.log.size <= @original.size
-  claim result.accounts_for(@given.log)
-  claim result.records_moves_from(@given.log, @rules), result.respects_positions()
+  claim result.is_reduction_of(@split.original.log, @rules), result.log.size <= @original.size
+  claim result.accounts_for(@split.original.log)
+  claim result.records_moves_from(@split.original.log, @rules), result.respects_positions()
   claim every position: Int { result.positions.has(position) == @protects(position) }
   claim every position: Int { result.ledger().crosses(position) == @has_crossed(position) }
 
   spec before = self
-  var stretches = take @stretches
-  if take @open is some(part) { stretches[@current] = part.into_stretch() }
-  spec parts = stretches
-  compacted = Pieces { given: @given, log_size: @log_size, stretches }.joined()
-  proof joining_keeps_moves(compacted, parts, before.given.log, before.rules)
-  proof joining_keeps_crossings(compacted, parts)
+  var split = take @split
+  if take @open is some(part) { split.stretches[split.current] = part.into_stretch() }
+  spec parts = split.stretches
+  compacted = Pieces { split }.joined()
+  proof joining_keeps_moves(compacted, parts, before.split.original.log, before.rules)
   prove every at, part in parts { identical(part.contents(), before.contents_at(at)) }
   compacted
 }
@@ -265,43 +239,47 @@ fn KeyedCompactor.step(edit self) {
     proof still_stands_for(
       before,
       part.contents(),
-      @given.log,
-      covered_by(@stretches, @current),
+      @split.original.log,
+      covered_by(@split.stretches, @split.current),
       part.end,
       @rules,
     )
   } else if @open.take() is some(part) {
-    @stretches[@current] = part.into_stretch()
-    @current += 1
+    @split.stretches[@split.current] = part.into_stretch()
+    @split.current += 1
   } else {
-    placeholder = Stretch<Op>.new([], @stretches[@current].end)
-    @open = KeyedStretch<Op, K>.new(replace(edit @stretches[@current], placeholder))
+    placeholder = Stretch<Op>.new([], @split.stretches[@split.current].end)
+    @open = KeyedStretch<Op, K>.new(replace(edit @split.stretches[@split.current], placeholder))
   }
 }
 
 // The claims above are written in terms of these definitions, which are never compiled.
 
-pub spec fn KeyedCompactor.protects(self, position: Int) -> Bool { has_end(@stretches, position) }
+pub spec fn KeyedCompactor.protects(self, position: Int) -> Bool {
+  has_end(@split.stretches, position)
+}
 
 // Whether an entry or a canceled group has originals on both sides of the position by now.
 pub spec fn KeyedCompactor.has_crossed(self, position: Int) -> Bool {
-  any at in 0..@stretches.size { @contents_at(at).crosses(position) }
+  any at in 0..@split.stretches.size { @contents_at(at).crosses(position) }
 }
 
 spec fn KeyedCompactor.contents_at(self, at: Int) -> Contents<Op> {
-  require 0 <= at < @stretches.size
+  require 0 <= at < @split.stretches.size
 
-  if at == @current and @open is some(part) { part.contents() } else { @stretches[at].contents() }
+  if at == @split.current and @open is some(part) {
+    part.contents()
+  } else {
+    @split.stretches[at].contents()
+  }
 }
 
 // Whether the two were made from the same arguments.
 pub spec fn KeyedCompactor.has_same_job(self, other: KeyedCompactor<Op, K>) -> Bool {
   identical(@original, other.original)
-    and identical(@given, other.given)
     and identical(@rules, other.rules)
     and @reach == other.reach
-    and @stretches.size == other.stretches.size
-    and every at, part in @stretches { part.end == other.stretches[at].end }
+    and @split.is_split_as(other.split)
 }
 
 // No compactor can go further and further forever, which is why `compact_with_keys` ends.
@@ -312,7 +290,7 @@ pub spec fn KeyedCompactor.is_further_than(self, other: KeyedCompactor<Op, K>) -
 
 // Each stretch is opened and then closed.
 spec fn KeyedCompactor.stages_left(self) -> Int {
-  2 * (@stretches.size - @current) - if @open is none { 0 } else { 1 }
+  2 * (@split.stretches.size - @split.current) - if @open is none { 0 } else { 1 }
 }
 
 spec fn KeyedCompactor.work_left(self) -> KeyedWork {
