@@ -47,44 +47,6 @@ pub fn compact_at_once(
   compacted
 }
 
-// The same holds however the work is divided, and wherever it stops.
-pub fn compact_in_part(
-  log: List<Op>,
-  protected: [Int],
-  rules: Rules<Op>,
-  reach: Reach,
-  installments: [Size],
-  apply: fn(State, Op) -> State,
-  start: State,
-) -> Compacted<Op> fails PositionOutOfRange {
-  claim if succeeds and are_truthful(rules, apply) {
-    no_reader_can_tell(log, protected, result, apply, start)
-  }
-
-  claim if succeeds { result.log.size <= log.size and result.accounts_for(log) }
-  claim if succeeds {
-    result.records_moves_from(log, rules) and result.respects_positions()
-  }
-
-  claim if succeeds { kept_are_in_order(result.fates) }
-
-  var compactor = Compactor.new(log, protected, rules, reach)
-  spec begun = compactor
-  for steps in installments {
-    invariant compactor.has_same_job(begun)
-
-    compactor.advance(steps)
-  }
-
-  compacted = compactor.into_result()
-  proof recording.stays_in_order(rules, log, compacted.ledger())
-  proof if are_truthful(rules, apply) {
-    readers_are_safe(log, protected, compacted, rules, apply, start)
-  }
-
-  compacted
-}
-
 // With keys, what the three rules would say about unrelated operations needn't be true.
 pub fn compact_at_once_with_keys(
   log: List<Op>,
@@ -115,46 +77,10 @@ pub fn compact_at_once_with_keys(
   compacted
 }
 
-pub fn compact_in_part_with_keys(
-  log: List<Op>,
-  protected: [Int],
-  keyed: KeyedRules<Op, Int>,
-  reach: Reach,
-  installments: [Size],
-  apply: fn(State, Op) -> State,
-  start: State,
-) -> Compacted<Op> fails PositionOutOfRange {
-  claim if succeeds and are_truthful(keyed, apply) {
-    no_reader_can_tell(log, protected, result, apply, start)
-  }
-
-  claim if succeeds { result.log.size <= log.size and result.accounts_for(log) }
-  claim if succeeds {
-    result.records_moves_from(log, keyed) and result.respects_positions()
-  }
-
-  claim if succeeds { kept_are_in_order(result.fates) }
-
-  var compactor = KeyedCompactor.new(log, protected, keyed.rules, keyed.keys, reach)
-  spec begun = compactor
-  for steps in installments {
-    invariant compactor.has_same_job(begun)
-
-    compactor.advance(steps)
-  }
-
-  compacted = compactor.into_result()
-  proof recording.stays_in_order(keyed, log, compacted.ledger())
-  proof if are_truthful(keyed, apply) {
-    readers_are_safe(log, protected, compacted, keyed, apply, start)
-  }
-
-  compacted
-}
-
 pub type Turn = advance(Size) | protect(Int)
 
-// Readers may also pause at any time. Each position that isn't refused is added to `protected`.
+// The same holds however the work is divided, wherever it stops, and whenever readers pause. Each
+// position that isn't refused is added to `protected`, which keeps those that it began with.
 pub fn compact_with_pauses(
   log: List<Op>,
   edit protected: List<Int>,
@@ -164,6 +90,7 @@ pub fn compact_with_pauses(
   apply: fn(State, Op) -> State,
   start: State,
 ) -> Compacted<Op> fails PositionOutOfRange {
+  claim every position in old protected { protected.has(position) }
   claim if succeeds and are_truthful(rules, apply) {
     no_reader_can_tell(log, protected, result, apply, start)
   }
@@ -213,6 +140,7 @@ pub fn compact_with_pauses_and_keys(
   apply: fn(State, Op) -> State,
   start: State,
 ) -> Compacted<Op> fails PositionOutOfRange {
+  claim every position in old protected { protected.has(position) }
   claim if succeeds and are_truthful(keyed, apply) {
     no_reader_can_tell(log, protected, result, apply, start)
   }
