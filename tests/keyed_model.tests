@@ -4,11 +4,7 @@ import compaction {
   Compacted, KeyedCompactor, Keys, PositionCrossed, Rules, any_distance, compact_with_keys,
 }
 import random
-
-// An operation lists the originals that it was made from, so the record can be checked against it.
-data Op { kind: Int, made_from: List<Int> }
-
-type Answer = cancels | combines(Int) | neither
+import ./outcomes { Answer, Op, Outcome, outcome_of }
 
 // `keys` has an item for each kind, and the others have one for each pair of kinds.
 data World { keys: List<Keys<Int>>, merging: List<Answer>, commuting: List<Bool> }
@@ -89,19 +85,6 @@ fn Case.compacted(self) -> Compacted<Op> {
   compact_with_keys(@log, @protected, @rules(), keys(@world, _), @reach)
 }
 
-// All of a result but its fates. Nothing is promised about the order of the canceled groups.
-data Outcome {
-  log: List<Op>,
-  positions: Map<Int, Int>,
-  replaces: List<List<Int>>,
-  canceled: Set<List<Int>>,
-}
-
-fn outcome_of(take compacted: Compacted<Op>) -> Outcome {
-  Compacted { log, positions, replaces, canceled, .. } = take compacted
-  Outcome { log, positions, replaces, canceled: Set.of(canceled) }
-}
-
 // What merging this pair leads to, or none if it mustn't be merged.
 fn Case.after_merge(self, before: Outcome, earlier: Int, later: Int) -> Outcome? {
   (first, second) = (before.log[earlier], before.log[later])
@@ -171,16 +154,6 @@ test "no pair within reach is left that could meet and merge" (seed: u64) {
     case = random_case(seed +% u64(offset), 10 + 2 * offset)
     expect case.merges(outcome_of(case.compacted())).is_empty()
   }
-}
-
-// What protecting a position leads to, or none if it's too late for that.
-fn Outcome.after_protecting(self, position: Int) -> Outcome? {
-  groups = @replaces + @canceled.keys()
-  if groups.any(group => group[0] < position <= group[group.size - 1]) { return none }
-
-  var after = self
-  after.positions[position] = @replaces.count(group => group[0] < position)
-  after
 }
 
 test "a position can be protected at any step until a merge crosses it, and then holds" (

@@ -4,6 +4,7 @@ import compaction {
 import sim
 import tasks
 import ./counters { Op, keys, log_of, rules, strict_rules }
+import ./forbidden { forbidden_keys }
 
 const mixed = "add a 1, add b 5, note, add a -1, add b 2"
 
@@ -111,8 +112,6 @@ test "a position outside the log is refused, and an empty log is done at once" {
 
   expect KeyedCompactor.new(List<Op>(), [0], rules(), keys).is_done()
 }
-
-fn forbidden_keys(_op: Op) -> Keys<Text> { panic("the keys were asked for") }
 
 test "the keys aren't asked for until a step is taken" {
   var compactor = KeyedCompactor.new(log_of(mixed), [], rules(), forbidden_keys)

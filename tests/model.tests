@@ -1,12 +1,8 @@
 // Compares the package with a slow model of the spec, under rules that are drawn at random. Those
 // needn't be symmetric, transitive or sensible in any other way.
-import compaction { Compacted, Compactor, PositionCrossed, Rules, compact }
+import compaction { Compactor, PositionCrossed, Rules, compact }
 import random
-
-// An operation lists the originals that it was made from, so the record can be checked against it.
-data Op { kind: Int, made_from: List<Int> }
-
-type Answer = cancels | combines(Int) | neither
+import ./outcomes { Answer, Op, Outcome, outcome_of }
 
 // Each table has an item for each pair of kinds.
 data World { merging: List<Answer>, commuting: List<Bool> }
@@ -140,19 +136,6 @@ test "the record matches what each entry was made from, wherever the work stops"
   }
 }
 
-// All of a result but its fates. Nothing is promised about the order of the canceled groups.
-data Outcome {
-  log: List<Op>,
-  positions: Map<Int, Int>,
-  replaces: List<List<Int>>,
-  canceled: Set<List<Int>>,
-}
-
-fn outcome_of(take compacted: Compacted<Op>) -> Outcome {
-  Compacted { log, positions, replaces, canceled, .. } = take compacted
-  Outcome { log, positions, replaces, canceled: Set.of(canceled) }
-}
-
 // What merging this pair leads to, or none if it mustn't be merged.
 fn Case.after_merge(self, before: Outcome, earlier: Int, later: Int) -> Outcome? {
   if later - earlier > @reach or not could_merge(@world, before.log, earlier, later) { return none }
@@ -198,16 +181,6 @@ test "each step merges at most one pair within reach, and records just that" (se
 
     before = after
   }
-}
-
-// What protecting a position leads to, or none if it's too late for that.
-fn Outcome.after_protecting(self, position: Int) -> Outcome? {
-  groups = @replaces + @canceled.keys()
-  if groups.any(group => group[0] < position <= group[group.size - 1]) { return none }
-
-  var after = self
-  after.positions[position] = @replaces.count(group => group[0] < position)
-  after
 }
 
 test "a position can be protected at any step until a merge crosses it, and then holds" (

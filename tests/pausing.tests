@@ -1,6 +1,7 @@
 // Protecting a position while the work is under way. Each test runs with keys and without.
-import compaction { Keys, PositionCrossed, PositionOutOfRange, Rules }
+import compaction { PositionCrossed, PositionOutOfRange }
 import ./counters { Op, keys, log_of, trading_rules }
+import ./forbidden { forbidden_keys, forbidden_rules }
 import ./jobs { Job, finished, so_far, start_each_way }
 
 const counting = "add a 1, add a 2, add a 3, add a 4"
@@ -120,13 +121,8 @@ test "a request that's refused or adds nothing doesn't cost the work a step" {
   }
 }
 
-fn forbidden_test(_earlier: Op, _later: Op) -> Bool { panic("a rule was asked") }
-fn forbidden_combine(_earlier: Op, _later: Op) -> Op? { panic("a rule was asked") }
-fn forbidden_keys(_op: Op) -> Keys<Text> { panic("the keys were asked for") }
-
 test "protecting a position asks no rule, and no keys" {
-  rules = Rules { cancels: forbidden_test, combine: forbidden_combine, commutes: forbidden_test }
-  var job = start_each_way(log_of(counting), [], rules, forbidden_keys)
+  var job = start_each_way(log_of(counting), [], forbidden_rules(), forbidden_keys)
   job.protect(2)
   result = job.into_result()
   expect result.log == log_of(counting) and result.positions[2] == 2

@@ -1,6 +1,7 @@
-import compaction { Compactor, KeyedCompactor, Rules, compact, compact_with_keys }
+import compaction { Compactor, KeyedCompactor, compact, compact_with_keys }
 import sim
 import tasks
+import ./forbidden { forbidden_rules }
 import ./registers { Op, SmallOp, keys, log_of, replay, rules }
 
 test "with no steps, every operation is kept" {
@@ -67,13 +68,6 @@ test "with keys too, any installments give a correct log, and the same one at th
   }
 
   expect compactor.into_result() == compact_with_keys(log, [paused], rules(), keys)
-}
-
-fn forbidden_test(_earlier: Op, _later: Op) -> Bool { panic("a rule was asked") }
-fn forbidden_combine(_earlier: Op, _later: Op) -> Op? { panic("a rule was asked") }
-
-fn forbidden_rules() -> Rules<Op> {
-  Rules { cancels: forbidden_test, combine: forbidden_combine, commutes: forbidden_test }
 }
 
 test "no rule is asked until a step is taken" (ops: List<SmallOp>, pick: u8) {
