@@ -2,6 +2,7 @@
 import compaction { KeyedCompactor, Keys, Rules }
 import random
 import ./counters { Op, keys, log_of, rules }
+import ./sets
 
 fn compacted_in(steps: Size, log: List<Op>) -> List<Op> {
   var compactor = KeyedCompactor.new(log, [], rules(), keys)
@@ -20,6 +21,16 @@ test "one that absorbs many doesn't go back over the survivors for each" {
   log = List.filled_by(2000, at => if at % 2 == 0 { Op.add("{at}", 1) } else { Op.note })
   expect compacted_in(10 * log.size, log + log_of("clear"))
     == List.filled(1000, Op.note) + log_of("clear")
+}
+
+fn same_key(_op: sets.Op) -> Keys<Int> { :only([0]) }
+
+test "inserts that were read don't make each later clear slow, though all have the same key" {
+  log = sets.inserts_that_were_read()
+  var compactor = KeyedCompactor.new(log, [], sets.rules(), same_key)
+  compactor.advance(log.size * log.size)
+  expect compactor.is_done()
+  expect compactor.into_result().log == log
 }
 
 // Any two that are related would merge if they're on opposite sides of a wall, which nothing
