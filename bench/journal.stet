@@ -1,7 +1,8 @@
 // Compacts a journal of a given shape by its keys, at once and then in steps, checks that each
 // gives just the right answer, and prints the time of the first. Usage: journal SHAPE COUNT [REACH]
-import compaction { Compacted, KeyedCompactor, Keys, Reach, Rules, any_distance, compact_with_keys }
+import compaction { Compacted, KeyedCompactor, Keys, Rules, compact_with_keys }
 import random
+import ./arguments { arguments }
 
 type Op =
   | set(Int)        // A key below 0 is in table B, and the others are in table A.
@@ -149,15 +150,8 @@ fn loads(last_sets: [Int]) -> Case {
   Case { log, answer }
 }
 
-fn arguments(args: [Str]) -> (Shape, Size, Reach)? {
-  reach = if args.get(2) is some(word) { try word.to_int() } else { any_distance }
-  count = try (try args.get(1)).to_int()
-  (try Shape.from_name(try args.get(0)), try Size.of(count), try Reach.of(reach))
-}
-
 fn main() -> u8 {
-  words = Env.args().map(arg => "{arg}")
-  (shape, count, reach) = arguments(words.map(word => word[..])) else {
+  (shape, count, reach) = arguments(Shape.from_name) else {
     Log.line("usage: journal SHAPE COUNT [REACH]")
     return 2
   }

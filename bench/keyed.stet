@@ -1,7 +1,8 @@
 // Compacts a long log of a given shape by its keys, checks the result by replaying it, and prints
 // the time. Usage: keyed SHAPE OPERATIONS [REACH]
-import compaction { Keys, Reach, Rules, any_distance, compact, compact_with_keys }
+import compaction { Keys, Rules, compact, compact_with_keys }
 import random
+import ./arguments { arguments }
 
 type Op =
   | set(Int, Int)
@@ -117,15 +118,8 @@ fn random_op(edit rng: random.Rng, key_count: Int) -> Op {
   }
 }
 
-fn arguments(args: [Str]) -> (Shape, Size, Reach)? {
-  reach = if args.get(2) is some(word) { try word.to_int() } else { any_distance }
-  size = try (try args.get(1)).to_int()
-  (try Shape.from_name(try args.get(0)), try Size.of(size), try Reach.of(reach))
-}
-
 fn main() -> u8 {
-  words = Env.args().map(arg => "{arg}")
-  (shape, size, reach) = arguments(words.map(word => word[..])) else {
+  (shape, size, reach) = arguments(Shape.from_name) else {
     Log.line("usage: keyed SHAPE OPERATIONS [REACH]")
     return 2
   }

@@ -1,7 +1,8 @@
 // Compacts a long log of a given shape, checks the result by replaying it, and prints the time.
 // Usage: bench SHAPE OPERATIONS [REACH]
-import compaction { Rules, any_distance, compact }
+import compaction { Rules, compact }
 import random
+import ./arguments { arguments }
 
 data Op { key: Int, change: Change }
 type Change = set(Int) | add(Int) | negate | load(Int)
@@ -96,15 +97,8 @@ fn random_change(edit rng: random.Rng) -> Change {
   }
 }
 
-fn arguments(args: [Str]) -> (Shape, Size, compaction.Reach)? {
-  reach = if args.get(2) is some(word) { try word.to_int() } else { any_distance }
-  size = try (try args.get(1)).to_int()
-  (try Shape.from_name(try args.get(0)), try Size.of(size), try compaction.Reach.of(reach))
-}
-
 fn main() -> u8 {
-  words = Env.args().map(arg => "{arg}")
-  (shape, size, reach) = arguments(words.map(word => word[..])) else {
+  (shape, size, reach) = arguments(Shape.from_name) else {
     Log.line("usage: bench SHAPE OPERATIONS [REACH]")
     return 2
   }
