@@ -2,12 +2,7 @@
 # Does what test/importers.sh does, for programs that protect a position during the work. Run it
 # from the project's top. It takes over a minute with an empty cache.
 set -e
-package=$PWD
-project=$(mktemp -d)
-trap 'rm -rf "$project"' EXIT
-cd "$project"
-stet new . tool empty
-stet add "$package" you/compaction
+. test/support/importer.sh
 
 # Without keys it can rule out panics, and a claim of its own can rely on ours.
 cat > src/main.stet <<'END'

@@ -2,12 +2,7 @@
 # Releases programs that do need our claims, with operations that are bare text, lists and tuples.
 # Run it from the project's top. It takes over a minute with an empty cache.
 set -e
-package=$PWD
-project=$(mktemp -d)
-trap 'rm -rf "$project"' EXIT
-cd "$project"
-stet new . tool empty
-stet add "$package" you/compaction
+. test/support/importer.sh
 
 # It has no claim, but ours are what rule out a panic.
 cat > src/main.stet <<'END'

@@ -2,12 +2,7 @@
 # Adds the package to a new project, and proves programs that use it. An importer proves our
 # claims again for its own types, so a change to a proof here can break a program that we don't have.
 set -e
-package=$PWD
-project=$(mktemp -d)
-trap 'rm -rf "$project"' EXIT
-cd "$project"
-stet new . tool empty
-stet add "$package" you/compaction
+. test/support/importer.sh
 
 # A claim of its own can rely on ours, even if its operations are complex.
 cat > src/main.stet <<'END'

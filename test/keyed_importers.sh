@@ -1,12 +1,7 @@
 #!/bin/sh
 # Does what importers.sh does, for programs that give keys.
 set -e
-package=$PWD
-project=$(mktemp -d)
-trap 'rm -rf "$project"' EXIT
-cd "$project"
-stet new . tool empty
-stet add "$package" you/compaction
+. test/support/importer.sh
 
 # With no claim of its own it owes no proofs, so its key function may recurse.
 cat > src/main.stet <<'END'

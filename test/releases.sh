@@ -2,12 +2,7 @@
 # Releases programs that use the package and have no claims of their own. A release may prove claims
 # that `stet run` and `stet prove` don't, so importers.sh can't stand in for this.
 set -e
-package=$PWD
-project=$(mktemp -d)
-trap 'rm -rf "$project"' EXIT
-cd "$project"
-stet new . tool empty
-stet add "$package" you/compaction
+. test/support/importer.sh
 
 cat > src/main.stet <<'END'
 import you/compaction {
