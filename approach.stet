@@ -49,23 +49,9 @@ pub fn Approach.step<Op: Owned, K: Key + Copy + Owned>(
   log: KeyedLog<Op, K>,
   rules: KeyedRules<Op, K>,
 ) -> Progress {
-  claim if @is_sound(log, rules) {
-    match result {
-      :under_way(next) => next.is_sound(log, rules)
-        and next.trades_left(log.order.chain) < @trades_left(log.order.chain)
-      :meets_after(point) =>
-        @can_close_in(log, rules, log.order.chain.rank(point), log.order.chain.rank(point) + 1)
-      :blocked(_, _) => true
-    }
-  }
-
+  claim if @is_sound(log, rules) { @may_lead_to(result, log, rules) }
   claim before Rules<Op>.ask_commutes(_, one, other) {
     if @is_sound(log, rules) { are_related(rules, one, other) }
-  }
-
-  proof if @is_sound(log, rules) {
-    unrelated_can_trade(log, rules, @earlier)
-    unrelated_can_trade(log, rules, @later)
   }
 
   match @phase {
@@ -83,6 +69,15 @@ fn Approach.step_forward<Op: Owned, K: Key + Copy + Owned>(
   log: KeyedLog<Op, K>,
   rules: KeyedRules<Op, K>,
 ) -> Progress? {
+  claim if @is_sound(log, rules) and @blocker() == blocker {
+    if result is some(progress) {
+      @may_lead_to(progress, log, rules)
+    } else {
+      @phase is :trial(_) or @may_lead_to(:meets_after(blocker), log, rules)
+    }
+  }
+
+  proof if @is_sound(log, rules) { unrelated_can_trade(log, rules, @earlier) }
   next = try log.next_related(@earlier, @reached, :forward)
   if log.order.is_before(blocker, next) or not log.order.is_before(next, @later) { return none }
   if rules.rules.ask_commutes(log.op(@earlier), log.op(next)) {
@@ -97,6 +92,9 @@ fn Approach.step_back<Op: Owned, K: Key + Copy + Owned>(
   log: KeyedLog<Op, K>,
   rules: KeyedRules<Op, K>,
 ) -> Progress {
+  claim if @is_sound(log, rules) and @phase is :going_back { @may_lead_to(result, log, rules) }
+
+  proof if @is_sound(log, rules) { unrelated_can_trade(log, rules, @later) }
   next = log.next_related(@later, @reached, :backward) else return :meets_after(@earlier)
   if not log.order.is_before(@earlier, next) { return :meets_after(@earlier) }
   if rules.rules.ask_commutes(log.op(next), log.op(@later)) {
@@ -119,6 +117,21 @@ pub spec fn Approach.is_sound<Op: Owned, K: Key + Copy + Owned>(
     :trial(_) => @can_close_in(log, rules, ids.rank(@reached), ids.rank(@later))
     :going_back => @can_close_in(log, rules, ids.rank(@earlier), ids.rank(@reached))
     :coming_forward(blocker) => @can_close_in(log, rules, ids.rank(@reached), ids.rank(blocker) + 1)
+  }
+}
+
+// Whether a step with this outcome gets further, and finds only a meeting that the rules allow.
+pub spec fn Approach.may_lead_to<Op: Owned, K: Key + Copy + Owned>(
+  self,
+  progress: Progress,
+  log: KeyedLog<Op, K>,
+  rules: KeyedRules<Op, K>,
+) -> Bool {
+  ids = log.order.chain
+  match progress {
+    :under_way(next) => next.is_sound(log, rules) and next.trades_left(ids) < @trades_left(ids)
+    :meets_after(point) => @can_close_in(log, rules, ids.rank(point), ids.rank(point) + 1)
+    :blocked(_, _) => true
   }
 }
 
