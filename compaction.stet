@@ -107,7 +107,8 @@ pub fn compact<Op: Owned>(
 
 // Does the work of `compact` in as many installments as the caller likes.
 pub type Compactor<Op: Owned> {
-  // This is for an importer's claims. Ours use the one in `split`, whose type says why.
+  // This is for an importer's claims, so ours only say that it stays the log that was given.
+  // splitting.stet says why the rest need a record of their own.
   pub readonly original: ProofOnly<List<Op>>,
   pub readonly rules: Rules<Op>,
   pub readonly reach: Reach,
@@ -178,9 +179,9 @@ pub fn Compactor.advance(edit self, steps: Size) {
 // Protects one more position of the original log, and calls none of the rules. A refusal changes
 // nothing.
 pub fn Compactor.protect(edit self, position: Int) fails PositionOutOfRange | PositionCrossed {
-  claim (fails PositionOutOfRange) == (position < 0 or position > @original.size)
+  claim (fails PositionOutOfRange) == (position < 0 or position > @split.log_size)
   claim (fails PositionCrossed)
-    == (0 <= position <= @original.size and (old self).has_crossed(position))
+    == (0 <= position <= @split.log_size and (old self).has_crossed(position))
   claim if fails or (old self).protects(position) { identical(self, old self) }
   claim if succeeds {
     every other: Int {
@@ -215,7 +216,7 @@ pub fn Compactor.protect(edit self, position: Int) fails PositionOutOfRange | Po
 // Returns the log as it stands, and calls none of the rules. If the compactor isn't done, the
 // result is just as correct, but may be longer.
 pub fn Compactor.into_result(take self) -> Compacted<Op> {
-  claim result.is_reduction_of(@split.original.log, @rules), result.log.size <= @original.size
+  claim result.is_reduction_of(@split.original.log, @rules), result.log.size <= @split.log_size
   claim result.accounts_for(@split.original.log)
   claim result.records_moves_from(@split.original.log, @rules), result.respects_positions()
   claim if @is_done() { result.is_fully_merged(@rules, @reach) }

@@ -72,7 +72,8 @@ pub fn compact_with_keys<Op: Owned, K: Key + Copy + Owned>(
 // Does the work of `compact_with_keys` in as many installments as the caller likes. The key
 // function counts as a rule.
 pub type KeyedCompactor<Op: Owned, K: Key + Copy + Owned> {
-  // This is for an importer's claims. Ours use the one in `split`, whose type says why.
+  // This is for an importer's claims, so ours only say that it stays the log that was given.
+  // splitting.stet says why the rest need a record of their own.
   pub readonly original: ProofOnly<List<Op>>,
   pub readonly rules: KeyedRules<Op, K>,
   pub readonly reach: Reach,
@@ -159,9 +160,9 @@ pub fn KeyedCompactor.advance(edit self, steps: Size) {
 // Protects one more position of the original log, and calls none of the rules. A refusal changes
 // nothing.
 pub fn KeyedCompactor.protect(edit self, position: Int) fails PositionOutOfRange | PositionCrossed {
-  claim (fails PositionOutOfRange) == (position < 0 or position > @original.size)
+  claim (fails PositionOutOfRange) == (position < 0 or position > @split.log_size)
   claim (fails PositionCrossed)
-    == (0 <= position <= @original.size and (old self).has_crossed(position))
+    == (0 <= position <= @split.log_size and (old self).has_crossed(position))
   claim if fails or (old self).protects(position) { identical(self, old self) }
   claim if succeeds {
     every other: Int {
@@ -206,19 +207,24 @@ pub fn KeyedCompactor.protect(edit self, position: Int) fails PositionOutOfRange
 // Returns the log as it stands, and calls none of the rules. If the compactor isn't done, the
 // result is just as correct, but may be longer.
 pub fn KeyedCompactor.into_result(take self) -> Compacted<Op> {
-  claim result.is_reduction_of(@split.original.log, @rules), result.log.size <= @original.size
+  claim result.is_reduction_of(@split.original.log, @rules), result.log.size <= @split.log_size
   claim result.accounts_for(@split.original.log)
   claim result.records_moves_from(@split.original.log, @rules), result.respects_positions()
   claim every position: Int { result.positions.has(position) == @protects(position) }
   claim every position: Int { result.ledger().crosses(position) == @has_crossed(position) }
 
   spec before = self
+  spec original = @split.original.log
   var split = take @split
   if take @open is some(part) { split.stretches[split.current] = part.into_stretch() }
   spec parts = split.stretches
-  compacted = Pieces { split }.joined()
-  proof joining_keeps_moves(compacted, parts, before.split.original.log, before.rules)
   prove every at, part in parts { identical(part.contents(), before.contents_at(at)) }
+  prove every at, part in parts {
+    stands_for(part.contents(), original, covered_by(parts, at), part.end, before.rules)
+  }
+
+  compacted = Pieces { split }.joined()
+  proof joining_keeps_moves(compacted, parts, original, before.rules)
   compacted
 }
 

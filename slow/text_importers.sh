@@ -57,3 +57,49 @@ fn main() {
 END
 stet release
 test "$(out/main)" = '["a"] ["a", "b"]'
+
+# Its claims can name a compactor's `original`, wherever the work has got to.
+cat > src/main.stet <<'END'
+import you/compaction { Compactor, KeyedCompactor, Keys, Rules }
+
+fn no(_earlier: Text, _later: Text) -> Bool { false }
+fn absorb(_earlier: Text, later: Text) -> Text? { later }
+fn keys(op: Text) -> Keys<Text> { :only([op]) }
+
+fn paused(log: List<Text>, rules: Rules<Text>) -> Compactor<Text> {
+  claim if succeeds { identical(result.original, log) }
+
+  var compactor = Compactor.new(log, [], rules)
+  compactor.advance(1)
+  compactor.protect(1)
+  compactor
+}
+
+fn paused_with_keys(log: List<Text>, rules: Rules<Text>) -> KeyedCompactor<Text, Text> {
+  claim if succeeds { identical(result.original, log) }
+
+  var compactor = KeyedCompactor.new(log, [], rules, keys)
+  compactor.advance(1)
+  compactor.protect(1)
+  compactor
+}
+
+fn size_so_far(take compactor: Compactor<Text>) -> Size {
+  claim result <= compactor.original.size
+
+  compactor.into_result().log.size
+}
+
+fn size_so_far_with_keys(take compactor: KeyedCompactor<Text, Text>) -> Size {
+  claim result <= compactor.original.size
+
+  compactor.into_result().log.size
+}
+
+fn main() {
+  rules = Rules { cancels: no, combine: absorb, commutes: no }
+  Console.print("{size_so_far(paused(["a", "a"], rules))}")
+  Console.print("{size_so_far_with_keys(paused_with_keys(["a", "a"], rules))}")
+}
+END
+stet prove --thorough
