@@ -13,6 +13,9 @@ type Op =
   | add_to_all
   | clear
 
+// `keyless` is for README.md's comparison, and the whole project's proofs pass without it. But
+// proving this file by itself needs it: with no call of `compact`, the prover refuses the claims
+// of Stretch.try_pair, saying that it never returns.
 type Shape =
   | many_keys  // Ten operations for each key, at random, and one in ten is a copy between two.
   | snapshots  // The same, with ten snapshots.

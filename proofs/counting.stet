@@ -1,6 +1,6 @@
-// Counts the calls that reach the user's own functions, by whatever route. The claims in
-// compaction.stet only count those made through the `ask_` methods, since a claim can't name a
-// stored function. Here the rules are functions that it can name. This file is only for its proofs.
+// Counts the calls that reach the user's own functions, by whatever route. The compactors' own
+// claims only count those made through the `ask_` methods, since a claim can't name a stored
+// function. Here the rules are functions that it can name. This file is only for its proofs.
 import ../compaction {
   Compacted, Compactor, KeyedCompactor, KeyedRules, Keys, PositionCrossed, PositionOutOfRange,
   Reach, Rules,

@@ -64,7 +64,7 @@ pub proof fn reduces_log<Op: Owned>(rules: any Declares<Op>, from: Ledger<Op>, t
   claim reduces(rules, from.log, to.log), to.log.size <= from.log.size
   claim from.replaces.size == from.log.size, to.replaces.size == to.log.size
 
-  // An importer proves this again for its own operations, and complex ones need the step.
+  // An importer that relies on our claims proves this again, and complex operations need the step.
   prove every history: History {
     if from.leads_to(rules, history.meetings, to) {
       leads_to(rules, from.log, history.meetings, to.log)

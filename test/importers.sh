@@ -1,6 +1,6 @@
 #!/bin/sh
-# Adds the package to a new project, and proves programs that use it. An importer proves our
-# claims again for its own types, so a change to a proof here can break a program that we don't have.
+# Proves programs that use the package. One whose own claims rely on ours proves them again for its
+# own types, so a change to a proof here can break a program that we don't have.
 set -e
 . test/support/importer.sh
 
