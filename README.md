@@ -1,9 +1,10 @@
 # compaction
-A Stet package that shortens a log of your own operations. You say when two of them cancel, combine
-into one or can trade places. It brings related ones together and merges them, never across a
-position where a reader has paused, and tells you what became of each original.
+This Stet package shortens a log of your own operations. You say when two of them cancel, combine into
+one or can trade places. It brings related ones together and merges them, never across a position where
+a reader has paused, and tells you what became of each original.
 
-Add it with `stet add DIR you/compaction`, where DIR is this folder.
+Add it to your project with `stet add DIR you/compaction`, where DIR is this folder. Each example here
+is a whole program. Put it in src/main.stet, and `stet run` prints what its comments say.
 
 ```stet
 import you/compaction { Rules, compact }
@@ -33,13 +34,24 @@ fn main() {
   compacted = compact(log, [4], Rules { cancels, combine, commutes })
   Console.print("{compacted.log.map(add => add.amount)}")  // [7, 3]
   Console.print("{compacted.replaces} {compacted.canceled}")  // [[1, 3], [4]] [[0, 2]]
-  Console.print("{compacted.positions[4]}")  // 1, which is where that reader resumes
+  Console.print("the reader resumes at {compacted.positions[4]}")  // the reader resumes at 1
 }
 ```
 demo/main.stet is a larger example, in which one operation absorbs another.
 
+## When to give keys, and when a reach
+A short log needs neither. By default each operation is tried with all those before it, back to the
+last protected position, which is slow once tens of thousands survive.
+- **Give keys** if your log edits many separate things, such as rows or accounts. You say which ones
+  each operation touches, and the entries that have nothing to do with a pair then cost no time. A
+  random log of 100,000 operations takes 0.2 s with keys, and 70 s without. See "Keys".
+- **Give a reach** if many operations that survive touch the same things, or if you don't trust the
+  log. A reach is how many places apart a pair may be, as in `compact(log, [], rules, reach: 100)`.
+  Pairs that stay further apart aren't merged. Without keys, it makes the time linear in the log's size.
+- You can give both, but the time is then not always linear. See "When a reach bounds the time".
+
 ## Your rules
-Each is given two operations in their order in the log, and speaks of running one right after the
+Each rule is given two operations in their order in the log, and speaks of running one right after the
 other. It's *truthful* if what it says is so in every state. The package can't check that, so test it,
 as tests/registers.tests does. Answering false or none is always safe.
 
@@ -49,7 +61,9 @@ as tests/registers.tests does. Answering false or none is always safe.
 | `combine` | do the same as the one that it returns. If one absorbs the other, return that one |
 | `commutes` | do the same in the opposite order |
 
-A rule that needs more to go on can be partly applied, as in `commutes: commutes(schema, _, _)`.
+A pair is only tried in its order, and nothing moves except the two that merge. So the result needn't
+be the shortest log. If a rule panics, so does the call that asked it. A rule that needs more to go on
+can be partly applied, as in `commutes: commutes(schema, _, _)`.
 
 ## The result
 `compact(log, protected, rules)` takes the positions to protect in any order. A position is the number
@@ -64,75 +78,7 @@ Originals are named by their index in the log that you gave.
 | `canceled` | Groups of originals that together came to nothing. The order of the groups isn't promised |
 | `fates` | For each original, `:kept(at)`, `:combined(at)` or `:canceled`, where `at` indexes `log` |
 
-## Bounding the work
-By default, an operation is tried with all those before it, back to the last protected position. That
-takes quadratic time if many survive for a while, even if none can trade places. It can take cubic
-time or more if each merge clears the way for the next, and the pairs are far apart. So for a long
-log, or one that you don't trust, pass a `reach`, which is how many places apart a pair may be. Pairs
-that stay further apart aren't merged. Without keys, time is then linear in the log's size. With keys
-it isn't always: see "When a reach bounds the time with keys".
-
-A `Compactor` takes the same arguments, and works in steps. A step calls each rule at most once. You
-can stop after any step, and get a log that's correct but may be longer.
-```stet
-var compactor = Compactor.new(log, [4], Rules { cancels, combine, commutes }, reach: 100)
-deadline = Clock.monotonic() + 50ms
-while not compactor.is_done() and Clock.monotonic() < deadline { compactor.advance(10_000) }
-compacted = compactor.into_result()
-```
-`new` and `into_result` call no rules, but do go over the whole log. With no `reach`, an occasional
-step moves as many entries as lie between two protected positions.
-
-### If a reader pauses meanwhile
-`protect` adds one more position, which counts operations of the original log. Call it before the
-first step, between any two or after the last. It calls no rules, and finished work stays finished.
-With the rules of the first example:
-```stet
-import you/compaction { Compactor, PositionCrossed, Rules }
-
-fn main() {
-  log = List.filled(1000, Add { counter: "likes", amount: 1 })
-  var compactor = Compactor.new(log, [], Rules { cancels, combine, commutes })
-  compactor.advance(100)
-
-  for paused in [900, 3] {
-    compactor.protect(paused) catch PositionCrossed(_) {
-      Console.print("too late for {paused}")  // too late for 3
-    }
-  }
-
-  while not compactor.is_done() { compactor.advance(10_000) }
-  compacted = compactor.into_result()
-  Console.print("{compacted.log.map(add => add.amount)}")  // [900, 100]
-  Console.print("{compacted.positions[900]}")  // 1
-}
-```
-- **It can be too late.** Once operations from both sides of a position have merged, no place in the
-  shorter log has its state, and `protect` fails with `PositionCrossed`. That reader has to stay on the
-  original log until it gets to a position that's protected, or can be. The end always is.
-- A position outside the log fails with `PositionOutOfRange`.
-- Nothing changes if it fails, or if the position is the start, the end or already protected.
-- It may go over the whole log. With a million operations that takes under 0.1 s. With keys it can
-  take 0.3 s, and 0.6 s has been seen. bench/pausing.stet times a hundred pauses.
-
-### Times
-These times are from bench/main.stet, whose rules are cheap. A million operations take about 170 MB,
-or 390 MB if every position is protected.
-
-| Log | Reach | Time |
-|-|-|-|
-| 1,000,000 operations on 100 keys | any | 4 s |
-| 1,000,000 that never merge | 100 | 1 s |
-| 30,000 that never merge | any | 6 s |
-| 60,000 whose second half undoes the first | any | 7 s |
-| 100,000 in which each merge clears the way for one more | 100 | 0.6 s |
-| 10,000 of those | any | 3 s |
-| 2,000 of those, with half the log between each pair | any | 13 s |
-
 ## Keys
-If your log edits many separate things, such as rows or accounts, also say which ones each operation
-touches. The entries that have nothing to do with a pair then cost no time.
-
 ```stet
 import you/compaction { Keys, Rules, compact_with_keys }
 
@@ -175,20 +121,77 @@ fn main() {
 
 - The key function gives the keys that an operation reads or writes, or `:everything`. A key can be
   text, a number or a record of those. The list may be empty, and its order and repeats mean nothing.
-- Two operations are *related* if they share a key, or if either touches everything. Your three rules
-  decide for those. Unrelated ones can trade places and don't merge, so keys are *truthful* if
-  unrelated operations do the same in either order, in every state.
-- A combined operation has the keys that your function gives for it.
-- For a `reach`, a pair's distance is one plus the entries between them that are related to either.
-- `KeyedCompactor.new(log, protected, rules, keys, reach)` works in steps, as a `Compactor` does, and
-  the key function counts as a rule. Even with a `reach`, an occasional step goes over as many entries
-  as lie between two protected positions.
-- It has `protect` too. No merge is ever undone. But if the work has gone past the position and still
-  has to come back to something before it, then the entries between there and where it had got are
-  searched again. That's common with a `reach`, or if an operation with many related ones has merged.
+  A combined operation has the keys that the function gives for it, whatever its parts had.
+- Two operations are *related* if they share a key, or if either touches everything. So two that have
+  no keys aren't related. Your three rules decide for related operations.
+- Unrelated operations can trade places and don't merge. So keys are *truthful* if unrelated operations
+  do the same in either order, in every state.
+- For a reach, a pair's distance is one plus the entries now between them that are related to either.
+- Wherever this page speaks of calling a rule, the key function counts as one.
 
-These are from bench/keyed.stet, whose rules are cheap and whose keys are numbers. Memory is the whole
-program's peak. In a random log, one operation in ten is a copy between two keys.
+## Working in steps, while readers pause
+A `Compactor` takes the arguments of `compact`, and a `KeyedCompactor` takes those of
+`compact_with_keys`. Both work in steps, and a step calls each rule at most once. You can stop after
+any step, and get a log that's correct but may be longer. If a reader pauses meanwhile, `protect` adds
+its position, which counts operations of the original log.
+
+```stet
+import you/compaction { Compactor, PositionCrossed, Rules }
+
+// Each operation adds a number to one counter.
+fn cancels(earlier: Int, later: Int) -> Bool { earlier.checked_add(later) == 0 }
+fn combine(earlier: Int, later: Int) -> Int? { earlier.checked_add(later) }
+fn commutes(_earlier: Int, _later: Int) -> Bool { true }
+
+fn main() {
+  rules = Rules { cancels, combine, commutes }
+  var compactor = Compactor.new(List.filled(1000, 1), [], rules, reach: 100)
+  compactor.advance(100)
+
+  for paused in [900, 3] {
+    compactor.protect(paused) catch PositionCrossed(_) {
+      Console.print("too late for {paused}")  // too late for 3
+    }
+  }
+
+  deadline = Clock.monotonic() + 10s
+  while not compactor.is_done() and Clock.monotonic() < deadline { compactor.advance(10_000) }
+  compacted = compactor.into_result()
+  Console.print("{compacted.log} {compacted.positions[900]}")  // [900, 100] 1
+}
+```
+
+- You can call `protect` before the first step, between any two or after the last. It undoes no merge.
+- **It's often too late for a reader that's behind the work.** Once an entry or a canceled group has
+  originals on both sides of a position, no place in the shorter log has its state, and `protect` fails
+  with `PositionCrossed`. In a log that merges well, that can be every position but the start and the
+  end. So keep the original log for such a reader, until it gets to a position that's protected, or can
+  be. The end always is.
+- `new`, `protect` and `into_result` may each go over the whole log. With a million operations,
+  `protect` takes under 0.1 s. With keys it can take 0.3 s, and 0.6 s has been seen. bench/pausing.stet
+  times a hundred pauses.
+- An occasional step goes over as many entries as lie between two protected positions. A reach prevents
+  that without keys, but not with them.
+- With keys, the work may have gone past a new position and still have to come back to something before
+  it. The entries between the position and where it had got are then searched again. That's common with
+  a reach, or if an operation with many related ones has merged.
+
+## Times
+The benchmarks' rules are cheap, and their keys are numbers. These times are from bench/main.stet,
+which gives no keys. A million operations take about 170 MB, or 390 MB if every position is protected.
+
+| Log | Reach | Time |
+|-|-|-|
+| 1,000,000 operations on 100 keys | any | 4 s |
+| 1,000,000 that never merge | 100 | 1 s |
+| 30,000 that never merge | any | 6 s |
+| 60,000 whose second half undoes the first | any | 7 s |
+| 100,000 in which each merge clears the way for one more | 100 | 0.6 s |
+| 10,000 of those | any | 3 s |
+| 2,000 of those, with half the log between each pair | any | 13 s |
+
+These are from bench/keyed.stet. Memory is the whole program's peak. In a random log, one operation in
+ten is a copy between two keys.
 
 | Log | Reach | Time | Memory |
 |-|-|-|-|
@@ -203,7 +206,7 @@ program's peak. In a random log, one operation in ten is a copy between two keys
 | 1,000,000 on one key, which never merge | 100 | 7 s | 430 MB |
 | 10,000 of those | any | 7 s | 15 MB |
 
-These are from bench/journal.stet.
+These are from bench/journal.stet, which also gives keys.
 
 | Log | Reach | Time |
 |-|-|-|
@@ -212,9 +215,9 @@ These are from bench/journal.stet.
 | 1,000,000, of which a quarter read one key and merge in a random order | 8 | 2.5 s |
 | 200,000 sets, and a truncate that a snapshot keeps from half of them | any | 0.2 s |
 
-### When a reach bounds the time with keys
-For a `reach` that's much smaller than the log, twice the log takes about twice as long if both of
-these hold:
+### When a reach bounds the time
+Without keys, a reach always makes the time linear in the log's size. With keys, and a reach that's
+much smaller than the log, twice the log takes about twice as long if both of these hold:
 - Each operation lists only a few keys, or touches everything. That goes for combined ones too.
 - Only a few merges have an operation that touches everything, as one of the pair or as what they
   become. Each that does may cost a pass over the log.
@@ -223,17 +226,18 @@ Any number of operations may share a key, or touch everything and never merge. M
 many such operations do merge are quick too, but some aren't. So if you don't trust a log and can't be
 sure of both points, give it a reach and no keys, or compact it in steps with a deadline.
 
-### Which logs are still slow with keys
-An operation is tried with every related one within reach, so with no `reach` these take quadratic time:
-- Many operations on one key survive for a while, even if they only read it. Each pair then costs
-  about ten times as much as it does without keys.
-- Many operations touch everything, even if none survives. A thousand snapshots among 100,000
-  operations take 6 s. Ten thousand pairs that cancel, among a million operations, take 20 s.
+### Which logs stay slow
+With no reach, these logs are slow:
+- Without keys, the time is quadratic if many operations survive for a while, even if none can trade
+  places. It can be cubic or more if each merge clears the way for the next, and the pairs are far apart.
+- With keys, it's quadratic if many operations on one key survive for a while, even if they only read
+  it. Each pair then costs about ten times as much as it does without keys. It can be cubic if most of
+  the log is related, and what blocks it keeps merging.
+- With keys, it's also quadratic if many operations touch everything, even if none survives. A thousand
+  snapshots among 100,000 operations take 6 s. Ten thousand pairs that cancel, among a million
+  operations, take 20 s.
 
-When an entry merges, those that it kept from a partner search again. So if most of a log is related,
-and what blocks it keeps merging, the time can be cubic with no `reach`.
-
-These can take quadratic time or more, even with a `reach`:
+With keys, these can take quadratic time or more, even with a reach:
 - An operation lists thousands of keys, since each step of its search goes over them all, and so does
   each of its merges. One with 10,000 keys that are all in use takes 2 s. So does one with 2,000 keys
   that absorbs a later operation on each.
@@ -244,105 +248,76 @@ These can take quadratic time or more, even with a `reach`:
   take time in proportion to it, so it can be far slower than none. A clear that absorbs 20,000 sets
   with notes between them takes 5 s with a reach of 20,000, and 0.03 s with none.
 
-## What's proved without keys
-These hold for any rules, for `compact` and for a `Compactor` that's stopped anywhere. The claims are
-in compaction.stet and proved.stet, in the words that meaning.stet defines.
-- If the rules are truthful, replaying to a protected position or to the end gives the same state as
-  before, and a reader that resumes from its new position ends in the same state.
-- Operations only trade places, cancel or combine when the rules say that they can.
+## What's proved
+These hold for any rules, with keys and without, except where a line says otherwise. They hold at once
+or in steps, wherever you stop, and whenever you add positions by `protect`. The claims are in
+compaction.stet, with_keys.stet and proved.stet, in the words that meaning.stet defines.
+- If the rules and any keys are truthful, replaying to a protected position or to the end gives the same
+  state as before, and a reader that resumes from its new position ends in the same state.
+- Operations only trade places, cancel or combine when the rules say that they can. **With keys,** that
+  goes for related ones. Unrelated ones never merge, and the three rules are never asked about them, so
+  the rules only have to be truthful about related ones.
+- The log never grows. Every original is listed exactly once, in `replaces` or in `canceled`, and its
+  fate agrees. One that's kept is unchanged, and those that are kept stay in their order.
 - Each entry and each canceled group lists, in ascending order, the very originals that went into it.
 - No original crosses a protected position. An entry is on the same side of it as all the originals
   that it replaces, and no canceled group has originals on both sides.
-- The log never grows.
-- Every original is listed exactly once, in `replaces` or in `canceled`, and its fate agrees. One
-  that's kept is unchanged, and those that are kept stay in their order.
-- Once the work is done, no two operations could still move toward each other and merge, unless
-  they're out of reach or have a protected position between them. With no `reach`, none are out of it.
-  A shorter log may still exist, since a pair is only tried in its order, and nothing else moves.
-- `compact` and `advance` end if your rules do. `advance(n)` takes n steps, or fewer if it finishes.
-- `compact` and `new` fail exactly when a protected position is outside the log.
-- Without keys, no index or sum of the package's can panic. One count of protected positions is left
-  out of that proof, and is checked as it runs.
-
-All of that still holds if you add positions by `protect`, at any time and in any order. Also:
-- `protect` is refused exactly when the position is outside the log, or when operations from both
-  sides of it have already merged.
-- If it's refused, or the position was protected already, the compactor is exactly as it was.
-- It always ends, and never changes what `is_done` says.
 - `positions` lists the start, the end and each position that you gave or added, and no others.
+- Compacting at once, and `new`, fail exactly when a protected position is outside the log.
+- `protect` is refused exactly when the position is outside the log, or when operations from both sides
+  of it have already merged. **With keys,** other merges may have been made by then, so a position may
+  be refused with keys and accepted without them, or the other way around.
+- If `protect` is refused, or the position was protected already, the compactor is exactly as it was.
+  It always ends, and never changes what `is_done` says.
+- Compacting at once, and `advance`, end if your rules do. `advance(n)` takes n steps, or fewer if it
+  finishes.
+- **Only without keys:** once the work is done, no two operations could still move toward each other and
+  merge, unless they're out of reach or have a protected position between them. With no reach, none are
+  out of it. With keys, the proofs alone don't promise that a log gets any shorter.
+- **Only without keys:** no index or sum of the package's can panic. One count of protected positions is
+  left out of that proof, and is checked as it runs.
+
+A claim can only follow the calls of a function that it can name. So proofs/counting.stet proves these
+for one set of sample rules and keys, which can give any answers:
+- `advance(n)` calls each rule at most n times.
+- `new`, `protect`, `is_done` and `into_result` call no rules.
+- Where a claim above speaks of what a rule says, that's what the rule really answers.
+- **With keys,** "related" in the claims means what it does under "Keys", and no unrelated pair gets to
+  a rule by a way that the claims above don't watch.
 
 ### Where the proofs stop
-These limits apply with keys too.
-- The proofs take it on trust that your rules are truthful, and say nothing of a call that panics.
+- They take it on trust that your rules and keys are truthful, and say nothing of a call that panics.
 - They don't say which of the allowed merges are made, or that a pair out of reach is left alone.
-- They don't limit time or memory, for the whole work or for one step. Some slow logs are named above.
-- They're checked for operations that are plain numbers, and for the demo's and the benchmarks'. Other
-  types behave the same, since the code can only move an operation and show it to the rules.
+- They don't limit time or memory, for the whole work or for one step.
+- They're checked for operations that are plain numbers, for the demo's and the benchmarks', and for
+  keys that are numbers. Other operations behave the same, since the code can only move one and show it
+  to the rules.
 - Your release doesn't prove them again, unless a claim of your own relies on them or you say
   `must not panic`. Then they're proved for your types, which may not go through if a rule recurses,
   or has a loop that isn't known to end.
 
-A claim can only follow the calls of a function that it can name. So proofs/counting.stet proves these
-for one set of sample rules, which can give any answers:
-- `advance(n)` calls each rule at most n times.
-- `new`, `protect`, `is_done` and `into_result` call no rules.
-- Where a claim above speaks of what a rule says, that's what the rule really answers.
-
-### Only tested
+## What's only tested
 - A step merges at most one pair, which is within reach, and meets where NOTES.md says. Each step is
-  compared with a slow model, under random rules.
+  compared with a slow model, under random rules and keys.
+- **With keys,** a finished run leaves no pair within reach that could meet and merge, even if positions
+  were added on the way. That's compared with the slow model too.
+- **With keys,** the package's own code doesn't panic. It would if it used an entry that had left the log.
 - The size of the installments doesn't change the result.
 - A failure names the position that was refused, and a rule's panic reaches the caller.
-- `protect` leaves the log and the record as they stand, and doesn't set the searches back. Its time
-  is only tested by a limit on a hundred pauses in a million operations.
-- Time is linear for a given reach. The test is a time limit on a million operations, in eight shapes,
-  with a reach of 8.
-- A log with nothing to merge takes at most a step for each operation and three for each pair within
-  reach, under random rules. Chains of merges whose pairs are close together take at most ten a pair.
-- An importer can prove a claim about operations that hold floats, Maps and recursive types, and
-  that its own simple rules keep its state. slow/pausing_importers.sh tries claims that involve
-  `protect`, with keys and without, and slow/text_importers.sh tries bare text, lists and tuples.
-- A program with no claims of its own can be released. test/releases.sh tries many types of
-  operation and of key.
+- `protect` leaves the log and the record as they stand. It doesn't set the searches back, though **with
+  keys** that's only tested where nothing merges. Its time is tested by a limit on a hundred pauses in a
+  million operations.
+- **Without keys,** a time limit on a million operations, in eight shapes, tests that a reach of 8 keeps
+  the time linear. A log with nothing to merge takes at most a step for each operation and three for
+  each pair within reach, under random rules. Chains of merges whose pairs are close together take at
+  most ten a pair.
+- **With keys,** the tests limit the time for the benchmarks' long logs. For logs and rules that are
+  drawn at random, they limit the steps if nothing merges or few operations touch everything, and see
+  how the time grows with a reach of 8.
+- A program with no claims of its own can be released, for many types of operation and of key.
+- An importer can prove claims about operations that hold floats, Maps and recursive types, and that its
+  own simple rules and text keys keep its state. The scripts in slow/ try claims that involve `protect`,
+  and operations that are bare text, lists and tuples.
 
-## What's proved with keys
-These hold for any rules and any key function, for `compact_with_keys` and for a `KeyedCompactor`
-that's stopped anywhere. The claims are in with_keys.stet and proved.stet, and are checked for keys
-that are numbers.
-- The three rules are never asked about unrelated operations.
-- Related operations only trade places, cancel or combine if the rules say so, and unrelated ones
-  never merge.
-- Each entry and each canceled group lists the very originals that went into it.
-- If the rules and keys are truthful, a reader at a protected position or at the end sees the same
-  state as before. The rules only have to be truthful about related operations.
-- The log never grows, and no original crosses a protected position.
-- Every original is listed exactly once, and its fate agrees. One that's kept is unchanged, and those
-  that are kept stay in their order.
-- `compact_with_keys` and `advance` end if your functions do. `advance(n)` takes n steps, or fewer if
-  it finishes.
-- `compact_with_keys` and `new` fail exactly when a protected position is outside the log.
-
-All of that still holds if you add positions by `protect`, and so do the four points about `protect`
-above. But keys change which merges have been made by a given step, so a position may be refused with
-keys and accepted without them, or the other way around.
-
-For one set of sample rules and keys, proofs/counting.stet also proves these:
-- `advance(n)` calls each rule, and the key function, at most n times.
-- `new`, `protect`, `is_done` and `into_result` call none of them.
-- "Related" in the claims means what it does under "Keys", and no unrelated pair gets to a rule by a
-  way that the claims above don't watch.
-
-### Only tested with keys
-- A finished run leaves no pair within reach that could meet and merge. So the proofs alone don't
-  promise that a log gets any shorter.
-- A step merges at most one pair, which is within reach, and meets where NOTES.md says. This and the
-  line above are compared with a slow model, under random rules and keys.
-- The size of the installments doesn't change the result.
-- A failure names the position that was refused, and the key function's panic reaches the caller.
-- `protect` leaves the log and the record as they stand, and no merge is missed because of it. Where
-  nothing merges, it doesn't set the searches back. Its time is tested as it is without keys.
-- The package's own code doesn't panic. It would if it used an entry that had left the log.
-- The time that it takes, and when a reach bounds it. The tests limit the time for the benchmarks'
-  long logs. For logs and rules that are drawn at random, they limit the steps if nothing merges or
-  few operations touch everything, and see how the time grows with a reach of 8.
-- An importer can prove that its own simple rules and text keys keep its state.
+To check the package, run `stet prove --thorough` and then `stet test --thorough --scripts` in this
+folder. They leave out the scripts in slow/, so run those with `sh`.

@@ -69,10 +69,3 @@ fn main() { Console.print("{compact([6, 7, 6], [], Rules { cancels, combine, com
 END
 stet prove --thorough
 test "$(stet run src/main.stet)" = "[7]"
-
-# The README's example of a pause, with the rules of its first one, prints what its comments say.
-awk '/^### If a reader/ { found = 1 } found && /^```/ { if (++fences == 2) exit; next } fences' \
-  "$package/README.md" > src/main.stet
-sed -n '/^data Add/,/^fn commutes/p' "$package/README.md" >> src/main.stet
-printed=$(stet run src/main.stet)
-test "$printed" = "$(sed -n 's|.*Console.print.*  // ||p' src/main.stet)"

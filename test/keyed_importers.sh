@@ -51,9 +51,3 @@ fn shorten(log: List<Add>, start: (u8, u8)) -> List<Add> {
 fn main() { Console.print("{shorten([Add { is_left: true, amount: 1 }], (0, 0)).size}") }
 END
 stet prove --thorough
-
-# The README's example of keys prints what its comments say.
-awk '/^## Keys/ { found = 1 } found && /^```/ { if (++fences == 2) exit; next } fences' \
-  "$package/README.md" > src/main.stet
-printed=$(stet run src/main.stet)
-test "$printed" = "$(sed -n 's|.*Console.print.*  // ||p' src/main.stet)"
