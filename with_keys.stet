@@ -97,6 +97,9 @@ pub type KeyedCompactor<Op: Owned, K: Key + Copy + Owned> {
     stands_for(contents, @split.original.log, covered_by(@split.stretches, at), part.end, @rules)
   }
 
+// What these methods share with a Compactor's is in SplitLog. They still state their own claims,
+// since those speak of each one's own rules and steps, and are what an importer's proofs go by.
+
 // The arguments are those of `compact_with_keys`. This calls none of the rules.
 pub fn KeyedCompactor.new(
   take log: List<Op>,
