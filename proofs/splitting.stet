@@ -42,6 +42,7 @@ proof fn only_one_can_cross<Op: Owned>(
     )
   }
 
+  // The first claim follows by induction, since each stretch ends after the one before it.
   ends_rise(stretches)
 }
 

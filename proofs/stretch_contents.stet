@@ -138,6 +138,7 @@ pub proof fn split_keeps_record<Op: Owned>(
     whole.listings(index) == left.listings(index) + right.listings(index)
       and (if index < position { right.listings(index) } else { left.listings(index) }) == 0
   } by {
+    // Importers whose operations are text need this step, so it mustn't be pruned.
     listings_divide(whole, left, right, position, index)
     unlisted(left, original, start, position, rules, index)
     unlisted(right, original, position, end, rules, index)
